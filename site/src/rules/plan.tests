@@ -1,0 +1,13 @@
+test "two roofs make five houses" {
+  var plan = Plan()
+  plan.add_roof(0, Roof { shape: :saltbox })
+  plan.add_roof(2, Roof { shape: :lean_to, is_flipped: true })
+  expect plan.houses.map(house => Int(house.allowance)) == [10_000, 7500, 2500, 2208, 292]
+  expect plan.houses.map(house => house.heading) == [0, -30, 60, 80, -10]
+  expect [-1, 0, 1, 2, 3, 4, 5].filter(site => plan.is_open(site)) == [1, 3, 4]
+}
+
+test "a tilt is measured the short way round" {
+  tilts = [0, -30, 180, 200, -270, 365].map(heading => House { allowance: 1, heading }.tilt())
+  expect tilts == [0, 30, 180, 160, 90, 5]
+}
