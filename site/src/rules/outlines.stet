@@ -8,6 +8,21 @@ pub const grid_reach = 10_000_000
 pub type Coordinate = Int where -grid_reach <= it <= grid_reach
 pub data Point { x: Coordinate, y: Coordinate }
 
+pub fn Point.nearest(x: F64, y: F64) -> Point { Point { x: on_grid(x), y: on_grid(y) } }
+
+fn on_grid(number: F64) -> Coordinate {
+  number.round().to_int(low: -grid_reach, high: grid_reach) else panic("a point is off the grid")
+}
+
+pub fn Point.halfway_to(self, other: Point) -> Point {
+  Point { x: (@x + other.x) / 2, y: (@y + other.y) / 2 }
+}
+
+pub fn Point.distance_to(self, other: Point) -> F64 {
+  (dx, dy) = (other.x - @x, other.y - @y)
+  F64(dx * dx + dy * dy).sqrt()
+}
+
 // A convex shape, whose corners go clockwise. One with two corners is a line.
 pub data Outline { corners: List<Point> } where corners.size >= 2
 

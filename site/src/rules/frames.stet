@@ -1,0 +1,48 @@
+// Where one house stands: its square, and the peak of its roof if it has one.
+import ./outlines { Outline, Point }
+
+// The first house is this wide, so a tile is 1,000 by 1,000.
+pub const trunk_width = 100_000
+
+// The corners start at the right eave, so that a peak can be added at the end.
+pub type Frame { pub readonly outline: Outline } where 4 <= outline.corners.size <= 5
+
+// The square that stands on this floor.
+pub fn Frame.new(left: Point, right: Point) -> Frame {
+  (up_x, up_y) = (right.y - left.y, left.x - right.x)
+  left_eave = Point { x: left.x + up_x, y: left.y + up_y }
+  right_eave = Point { x: right.x + up_x, y: right.y + up_y }
+  Frame { outline: Outline { corners: [right_eave, right, left, left_eave] } }
+}
+
+// The first house stands in the middle of the ground, where y is 0.
+pub fn Frame.trunk() -> Frame {
+  Frame(Point { x: -trunk_width / 2, y: 0 }, Point { x: trunk_width / 2, y: 0 })
+}
+
+pub fn Frame.right_eave(self) -> Point { @outline.corners[0] }
+pub fn Frame.right_foot(self) -> Point { @outline.corners[1] }
+pub fn Frame.left_foot(self) -> Point { @outline.corners[2] }
+pub fn Frame.left_eave(self) -> Point { @outline.corners[3] }
+pub fn Frame.peak(self) -> Point? { @outline.corners.get(4) }
+
+pub fn Frame.middle(self) -> Point { @left_foot().halfway_to(@right_eave()) }
+pub fn Frame.width(self) -> F64 { @left_foot().distance_to(@right_foot()) }
+pub fn Frame.is_above_ground(self) -> Bool { @outline.corners.all(corner => corner.y <= 0) }
+
+// Adds a roof that has this many degrees at its left corner, and returns the squares on its left
+// and right slopes. The peak is on the half circle over the eaves, which makes it a right angle.
+pub fn Frame.raise_roof(edit self, left_angle: F64) -> (Frame, Frame) {
+  require @peak() is none
+
+  (left, right) = (@left_eave(), @right_eave())
+  (cos, sin) = (left_angle.to_radians().cos(), left_angle.to_radians().sin())
+  (dx, dy) = (F64(right.x - left.x), F64(right.y - left.y))
+  peak = Point.nearest(
+    F64(left.x) + cos * (dx * cos + dy * sin),
+    F64(left.y) + cos * (dy * cos - dx * sin),
+  )
+
+  @outline.corners.push(peak)
+  (Frame(left, peak), Frame(peak, right))
+}

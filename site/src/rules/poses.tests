@@ -1,0 +1,55 @@
+import ./outlines { Point }
+import ./roofs { Roof }
+import ./wind { breeze }
+
+// Builds without looking for collisions.
+fn careless_plan(steps: [(u8, Roof)]) -> Plan {
+  var plan = Plan()
+  for (choice, roof) in steps {
+    site = Int(choice) % plan.houses.size
+    if plan.is_open(site) and plan.houses[site].allowance >= 500 { plan.add_roof(site, roof) }
+  }
+
+  plan
+}
+
+test "a gable's peak is half a house above its eaves" {
+  frames = lay_out(careless_plan([(0, Roof { shape: :gable })]), Wind {})
+  expect frames[0].peak() == Point { x: 0, y: -150_000 }
+  expect frames[1].middle() == Point { x: -50_000, y: -150_000 }
+  expect frames[2].middle() == Point { x: 50_000, y: -150_000 }
+}
+
+test "in still air, each square has its house's area and heading" (steps: List<(u8, Roof)>) {
+  plan = careless_plan(steps)
+  for i, frame in lay_out(plan, Wind {}) {
+    (left, right) = (frame.left_foot(), frame.right_foot())
+    heading = F64(right.y - left.y).atan2(F64(right.x - left.x))
+    expect (heading - F64(plan.houses[i].heading).to_radians()).cos() > 0.999_999
+    expect ((frame.width() / 1000.0).powi(2) - F64(plan.houses[i].allowance)).abs() < 3.0
+  }
+}
+
+// A frame whose corners went the wrong way round would have no inside, and so could never overlap.
+test "each frame has its middle inside it" (steps: List<(u8, Roof)>, seconds: u16) {
+  frames = lay_out(careless_plan(steps), breeze(F64(seconds) / 7.0))
+  expect frames.all(frame => frame.outline.contains(frame.middle()))
+}
+
+test "the squares on a roof add up to the one below in any breeze" (roof: Roof, seconds: u16) {
+  frames = lay_out(careless_plan([(0, roof)]), breeze(F64(seconds) / 7.0))
+  tiles = frames.map(frame => (frame.width() / 1000.0).powi(2))
+  expect (tiles[1] + tiles[2] - tiles[0]).abs() < 0.2
+}
+
+test "a full tree of gables has room for three levels, but not for five" {
+  var plan = Plan()
+  for site in 0..7 { plan.add_roof(site, Roof { shape: :gable }) }
+  expect Pose.in_wind(plan, Wind {}) is not none
+  for site in 7..31 { plan.add_roof(site, Roof { shape: :gable }) }
+  expect Pose.in_wind(plan, Wind {}) is none
+}
+
+test "no breeze is as strong as the gales" (milliseconds: u32) {
+  expect 0.39 < breeze(F64(milliseconds) / 1000.0).strength <= 1.0
+}

@@ -1,0 +1,31 @@
+// The wind changes the angles of each roof a little. The peak stays a right angle, so the houses
+// stay square, and a branch bends by the sum of all the changes below it.
+import math { tau }
+import ./roofs { Roof, Tiles, whole_allowance }
+
+// `phase` is how far the tree is through one swing, in radians.
+pub data Wind { strength: F64 = 0.0, phase: F64 = 0.0 }
+
+// A new roof is tried at sixteen moments of a swing that's wider than any breeze makes.
+pub const gales: List<Wind> =
+  List.filled_by(16, i => Wind { strength: 1.2, phase: F64(i) * tau / 16.0 })
+
+// The wind after this many seconds. It comes in gusts, whose strength is at most 1.
+pub fn breeze(seconds: F64) -> Wind {
+  strength = 0.7 + 0.2 * swing(seconds, 17.0).sin() + 0.1 * swing(seconds, 7.3).sin()
+  Wind { strength, phase: swing(seconds, 5.0) }
+}
+
+fn swing(seconds: F64, period: F64) -> F64 { seconds.floor_mod(period) / period * tau }
+
+// The angle at the left corner of a roof in this wind, in degrees.
+pub fn Wind.bend(self, roof: Roof, allowance: Tiles) -> F64 {
+  angle = F64(roof.left_angle())
+
+  // Small houses bend further, and later, so each gust runs up the tree like a wave.
+  smallness = 1.0 - (F64(allowance) / F64(whole_allowance)).sqrt()
+  push = @strength * (0.55 + 0.9 * smallness) * (@phase - 1.8 * smallness).sin()
+
+  // A lopsided roof is stiffer, or else its smaller house would visibly swell and shrink.
+  angle + push * (2.0 * angle).to_radians().sin()
+}
