@@ -1,0 +1,81 @@
+import random
+import ./roofs { Shape }
+import ./wind { breeze }
+
+const gable = Roof { shape: :gable }
+
+// Roofs are tried at random until the branches are crowded.
+pub fn tangled_tree(seed: Int) -> Tree {
+  var rng = random.new(seed), tree = Tree()
+  for _ in 0..60 {
+    site = rng.choice(tree.open_sites()) else panic("a tree always has tips")
+    roof = Roof { shape: Shape.all[rng.below(Shape.all.size)], is_flipped: rng.chance(0.5) }
+    _ = tree.grow(site, roof) catch _ { continue }
+  }
+
+  tree
+}
+
+test "a house takes only one roof" {
+  var tree = Tree()
+  tree.grow(0, gable)
+  expect tree.grow(each(0, -1, 3), gable) fails Obstacle.no_site
+  expect tree.open_sites() == [1, 2]
+}
+
+test "a roof is refused if its smaller house would be too small" {
+  var tree = Tree()
+  tree.grow(0, Roof { shape: :lean_to })
+  tree.grow(2, Roof { shape: :lean_to, is_flipped: true })
+  expect tree.plan.houses[4].allowance == 137
+  expect tree.obstacle(4, Roof { shape: :cottage }) == :too_small
+  expect tree.obstacle(4, gable) is none
+}
+
+test "a branch that droops is stopped by the ground" {
+  var tree = Tree()
+  for site in [0, 1, 3] { tree.grow(site, gable) }
+  tree.grow(5, Roof { shape: :lean_to })
+  tree.grow(7, Roof { shape: :lean_to })
+  tree.grow(9, Roof { shape: :lean_to })
+  expect tree.obstacle(11, gable) == :ground
+}
+
+// In the classic tree, the inner houses of the fourth level meet in the middle.
+test "two branches can't grow into each other" {
+  var tree = Tree()
+  for site in 0..7 { tree.grow(site, gable) }
+  tree.grow(10, gable)
+  expect tree.obstacle(11, gable) is some(:collision(_) | :collision_in_wind(_))
+}
+
+test "a roof collides just when the whole tree would have an overlap with it" {
+  tree = tangled_tree(each(0..4))
+  roof = Roof { shape: each(Shape.gable, Shape.saltbox) }
+  for site in tree.open_sites() {
+    var plan = copy tree.plan
+    plan.add_roof(site, roof)
+    fits = Pose.in_wind(plan, Wind {}) is not none
+    fits_gales = gales.all(gale => Pose.in_wind(plan, gale) is not none)
+    match tree.obstacle(site, roof) {
+      none => expect fits and fits_gales
+      some(:collision(_)) => expect not fits
+      some(:collision_in_wind(_)) => expect fits and not fits_gales
+      else => continue
+    }
+  }
+}
+
+test "crowded trees have room for the full breeze" {
+  tree = tangled_tree(each(0..12))
+  for step in 0..100 {
+    expect Pose.in_wind(tree.plan, breeze(F64(step) * 0.23)) is not none
+  }
+}
+
+test "a wind that the tree has no room for is eased" {
+  tree = tangled_tree(1)
+  storm = Wind { strength: 40.0, phase: 2.0 }
+  expect Pose.in_wind(tree.plan, storm) is none
+  expect tree.sway(storm).frames.size == tree.plan.houses.size
+}
