@@ -1,0 +1,99 @@
+// Who lives in which room, and who's still waiting.
+import ./creatures { Creature }
+
+pub data Room { allowance: Int, tilt: Int, tenant: Creature? = none }
+
+pub fn Room.suits(self, creature: Creature) -> Bool {
+  creature.size <= @allowance and @tilt <= creature.tolerance
+}
+
+// The first in `waiting` has waited longest.
+pub type Lodging { pub readonly rooms: List<Room>, pub readonly waiting: List<Creature> }
+  // Nobody lives in a room that's too small or too steep for them.
+  claim every room in @rooms {
+    if room.tenant is some(tenant) {
+      tenant.size <= room.allowance and room.tilt <= tenant.tolerance
+    }
+  }
+  // Nobody is left waiting while a room that would suit them stands empty.
+  claim every room in @rooms {
+    if room.tenant is none {
+      every creature in @waiting { not room.suits(creature) }
+    }
+  }
+
+pub fn Lodging.new(take waiting: List<Creature>) -> Lodging { Lodging { rooms: [], waiting } }
+
+pub fn Lodging.tenants(self) -> List<Creature> { @rooms.filter_map(room => room.tenant) }
+
+// Whether the creature at `place` is the largest that the room suits, and the first of that size.
+pub spec fn has_first_claim(waiting: [Creature], place: Int, room: Room) -> Bool {
+  0 <= place < waiting.size and room.suits(waiting[place]) and every i, other in waiting {
+    if room.suits(other) {
+      other.size < waiting[place].size or (other.size == waiting[place].size and place <= i)
+    }
+  }
+}
+
+fn largest_suited(waiting: [Creature], room: Room) -> Int? {
+  claim match result {
+    some(place) => has_first_claim(waiting, place, room)
+    none => every creature in waiting { not room.suits(creature) }
+  }
+
+  var best: Int? = none
+  for place, creature in waiting {
+    if not room.suits(creature) { continue }
+    if best is some(rival) and waiting[rival].size >= creature.size { continue }
+    best = place
+  }
+
+  best
+}
+
+// A new room goes to the largest waiting creature that fits it and can tolerate its tilt.
+pub fn Lodging.open_room(edit self, allowance: Int, tilt: Int) {
+  spec line = old @waiting
+  spec empty = Room { allowance, tilt }
+  claim if line.any(creature => empty.suits(creature)) {
+    any place in 0..line.size {
+      has_first_claim(line, place, empty)
+        and @rooms == old @rooms + [Room { allowance, tilt, tenant: line[place] }]
+        and @waiting == line[..place] + line[place + 1..]
+    }
+  } else {
+    @rooms == old @rooms + [empty] and @waiting == line
+  }
+
+  var room = Room { allowance, tilt }
+  if largest_suited(@waiting, room) is some(place) { room.tenant = @waiting.remove(place) }
+  @rooms.push(room)
+}
+
+// A newcomer takes the oldest empty room that suits it, or else joins the line. It can't be taking
+// a room from anyone larger, since an empty room suits nobody who's waiting.
+pub fn Lodging.welcome(edit self, take newcomer: Creature) {
+  claim @rooms.size == old @rooms.size
+  claim every i, room in old @rooms {
+    @rooms[i] == room or (room.tenant is none and @rooms[i] == Room { ..room, tenant: newcomer })
+  }
+
+  // The newcomer ends up in just one place.
+  spec were_let = (old @rooms).count(is_let)
+  claim (@rooms.count(is_let) == were_let + 1 and @waiting == old @waiting)
+    or (@rooms.count(is_let) == were_let and @waiting == old @waiting + [newcomer])
+
+  match @rooms.find_where(room => not is_let(room) and room.suits(newcomer)) {
+    some(i) => @rooms[i].tenant = newcomer
+    none => @waiting.push(newcomer)
+  }
+}
+
+pub fn is_let(room: Room) -> Bool { room.tenant is not none }
+
+// Whoever has waited longest gives up, and is returned.
+pub fn Lodging.give_up(edit self) -> Creature? {
+  claim @rooms == old @rooms
+
+  if @waiting.is_empty() { none } else { @waiting.remove(0) }
+}
