@@ -1,20 +1,8 @@
-import random
 import ./roofs { Shape }
+import ./samples { tangled_tree }
 import ./wind { breeze }
 
 const gable = Roof { shape: :gable }
-
-// Roofs are tried at random until the branches are crowded.
-pub fn tangled_tree(seed: Int) -> Tree {
-  var rng = random.new(seed), tree = Tree()
-  for _ in 0..60 {
-    site = rng.choice(tree.open_sites()) else panic("a tree always has tips")
-    roof = Roof { shape: Shape.all[rng.below(Shape.all.size)], is_flipped: rng.chance(0.5) }
-    _ = tree.grow(site, roof) catch _ { continue }
-  }
-
-  tree
-}
 
 test "a house takes only one roof" {
   var tree = Tree()
