@@ -1,0 +1,27 @@
+// All that's left to chance in a town follows from its number, so two people can play the same one.
+import random
+import ./creatures { Creature, gather_crowd }
+import ./roofs { Shape }
+import ./sunlight { Pool, scatter_pools }
+
+pub const last_town = 99_999
+pub const most_roofs = 60
+
+pub type TownNumber = Int where 1 <= it <= last_town, "Towns are numbered from 1 to 99999."
+
+pub data Deal { deck: List<Shape>, crowd: List<Creature>, pools: List<Pool> }
+
+// There are more cards and creatures than the largest town can use.
+pub fn Deal.new(town: TownNumber) -> Deal {
+  var rng = random.new(town)
+  pools = scatter_pools(edit rng)
+  crowd = gather_crowd(edit rng, 3 * most_roofs + 10)
+
+  // The shapes are shuffled a set at a time, so that none is missing for long.
+  var deck = List<Shape>()
+  while deck.size < most_roofs { deck.append(rng.sample(Shape.all, Shape.all.size)) }
+  Deal { deck, crowd, pools }
+}
+
+expect Deal(7) == Deal(7) and Deal(7) != Deal(8)
+expect Deal(7).deck.chunks(6).all(set => Shape.all.all(shape => set.has(shape)))
