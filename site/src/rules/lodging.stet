@@ -7,6 +7,13 @@ pub fn Room.suits(self, creature: Creature) -> Bool {
   creature.size <= @allowance and @tilt <= creature.tolerance
 }
 
+// Whether this is still the same room, with the same tenant if it had one.
+pub spec fn Room.carries_on(self, before: Room) -> Bool {
+  @allowance == before.allowance
+    and @tilt == before.tilt
+    and (before.tenant is none or @tenant == before.tenant)
+}
+
 // The first in `waiting` has waited longest.
 pub type Lodging { pub readonly rooms: List<Room>, pub readonly waiting: List<Creature> }
   // Nobody lives in a room that's too small or too steep for them.

@@ -19,7 +19,7 @@ pub type Obstacle =
 pub type Tree {
   pub readonly plan: Plan,
   pub readonly still: Pose,
-  bent: List<List<Frame>>,  // These are the houses' frames in each of the gales.
+  bent: Frozen<List<List<Frame>>>,  // These are the houses' frames in each of the gales.
 }
   claim every house in @plan.houses { house.allowance >= smallest_allowance }
 
@@ -27,7 +27,9 @@ pub fn Tree.new() -> Tree {
   Tree { plan: Plan(), still: Pose(), bent: bend_in_gales(Plan()) }
 }
 
-fn bend_in_gales(plan: Plan) -> List<List<Frame>> { gales.map(gale => lay_out(plan, gale)) }
+fn bend_in_gales(plan: Plan) -> Frozen<List<List<Frame>>> {
+  Frozen.of(gales.map(gale => lay_out(plan, gale)))
+}
 
 pub fn Tree.open_sites(self) -> List<Int> {
   List.filled_by(@plan.houses.size, i => Int(i)).filter(site => @plan.is_open(site))

@@ -1,0 +1,118 @@
+// One town, from its first house to its last roof.
+import ./creatures { Creature }
+import ./deal { Deal, most_roofs }
+import ./lodging { Lodging }
+import ./roofs { Roof, Shape, whole_allowance }
+import ./sunlight { Pool }
+import ./tree { Tree }
+
+pub const line_length = 6
+pub const starting_roofs = 16
+pub const roofs_per_pool = 2
+const hand_size = 3
+
+// In free building, every shape is always in the hand, and there are many more roofs.
+pub type Mode = dealt | free
+pub data Move { site: Int, roof: Roof }
+pub type Refusal = out_of_roofs | not_in_hand
+
+pub type Game {
+  pub readonly mode: Mode,
+  pub readonly deal: Frozen<Deal>,
+  pub readonly tree: Tree,
+  pub readonly lodging: Lodging,
+  pub readonly hand: List<Shape>,
+  pub readonly gave_up: Creature? = none,  // This is whoever left the line after the latest roof.
+  arrivals: Int,
+}
+  // Each house is let as one room, with that house's own allowance and tilt.
+  claim @lodging.rooms.size == @tree.plan.houses.size
+  claim every i, house in @tree.plan.houses {
+    @lodging.rooms[i].allowance == house.allowance and @lodging.rooms[i].tilt == house.tilt()
+  }
+
+pub fn Game.new(take deal: Deal, mode: Mode) -> Game {
+  var lodging = Lodging([]), arrivals = 0
+  fill_line(edit lodging, deal.crowd, edit arrivals)
+  lodging.open_room(whole_allowance, 0)
+  fill_line(edit lodging, deal.crowd, edit arrivals)
+  hand: List<Shape> = if mode == :free { Shape.all } else { deal.deck[..hand_size] }
+  Game { mode, deal: Frozen.of(deal), tree: Tree(), lodging, hand, arrivals }
+}
+
+fn fill_line(edit lodging: Lodging, crowd: [Creature], edit arrivals: Int) {
+  claim lodging.rooms.size == old lodging.rooms.size
+  claim every i, room in old lodging.rooms { lodging.rooms[i].carries_on(room) }
+
+  while lodging.waiting.size < line_length and arrivals < crowd.size {
+    lodging.welcome(crowd[arrivals])
+    arrivals += 1
+  }
+}
+
+pub fn Game.roofs_built(self) -> Int { @tree.plan.houses.size / 2 }
+
+pub fn Game.has_reached(self, pool: Pool) -> Bool {
+  @tree.still.frames.any(frame => pool.shines_on(frame))
+}
+
+pub fn Game.pools_reached(self) -> Int { @deal.pools.count(pool => @has_reached(pool)) }
+
+pub fn Game.is_sunny(self, house: Int) -> Bool {
+  @deal.pools.any(pool => pool.shines_on(@tree.still.frames[house]))
+}
+
+pub fn Game.roofs_left(self) -> Int {
+  supply = match @mode {
+    :dealt => starting_roofs + roofs_per_pool * @pools_reached()
+    :free => most_roofs
+  }
+
+  supply - @roofs_built()
+}
+
+// Each roof in the hand, both ways round.
+fn Game.roofs_in_hand(self) -> List<Roof> {
+  @hand.flat_map(shape => [Roof { shape }, Roof { shape, is_flipped: true }])
+}
+
+fn Game.moves_to_try(self) -> List<Move> {
+  if @roofs_left() <= 0 { return [] }
+  @tree.open_sites().flat_map(site => @roofs_in_hand().map(roof => Move { site, roof }))
+}
+
+fn Game.has_room_for(self, move: Move) -> Bool { @tree.obstacle(move.site, move.roof) is none }
+
+pub fn Game.legal_moves(self) -> List<Move> { @moves_to_try().filter(move => @has_room_for(move)) }
+
+pub fn Game.is_over(self) -> Bool { not @moves_to_try().any(move => @has_room_for(move)) }
+
+// Fails with a Refusal, or with the tree's Obstacle.
+pub fn Game.play(edit self, move: Move) {
+  claim if fails { identical(self, old self) }
+
+  // Nobody is ever turned out of a room.
+  claim every i, room in old @lodging.rooms { @lodging.rooms[i].carries_on(room) }
+
+  if @roofs_left() <= 0 { fail Refusal.out_of_roofs }
+  card = @hand.find(move.roof.shape) else fail Refusal.not_in_hand
+  next_card = hand_size + @roofs_built()
+  first_new = @tree.plan.houses.size
+  @tree.grow(move.site, move.roof)
+  if @mode == :dealt { @hand[card] = @deal.deck[next_card] }
+
+  (larger, smaller) = (@tree.plan.houses[first_new], @tree.plan.houses[first_new + 1])
+  @lodging.open_room(larger.allowance, larger.tilt())
+  @lodging.open_room(smaller.allowance, smaller.tilt())
+
+  // Otherwise a line of bears could block the town for good once the large rooms had run out.
+  @gave_up = if @lodging.waiting.size == line_length { @lodging.give_up() } else { none }
+  fill_line(edit @lodging, @deal.crowd, edit @arrivals)
+}
+
+// The game as it would be after this move, or none if that isn't allowed.
+pub fn Game.after(self, move: Move) -> Game? {
+  var next = self
+  next.play(move) catch _ { return none }
+  next
+}
