@@ -1,0 +1,19 @@
+.house { --wall: #ddd5c6; --trim: #9b917f; --glass: var(--dark-glass); }
+.house:not([data-home="empty"]) { --glass: var(--lit-glass); }
+.house[data-home="bear"] { --wall: var(--bear); --trim: #6e4327; }
+.house[data-home="person"] { --wall: var(--person); --trim: #8d5a34; }
+.house[data-home="cat"] { --wall: var(--cat); --trim: #2c6a6c; }
+.house[data-home="beetle"] { --wall: var(--beetle); --trim: #4a7a2e; }
+
+.wall { fill: color-mix(in srgb, var(--wall), var(--night) var(--darkness)); }
+.wall, .window, .pattern, .bars {
+  stroke: color-mix(in srgb, var(--trim), var(--night) var(--darkness));
+  stroke-width: 3;
+}
+.pattern { fill: none; stroke-width: 2; stroke-opacity: 0.45; }
+.window { fill: var(--glass); }
+.sill { fill: color-mix(in srgb, var(--trim), var(--night) var(--darkness)); }
+
+.roof { fill: color-mix(in srgb, var(--roof), var(--night) var(--darkness)); }
+.tiles { fill: #5a140c26; }
+.attic .window { stroke: #7d2e22; stroke-width: 2.2; }

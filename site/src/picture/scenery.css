@@ -1,0 +1,19 @@
+.cloud, .far-hills, .near-hills, .fir, .grass, .bloom {
+  fill: color-mix(in srgb, var(--color), var(--night) calc(var(--darkness) * 1.7));
+  transition: fill 2s;
+}
+.cloud { --color: #fff; fill-opacity: 0.7; }
+.far-hills { --color: #b9d6bd; }
+.near-hills { --color: #9cc58f; }
+.fir { --color: #5f9a6c; }
+.grass { --color: #76ab5c; }
+.bloom { --color: #fff4d6; }
+.shadow { fill: #23401c33; }
+.stalk { fill: none; stroke: #23401c77; stroke-linecap: round; }
+
+.pool { opacity: calc(100% - var(--darkness) * 2); transition: opacity 2s; }
+.disc { fill: #fff3b833; stroke: #fffbe6; stroke-width: 1.2; transition: fill 1s; }
+.rays { fill: none; stroke: #fff6c8; stroke-width: 7; stroke-dasharray: 0.3 2.7; transition: 1s; }
+.reached .disc { fill: #ffd24d80; }
+.reached .rays { stroke: #ffc933; stroke-width: 11; }
+text { fill: #7d5208; font: italic 600 15px var(--font-heading); text-anchor: middle; }
