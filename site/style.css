@@ -45,3 +45,14 @@
 }
 
 .masthead h1 { margin: 0; font-size: 1.6rem; color: inherit; }
+
+.tray {
+  grid-area: tray;
+  display: flex;
+  gap: 0.25rem 1.5rem;
+  align-items: center;
+  padding: 0.85rem 1.25rem 0.7rem;
+  border-top: 4px solid #5d8f49;
+}
+
+h2 { font-family: var(--font-heading); }

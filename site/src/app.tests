@@ -1,10 +1,51 @@
-import test_tabs { css, open_tab }
+import test_tabs { css }
+import ./playing { build, choose, houses_built, open_town, site }
 
 with test_tabs
 
 test "a town starts as one house with a bear in it, under four pools of sunlight" {
-  tab = open_tab("/")
+  tab = open_town()
   expect tab.attribute(css(".house"), "data-home") == "bear"
   expect tab.attribute(css(".house"), "transform") == "matrix(1 0 0 1 0 -50)"
   expect tab.texts(css(".pool")) == List.filled(4, "+2 roofs")
+}
+
+test "a card gives each slope's share and turn, and flipping swaps them" {
+  tab = open_town()
+  choose(tab, "Barn")
+  slopes = css(".roof-card[aria-pressed=true] .slopes > span")
+  expect tab.texts(slopes) == ["67% ↶35°", "33% ↷55°"]
+  tab.click(each("Flip", css(".roof-card[aria-pressed=true]")))
+  expect tab.texts(slopes) == ["33% ↶55°", "67% ↷35°"]
+}
+
+test "pointing at a house tries the roof on, and clicking builds it" {
+  tab = open_town()
+  choose(tab, "Barn")
+  tab.hover(site(0))
+  expect tab.count(css(".house.planned")) == 2 and houses_built(tab) == 1
+  tab.hover("Flip")
+  expect tab.count(css(".house")) == 1
+  tab.click(site(0))
+  expect houses_built(tab) == 3 and tab.count(site(0)) == 0
+  expect tab.name_of(site(1)) == "Roof house 2, 6,710 tiles at 35°"
+  expect tab.name_of(site(2)) == "Roof house 3, 3,290 tiles at 55°"
+}
+
+test "a finger's first tap only tries the roof on" {
+  tab = open_town()
+  tab.tap(site(0))
+  tab.tap("Flip")
+  expect tab.count(css(".house.planned")) == 2
+  tab.tap(site(0))
+  expect houses_built(tab) == 3
+}
+
+test "Enter builds one roof even if it's held, and moves on to the larger new house" {
+  tab = open_town()
+  build(tab, 0, "Barn")
+  tab.focus(site(1))
+  tab.key_down("enter")
+  tab.key_repeat("enter")
+  expect houses_built(tab) == 5 and tab.is_focused(site(3))
 }

@@ -17,3 +17,12 @@
 .roof { fill: color-mix(in srgb, var(--roof), var(--night) var(--darkness)); }
 .tiles { fill: #5a140c26; }
 .attic .window { stroke: #7d2e22; stroke-width: 2.2; }
+
+.house { transition: opacity 0.3s; }
+.planned { opacity: 0.62; }
+.house:not(.planned) .tenant { transform-origin: 0 28px; animation: move-in 0.6s ease-out; }
+
+@keyframes move-in {
+  from { scale: 0.7 0; }
+  60% { scale: 0.96 1.12; }
+}

@@ -15,10 +15,15 @@ table wall_pattern(species: Species?) -> Str {
   none    => "M-43-40h12M28-42h14M-42 41h16M24 41h12"
 }
 
-pub view House(frame: Frame, tenant: Creature?) {
+pub view House(frame: Frame, tenant: Creature?, is_planned: Bool) {
   live species = tenant?.species
 
-  <g class="house" data-home={@species?.name else "empty"} transform={placement(frame)}>
+  <g
+    class="house"
+    class.planned={is_planned}
+    data-home={@species?.name else "empty"}
+    transform={placement(frame)}
+  >
     <rect class="wall" x="-48.5" y="-48.5" width="97" height="97"/>
     <path class="pattern" d={wall_pattern(@species)}/>
     <path class="window" d={arch}/>

@@ -1,0 +1,34 @@
+.hand { display: flex; gap: 0.6rem; align-items: center; justify-content: center; min-width: 0; }
+
+.roof-card {
+  display: grid;
+  grid-template-columns: minmax(0, 1fr);
+  justify-items: center;
+  gap: 0;
+  width: 8.6rem;
+  min-width: 0;
+  padding: 0.45rem 0.4rem 0.35rem;
+  border: 2px solid var(--edge);
+  border-radius: 12px;
+  background: #fffdf7;
+  transition: translate 0.15s, border-color 0.15s, box-shadow 0.15s;
+  animation: deal 0.35s ease-out;
+}
+.roof-card:hover { border-color: #cdb283; }
+.roof-card[aria-pressed="true"] {
+  border-color: var(--primary);
+  translate: 0 -4px;
+  box-shadow: 0 6px 14px #6e432733;
+}
+
+.roof-card svg { width: 100%; height: 3.6rem; }
+rect, polygon { stroke: #8d5a34; stroke-linejoin: round; vector-effect: non-scaling-stroke; }
+rect { fill: #f6e3bb; }
+polygon { fill: var(--roof); }
+b { font-family: var(--font-heading); font-size: 1rem; }
+
+.slopes { display: flex; justify-content: space-around; width: 100%; font-size: 0.72rem; }
+.slopes span { display: grid; line-height: 1.2; text-align: center; }
+.flip { flex-direction: column; gap: 0.15rem; height: auto; padding: 0.6rem 0.75rem; }
+
+@keyframes deal { from { opacity: 0; translate: 0 1rem; } }

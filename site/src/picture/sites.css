@@ -1,0 +1,21 @@
+.site { cursor: pointer; outline: none; -webkit-tap-highlight-color: transparent; }
+.site.blocked { cursor: not-allowed; }
+.reach { fill: transparent; }
+
+.ring { fill: none; stroke-width: 2.5; vector-effect: non-scaling-stroke; }
+.aimed .ring { stroke: #fff; }
+.site:focus-visible .ring { stroke: #17344a; }
+
+.rafters { fill: #ffffffa6; stroke: #b8452f; stroke-width: 2.5; stroke-dasharray: 7 5; }
+.sign { stroke: #b8452f; stroke-width: 5; stroke-linecap: round; }
+.first .rafters { animation: beckon 1s infinite alternate; }
+.blocked .rafters { display: none; }
+.blocked .sign { stroke: #4d637399; stroke-width: 4; }
+.aimed .rafters, .aimed .sign { opacity: 0; }
+
+.clash { pointer-events: none; }
+.clash path { stroke: #c21f2b; stroke-width: 2; vector-effect: non-scaling-stroke; }
+.sketch { fill: #c21f2b1f; stroke-dasharray: 5 4; }
+.struck { fill: #e0343f66; }
+
+@keyframes beckon { to { fill: #ffd96b; } }

@@ -1,0 +1,75 @@
+// The controls in the picture: the houses that can take a roof.
+import ../rules/frames { Frame }
+import ../rules/outlines { Outline }
+import ../rules/roofs { Roof }
+import ../rules/tree { Obstacle }
+import ../session
+import ../words
+import ./units { Spot, placement }
+
+pub view Site(house: Int, frame: Frame) {
+  // A finger can't hover, so its first tap only tries the roof on.
+  var is_first_tap = false
+  live is_blocked = session.town.tree.obstacle(house, session.roof) is not none
+  live size = session.town.lodging.rooms.get(house).map(room => words.room_size(room)) else ""
+
+  fn press(event: PointerEvent) { @is_first_tap = event.touch and session.aim != house }
+
+  fn click(event: PointerEvent) {
+    // The second half of a double click would land on a house that the first had just built.
+    if event.click_count > 1 and not event.touch { return }
+    if @is_first_tap { session.aim_at(house) } else { session.build(house) }
+  }
+
+  fn press_key(event: KeyEvent) {
+    next = session.town.lodging.rooms.size
+    if not event.repeat and session.build(house) { Window.focus("site-{next}") }
+  }
+
+  <g
+    id="site-{house}"
+    class="site"
+    class.blocked={@is_blocked}
+    class.aimed={session.aim == house}
+    class.first={house == 0}
+    role="button"
+    tabindex="0"
+    aria-label="Roof house {house + 1}, {@size}{if @is_blocked { ", blocked" } else { "" }}"
+    transform={placement(frame)}
+    on.pointerenter={if not event.touch { session.aim_at(house) }}
+    on.pointerleave={if not event.touch and session.aim == house { session.aim_at(none) }}
+    on.focus={session.aim_at(house)}
+    on.pointerdown={press(event)}
+    on.click={click(event)}
+    on.keydown.enter={press_key(event)}
+    on.keydown.space.prevent={press_key(event)}
+  >
+    <path class="reach" d="M-50 50v-130a50 50 0 0 1 100 0v130z"/>
+    <rect class="ring" x="-50" y="-50" width="100" height="100"/>
+    <path class="rafters" d="M-44-54l44-42 44 42z"/>
+    <path
+      class="sign"
+      d={if @is_blocked { "M-6-76l12 12m0-12l-12 12" } else { "M-9-70h18M0-79v18" }}
+    />
+  </g>
+}
+
+// A dashed sketch of the houses that can't be built, and of the one that's in their way.
+pub view Clash(frames: [Frame], site: Int, roof: Roof, obstacle: Obstacle) {
+  <g class="clash">
+    if obstacle is :collision(house) | :collision_in_wind(house) {
+      <path class="struck" d={path_round(frames[house].outline)}/>
+    }
+    <path class="sketch" d={sketch(frames[site], roof)}/>
+  </g>
+}
+
+fn sketch(frame: Frame, roof: Roof) -> Text {
+  var roofed = copy frame
+  (left, right) = roofed.raise_roof(F64(roof.left_angle()))
+  path_round(left.outline) + path_round(right.outline)
+}
+
+fn path_round(outline: Outline) -> Text {
+  "M{outline.corners.map(corner => Spot(corner).pair()).join(" ")}z"
+}
