@@ -35,17 +35,6 @@
   background: linear-gradient(#8ec8e6, #c9e6ea 55%, #fbefd2);
 }
 
-.masthead {
-  grid-area: stage;
-  align-self: start;
-  z-index: 1;
-  padding: 0.9rem 1.25rem;
-  color: #1f3a4d;
-  pointer-events: none;
-}
-
-.masthead h1 { margin: 0; font-size: 1.6rem; color: inherit; }
-
 .tray {
   grid-area: tray;
   display: flex;

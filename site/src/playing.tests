@@ -17,3 +17,37 @@ pub fn build(tab: BrowserTab, house: Int, shape: Str, is_flipped: Bool = false) 
 }
 
 pub fn houses_built(tab: BrowserTab) -> Int { tab.count(css(".house:not(.planned)")) }
+
+// A whole game of town 7, which reaches every pool and has two footbridges.
+const sample = [
+  (0, "Barn", false),
+  (1, "Gable", false),
+  (4, "Saltbox", true),
+  (2, "Cottage", true),
+  (8, "Barn", false),
+  (9, "Lean-to", true),
+  (5, "Saltbox", false),
+  (6, "Gable", false),
+  (3, "Catslide", true),
+  (17, "Cottage", true),
+  (7, "Lean-to", false),
+  (21, "Catslide", false),
+  (23, "Barn", false),
+  (11, "Lean-to", true),
+  (13, "Saltbox", false),
+  (19, "Catslide", false),
+  (29, "Gable", false),
+  (20, "Barn", true),
+  (25, "Catslide", false),
+  (31, "Saltbox", true),
+  (16, "Gable", false),
+  (35, "Lean-to", false),
+  (10, "Cottage", false),
+  (15, "Gable", false),
+]
+
+pub fn play_sample(tab: BrowserTab, roofs: Int) {
+  for (house, shape, is_flipped) in sample[..roofs] {
+    build(tab, house, shape, is_flipped: is_flipped)
+  }
+}

@@ -1,15 +1,19 @@
 // The whole picture of the town. While a roof is being tried on, this shows how it would turn out.
+import ../rules/bridges { find_bridges }
 import ../session
+import ./footbridge { Footbridge }
 import ./houses { House }
+import ./motion
 import ./scenery { Backdrop, Gradients, SunPool }
 import ./sites { Clash, Site }
 
-live frames = session.shown.tree.still.frames
+live frames = motion.pose.frames
+live bridges = find_bridges(session.shown.tree)
 
 pub view Scene() {
   <svg
     class="scene"
-    viewBox="-420 -480 840 506"
+    viewBox={motion.view.view_box()}
     preserveAspectRatio="xMidYMax meet"
     role="group"
     aria-label="The town"
@@ -23,13 +27,20 @@ pub view Scene() {
         has_prize={session.shown.mode == :dealt}
       />
     }
-    for i, room in session.shown.lodging.rooms key i {
-      <House
-        frame={@frames[i]}
-        tenant={room.tenant}
-        is_planned={i >= session.town.lodging.rooms.size}
-      />
-    }
+    <g>
+      for bridge in @bridges key (bridge.from.house, bridge.to.house) {
+        <Footbridge bridge={bridge} frames={@frames}/>
+      }
+    </g>
+    <g>
+      for i, room in session.shown.lodging.rooms key i {
+        <House
+          frame={@frames[i]}
+          tenant={room.tenant}
+          is_planned={i >= session.town.lodging.rooms.size}
+        />
+      }
+    </g>
     if not session.is_over {
       for house in session.town.tree.open_sites() { <Site house={house} frame={@frames[house]}/> }
     }

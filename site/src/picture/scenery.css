@@ -13,7 +13,8 @@
 
 .pool { opacity: calc(100% - var(--darkness) * 2); transition: opacity 2s; }
 .disc { fill: #fff3b833; stroke: #fffbe6; stroke-width: 1.2; transition: fill 1s; }
-.rays { fill: none; stroke: #fff6c8; stroke-width: 7; stroke-dasharray: 0.3 2.7; transition: 1s; }
-.reached .disc { fill: #ffd24d80; }
-.reached .rays { stroke: #ffc933; stroke-width: 11; }
+.beam { fill: #fff8d6; fill-opacity: 0.3; }
+.motes { fill: none; stroke: #fffbe6; stroke-width: 2.5; stroke-linecap: round; stroke-dasharray: 0 1; }
+.reached .disc { fill: #ffd95e66; }
+.reached .motes { stroke: #f7b91e; }
 text { fill: #7d5208; font: italic 600 15px var(--font-heading); text-anchor: middle; }

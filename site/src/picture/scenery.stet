@@ -3,6 +3,8 @@ import ../rules/game { roofs_per_pool }
 import ../rules/sunlight { Pool, pool_radius }
 import ./units { Spot, grid_per_unit }
 
+const sun = Spot { x: 60.0, y: -1500.0 }
+
 const clouds = [
   (-430, -400, 1.1), (330, -455, 0.8), (520, -270, 1.2), (-620, -190, 0.9), (-90, -640, 1.0),
 ]
@@ -45,9 +47,10 @@ pub view SunPool(pool: Pool, is_reached: Bool, has_prize: Bool) {
   live radius = pool_radius / grid_per_unit
 
   <g class="pool" class.reached={is_reached} transform="translate({Spot(pool.center).pair()})">
+    <path class="beam" d="M{-@radius} 0L{(sun - Spot(pool.center)).pair()} {@radius} 0"/>
     <circle r={@radius * 1.45} fill="url(#sunlight)"/>
     <circle class="disc" r={@radius}/>
-    <circle class="rays" r={@radius + 8.0} pathLength="72"/>
+    <circle class="motes" r={@radius + 5.0} pathLength="36"/>
     if has_prize and not is_reached { <text y="5">"+{roofs_per_pool} roofs"</text> }
   </g>
 }
@@ -55,8 +58,8 @@ pub view SunPool(pool: Pool, is_reached: Bool, has_prize: Bool) {
 pub view Gradients() {
   <defs>
     <radialGradient id="sunlight">
-      <stop offset="0.35" stop-color="#ffe27a" stop-opacity="0.9"/>
-      <stop offset="0.7" stop-color="#fff0ad" stop-opacity="0.5"/>
+      <stop offset="0.35" stop-color="#fff0a6" stop-opacity="0.95"/>
+      <stop offset="0.7" stop-color="#fff0ad" stop-opacity="0.65"/>
       <stop offset="1" stop-color="#fff6cf" stop-opacity="0"/>
     </radialGradient>
   </defs>

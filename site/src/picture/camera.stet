@@ -1,0 +1,33 @@
+// The part of the world that's in view, which widens as the tree grows.
+import ../rules/game { Game }
+import ../rules/sunlight { pool_radius }
+import ./units { Spot, grid_per_unit }
+
+const ground_depth = 26.0
+
+pub data Camera { left: F64 = 0.0, top: F64 = 0.0, right: F64 = 0.0 }
+pub Camera is vector
+
+// This shows each pool and each house, with room for the next roof wherever that may go.
+pub fn Camera.framing(town: Game) -> Camera {
+  var camera = Camera {}
+  for pool in town.deal.pools { camera.take_in(Spot(pool.center), pool_radius * 1.3) }
+  for house, frame in town.tree.still.frames {
+    camera.take_in(Spot(frame.middle()), frame.width())
+    if town.tree.plan.is_open(house) {
+      camera.take_in(Spot(frame.left_eave().halfway_to(frame.right_eave())), frame.width() * 1.4)
+    }
+  }
+
+  // The title is over the top of the picture, and the tips need room to sway.
+  camera + Camera { left: -12.0, top: -45.0, right: 12.0 }
+}
+
+fn Camera.take_in(edit self, center: Spot, grid_radius: F64) {
+  radius = grid_radius / grid_per_unit
+  @left = min(@left, center.x - radius)
+  @top = min(@top, center.y - radius)
+  @right = max(@right, center.x + radius)
+}
+
+pub fn Camera.view_box(self) -> Text { "{@left} {@top} {@right - @left} {ground_depth - @top}" }

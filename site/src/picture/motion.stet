@@ -1,0 +1,43 @@
+// What moves from frame to frame: the wind and the camera.
+import ../rules/wind { Wind, breeze }
+import ../session
+import ./camera { Camera }
+
+const glide_milliseconds = 900.0
+
+pub var is_windy = not Window.matches_media("(prefers-reduced-motion: reduce)")
+var seconds = 0.0
+
+pub live pose = session.shown.tree.sway(if @is_windy { breeze(@seconds) } else { Wind {} })
+
+live framing = Camera.framing(session.town)
+pub var view = Camera.framing(session.town)
+
+pub fn toggle_wind() { @is_windy = not @is_windy }
+
+task blow {
+  run while @is_windy
+
+  var last_frame = await Window.next_frame()
+  loop {
+    now = await Window.next_frame()
+
+    // A hidden tab gets no frames, so a long gap counts as a short one.
+    @seconds += min(now - last_frame, 250.0) / 1000.0
+    last_frame = now
+  }
+}
+
+task glide {
+  restart on @framing
+
+  from = @view
+  start = await Window.next_frame()
+  while @is_windy {
+    progress = (await Window.next_frame() - start) / glide_milliseconds
+    if progress >= 1.0 { break }
+    @view = from + (@framing - from) * (progress * progress * (3.0 - 2.0 * progress))
+  }
+
+  @view = @framing
+}

@@ -1,0 +1,121 @@
+// These read the drawing back from its attributes, and judge it without the rules' own geometry.
+import test_tabs { BrowserTab, css, open_blank_tab, wait }
+import ../playing { build, choose, houses_built, open_town, play_sample, site }
+
+with test_tabs
+
+// This is a house's transform, which places a square that's 100 wide.
+data Square { cos: F64, sin: F64, x: F64, y: F64 }
+
+fn numbers_in(tab: BrowserTab, selector: Str, name: Str) -> List<F64> {
+  var text = tab.attribute(css(selector), name) else panic("{selector} has no {name}")
+  for mark in ["matrix(", ")", "M", "Q"] { text = text.replace(mark, " ") }
+  text.split(' ').list().filter_map(word => word.to_float())
+}
+
+fn squares(tab: BrowserTab) -> List<Square> {
+  List.filled_by(tab.count(css(".house")), i => {
+    matrix = numbers_in(tab, ".house:nth-child({i + 1})", "transform")
+    Square { cos: matrix[0], sin: matrix[1], x: matrix[4], y: matrix[5] }
+  })
+}
+
+fn Square.tiles(self) -> F64 { (@cos * @cos + @sin * @sin) * 10_000.0 }
+
+fn Square.extent(self, x: F64, y: F64) -> F64 {
+  50.0 * ((@cos * x + @sin * y).abs() + (@cos * y - @sin * x).abs())
+}
+
+// A house's middle is rounded to a thousandth, so two that touch can seem to cross by about that.
+fn Square.has_wall_between(self, other: Square) -> Bool {
+  (x, y) = (@cos / @cos.hypot(@sin), @sin / @cos.hypot(@sin))
+  [(x, y), (-y, x)].any(((u, v)) => {
+    ((other.x - @x) * u + (other.y - @y) * v).abs() + 0.002 >= @extent(u, v) + other.extent(u, v)
+  })
+}
+
+test "in still air, each house is drawn at its size and tilt, and the roof meets them both" {
+  tab = open_town()
+  tab.click("Wind")
+  build(tab, 0, "Saltbox", is_flipped: true)
+  drawn = squares(tab)
+  expect drawn.map(square => square.tiles().round()) == [10_000.0, 7500.0, 2500.0]
+  expect drawn.map(square => square.sin.atan2(square.cos).to_degrees().round())
+    == [0.0, 30.0, -60.0]
+  expect numbers_in(tab, ".roof", "points").map(n => n.round())
+    == [-50.0, -50.0, -25.0, -93.0, 50.0, -50.0]
+}
+
+test "a whole town sways, and no two houses are ever drawn overlapping" {
+  tab = open_town()
+  play_sample(tab, 24)
+  tab.set_frame_rate(4)
+  var tip_positions = List<F64>()
+  for _ in 0..20 {
+    wait(250ms)
+    drawn = squares(tab)
+    tip_positions.push(drawn[40].x)
+    expect (drawn[1].tiles() + drawn[2].tiles() - 10_000.0).abs() < 0.2
+    for i, a in drawn {
+      expect drawn[..i].all(b => a.has_wall_between(b) or b.has_wall_between(a))
+    }
+  }
+
+  expect tip_positions.any(x => (x - tip_positions[0]).abs() > 2.0)
+}
+
+test "the air is still for someone who has asked for less motion" {
+  tab = open_blank_tab()
+  tab.set_reduced_motion(true)
+  tab.visit("/")
+  tab.click(site(0))
+  before = squares(tab)
+  wait(1s)
+  expect squares(tab) == before
+  tab.click("Wind")
+  wait(1s)
+  expect squares(tab) != before
+}
+
+test "each end of a footbridge stays at the middle of a side wall" {
+  tab = open_town()
+  play_sample(tab, 24)
+  wait(1s)
+  expect tab.count(css(".footbridge")) == 2
+  deck = numbers_in(tab, ".footbridge:first-child .deck", "d")
+  for (x, y) in [(deck[0], deck[1]), (deck[4], deck[5])] {
+    expect squares(tab).any(square => [-50.0, 50.0].any(wall => {
+      (square.x + wall * square.cos - x).hypot(square.y + wall * square.sin - y) < 0.01
+    }))
+  }
+}
+
+test "the camera takes in the whole town" {
+  tab = open_town()
+  play_sample(tab, 24)
+  wait(2s)
+  [left, top, width, _] = numbers_in(tab, ".scene", "viewBox") else panic("it has four numbers")
+  for square in squares(tab) {
+    half = square.extent(1.0, 0.0)
+    expect left + half < square.x < left + width - half and top + half < square.y
+  }
+}
+
+test "a roof can be built while zoomed in, and dragging the picture builds nothing" {
+  tab = open_town()
+  tab.click("Wind")
+  build(tab, 0, "Barn")
+  choose(tab, "Gable")
+  tab.click("Zoom in")
+  wait(1s)
+  box = tab.bounding_box(site(1))
+  (x, y) = (box.x + box.width / 2.0, box.y + box.height / 2.0)
+  tab.point_at(css(".stage"), x, y)
+  tab.pointer_down()
+  tab.point_at(css(".stage"), x + 40.0, y)
+  tab.pointer_up()
+  expect houses_built(tab) == 3 and tab.bounding_box(site(1)).x > box.x + 30.0
+  wait(1s)
+  tab.click(site(1))
+  expect houses_built(tab) == 5
+}
