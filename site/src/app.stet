@@ -3,14 +3,19 @@ import extra/zoomable { Zoomable }
 import ./panels/advice { Advice }
 import ./panels/hand { Hand }
 import ./panels/masthead { Masthead }
+import ./panels/new_town { NewTown }
 import ./picture/scene { Scene }
+import ./session
 
 view Page() {
-  <main class="game light">
+  var is_planting = false
+
+  <main class="game light" on.keydown.escape={session.aim_at(none)}>
     <div class="stage">
       <Zoomable label="Town view" fills wheel_zooms most={6.0}><Scene/></Zoomable>
     </div>
-    <Masthead/>
+    <Masthead on.new_town={@is_planting = true}/>
     <div class="tray"><Hand/><Advice/></div>
+    if @is_planting { <NewTown on.close={@is_planting = false}/> }
   </main>
 }

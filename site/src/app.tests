@@ -1,5 +1,5 @@
 import test_tabs { css }
-import ./playing { build, choose, houses_built, open_town, site }
+import ./playing { add_roof, choose, houses_built, open_town, site }
 
 with test_tabs
 
@@ -43,7 +43,7 @@ test "a finger's first tap only tries the roof on" {
 
 test "Enter builds one roof even if it's held, and moves on to the larger new house" {
   tab = open_town()
-  build(tab, 0, "Barn")
+  add_roof(tab, 0, "Barn")
   tab.focus(site(1))
   tab.key_down("enter")
   tab.key_repeat("enter")

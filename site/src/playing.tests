@@ -1,7 +1,52 @@
 // Steps that the page's tests share.
-import test_tabs { BrowserTab, css, open_tab }
+import json
+import test_tabs { BrowserTab, css, open_blank_tab }
+import ./rules/diary { Diary }
+import ./rules/game { Move }
+import ./rules/roofs { Roof, Shape }
 
-pub fn open_town() -> BrowserTab { open_tab("/") }
+pub const save_key = "square-houses.town"
+
+// A whole game of town 7, which reaches every pool and has two footbridges.
+const sample: List<(Int, Shape, Bool)> = [
+  (0, :barn, false),
+  (1, :gable, false),
+  (4, :saltbox, true),
+  (2, :cottage, true),
+  (8, :barn, false),
+  (9, :lean_to, true),
+  (5, :saltbox, false),
+  (6, :gable, false),
+  (3, :catslide, true),
+  (17, :cottage, true),
+  (7, :lean_to, false),
+  (21, :catslide, false),
+  (23, :barn, false),
+  (11, :lean_to, true),
+  (13, :saltbox, false),
+  (19, :catslide, false),
+  (29, :gable, false),
+  (20, :barn, true),
+  (25, :catslide, false),
+  (31, :saltbox, true),
+  (16, :gable, false),
+  (35, :lean_to, false),
+  (10, :cottage, false),
+  (15, :gable, false),
+]
+
+// Opens town 7, with this many of the sample's roofs already built.
+pub fn open_town(roofs: Int = 0) -> BrowserTab {
+  moves = sample[..roofs].map(((house, shape, is_flipped)) => Move {
+    site: house,
+    roof: Roof { shape, is_flipped },
+  })
+
+  tab = open_blank_tab()
+  tab.store(:local, save_key, json.encode(Diary { town: 7, moves }))
+  tab.visit("/")
+  tab
+}
 
 pub fn site(house: Int) -> Text { css("#site-{house}") }
 
@@ -11,43 +56,11 @@ pub fn choose(tab: BrowserTab, shape: Str, is_flipped: Bool = false) {
   if (tab.attribute("Flip", "aria-pressed") == "true") != is_flipped { tab.click("Flip") }
 }
 
-pub fn build(tab: BrowserTab, house: Int, shape: Str, is_flipped: Bool = false) {
+// This uses the keyboard, since a click in the picture would move the test to a real browser.
+pub fn add_roof(tab: BrowserTab, house: Int, shape: Str, is_flipped: Bool = false) {
   choose(tab, shape, is_flipped: is_flipped)
-  tab.click(site(house))
+  tab.press_in(site(house), "enter")
+  tab.press("escape")
 }
 
 pub fn houses_built(tab: BrowserTab) -> Int { tab.count(css(".house:not(.planned)")) }
-
-// A whole game of town 7, which reaches every pool and has two footbridges.
-const sample = [
-  (0, "Barn", false),
-  (1, "Gable", false),
-  (4, "Saltbox", true),
-  (2, "Cottage", true),
-  (8, "Barn", false),
-  (9, "Lean-to", true),
-  (5, "Saltbox", false),
-  (6, "Gable", false),
-  (3, "Catslide", true),
-  (17, "Cottage", true),
-  (7, "Lean-to", false),
-  (21, "Catslide", false),
-  (23, "Barn", false),
-  (11, "Lean-to", true),
-  (13, "Saltbox", false),
-  (19, "Catslide", false),
-  (29, "Gable", false),
-  (20, "Barn", true),
-  (25, "Catslide", false),
-  (31, "Saltbox", true),
-  (16, "Gable", false),
-  (35, "Lean-to", false),
-  (10, "Cottage", false),
-  (15, "Gable", false),
-]
-
-pub fn play_sample(tab: BrowserTab, roofs: Int) {
-  for (house, shape, is_flipped) in sample[..roofs] {
-    build(tab, house, shape, is_flipped: is_flipped)
-  }
-}

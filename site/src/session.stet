@@ -1,9 +1,19 @@
 // The town that's being played, and the move that the player is weighing.
-import ./rules/deal { Deal }
-import ./rules/game { Game, Move }
+import locale
+import storage
+import time
+import ./rules/deal { TownNumber }
+import ./rules/diary { Diary, town_of_the_day }
+import ./rules/game { Mode, Move }
 import ./rules/roofs { Roof }
 
-pub var town = Game(Deal(7), :dealt)
+var first_town = todays_town()
+
+live saved =
+  storage.slot("square-houses.town", Diary { town: @first_town }, on.outside_change: load())
+
+pub var town = @saved.value.replay()
+pub var number = @saved.value.town
 
 // The chosen card's place in the hand.
 pub var card = 0
@@ -19,6 +29,11 @@ pub live is_over = @town.is_over()
 pub live obstacle = if @aim is some(site) { @town.tree.obstacle(site, @roof) } else { none }
 pub live preview = if @aim is some(site) { @town.after(Move { site, roof: @roof }) } else { none }
 pub live shown = @preview else @town
+
+pub fn todays_town() -> TownNumber {
+  now = Clock.now()
+  town_of_the_day(locale.local_date(now) else time.date(now))
+}
 
 // Choosing the chosen card again turns it round.
 pub fn choose_card(place: Int) {
@@ -36,5 +51,36 @@ pub fn build(site: Int) -> ignorable Bool {
   }
 
   @aim = none
+  @saved.set(diary())
   true
+}
+
+pub fn undo() {
+  var earlier = diary()
+  last = earlier.moves.pop() else return
+  @saved.set(earlier)
+  open(earlier)
+
+  // The roof goes back to the hand just as it was held.
+  @card = @town.hand.find(last.roof.shape) else panic("a roof was played that wasn't in the hand")
+  @is_flipped = last.roof.is_flipped
+}
+
+pub fn start(town: TownNumber, mode: Mode) {
+  fresh = Diary { town, mode }
+  @saved.set(fresh)
+  open(fresh)
+}
+
+fn diary() -> Diary {
+  Diary { town: @number, mode: @town.mode, moves: @town.moves }
+}
+
+fn load() { open(@saved.value) }
+
+fn open(entry: Diary) {
+  @town = entry.replay()
+  @number = entry.town
+  @card = 0
+  @aim = none
 }

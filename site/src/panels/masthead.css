@@ -17,3 +17,4 @@ h1 { margin: 0; font-size: 1.6rem; color: inherit; }
 button { background: #fffdf7e0; }
 button:hover { background: #fff; }
 button[aria-pressed="false"] { background: #fffdf770; color: #17344a99; }
+hgroup p { margin: 0; color: inherit; font: italic 1rem var(--font-heading); }

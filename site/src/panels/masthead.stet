@@ -1,11 +1,16 @@
 // The title, and the buttons over the picture.
 import icons { Icon }
 import ../picture/motion
+import ../session
 
-pub view Masthead() {
+pub view Masthead(on.new_town) {
   <header class="masthead">
-    <h1>"The Tree of Square Houses"</h1>
+    <hgroup><h1>"The Tree of Square Houses"</h1><p>"Town {session.number}"</p></hgroup>
     <div class="tools">
+      <button disabled={session.town.moves.is_empty()} on.click={session.undo()}>
+        <Icon name={icons.undo_2}/><span>"Undo"</span>
+      </button>
+      <button on.click={on.new_town()}><Icon name={icons.sprout}/><span>"New town"</span></button>
       <button
         class="icon"
         aria-label="Wind"

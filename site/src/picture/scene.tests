@@ -1,6 +1,6 @@
 // These read the drawing back from its attributes, and judge it without the rules' own geometry.
 import test_tabs { BrowserTab, css, open_blank_tab, wait }
-import ../playing { build, choose, houses_built, open_town, play_sample, site }
+import ../playing { add_roof, choose, houses_built, open_town, site }
 
 with test_tabs
 
@@ -37,7 +37,7 @@ fn Square.has_wall_between(self, other: Square) -> Bool {
 test "in still air, each house is drawn at its size and tilt, and the roof meets them both" {
   tab = open_town()
   tab.click("Wind")
-  build(tab, 0, "Saltbox", is_flipped: true)
+  add_roof(tab, 0, "Saltbox", is_flipped: true)
   drawn = squares(tab)
   expect drawn.map(square => square.tiles().round()) == [10_000.0, 7500.0, 2500.0]
   expect drawn.map(square => square.sin.atan2(square.cos).to_degrees().round())
@@ -47,8 +47,7 @@ test "in still air, each house is drawn at its size and tilt, and the roof meets
 }
 
 test "a whole town sways, and no two houses are ever drawn overlapping" {
-  tab = open_town()
-  play_sample(tab, 24)
+  tab = open_town(roofs: 24)
   tab.set_frame_rate(4)
   var tip_positions = List<F64>()
   for _ in 0..20 {
@@ -78,8 +77,7 @@ test "the air is still for someone who has asked for less motion" {
 }
 
 test "each end of a footbridge stays at the middle of a side wall" {
-  tab = open_town()
-  play_sample(tab, 24)
+  tab = open_town(roofs: 24)
   wait(1s)
   expect tab.count(css(".footbridge")) == 2
   deck = numbers_in(tab, ".footbridge:first-child .deck", "d")
@@ -91,8 +89,7 @@ test "each end of a footbridge stays at the middle of a side wall" {
 }
 
 test "the camera takes in the whole town" {
-  tab = open_town()
-  play_sample(tab, 24)
+  tab = open_town(roofs: 24)
   wait(2s)
   [left, top, width, _] = numbers_in(tab, ".scene", "viewBox") else panic("it has four numbers")
   for square in squares(tab) {
@@ -104,7 +101,7 @@ test "the camera takes in the whole town" {
 test "a roof can be built while zoomed in, and dragging the picture builds nothing" {
   tab = open_town()
   tab.click("Wind")
-  build(tab, 0, "Barn")
+  add_roof(tab, 0, "Barn")
   choose(tab, "Gable")
   tab.click("Zoom in")
   wait(1s)

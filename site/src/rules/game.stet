@@ -1,4 +1,5 @@
 // One town, from its first house to its last roof.
+import json { Json }
 import ./creatures { Creature }
 import ./deal { Deal, most_roofs }
 import ./lodging { Lodging }
@@ -14,6 +15,9 @@ const hand_size = 3
 // In free building, every shape is always in the hand, and there are many more roofs.
 pub type Mode = dealt | free
 pub data Move { site: Int, roof: Roof }
+pub Mode is Json
+pub Move is Json
+
 pub type Refusal = out_of_roofs | not_in_hand
 
 pub type Game {
@@ -22,6 +26,7 @@ pub type Game {
   pub readonly tree: Tree,
   pub readonly lodging: Lodging,
   pub readonly hand: List<Shape>,
+  pub readonly moves: List<Move> = [],
   pub readonly gave_up: Creature? = none,  // This is whoever left the line after the latest roof.
   arrivals: Int,
 }
@@ -50,8 +55,6 @@ fn fill_line(edit lodging: Lodging, crowd: [Creature], edit arrivals: Int) {
   }
 }
 
-pub fn Game.roofs_built(self) -> Int { @tree.plan.houses.size / 2 }
-
 pub fn Game.has_reached(self, pool: Pool) -> Bool {
   @tree.still.frames.any(frame => pool.shines_on(frame))
 }
@@ -68,7 +71,7 @@ pub fn Game.roofs_left(self) -> Int {
     :free => most_roofs
   }
 
-  supply - @roofs_built()
+  supply - @moves.size
 }
 
 // Each roof in the hand, both ways round.
@@ -96,9 +99,10 @@ pub fn Game.play(edit self, move: Move) {
 
   if @roofs_left() <= 0 { fail Refusal.out_of_roofs }
   card = @hand.find(move.roof.shape) else fail Refusal.not_in_hand
-  next_card = hand_size + @roofs_built()
+  next_card = hand_size + @moves.size
   first_new = @tree.plan.houses.size
   @tree.grow(move.site, move.roof)
+  @moves.push(move)
   if @mode == :dealt { @hand[card] = @deal.deck[next_card] }
 
   (larger, smaller) = (@tree.plan.houses[first_new], @tree.plan.houses[first_new + 1])

@@ -1,4 +1,5 @@
 // The roofs that can be dealt. Each is a right-angled triangle, which lies on its longest side.
+import json { Json }
 
 // `pitch` is the angle of the longer slope, in degrees. The square on that slope has cos² of the
 // area below it, and `share` gives that in ten-thousandths.
@@ -11,6 +12,8 @@ pub table Shape | label: Str | pitch: Int | share: Int {
   lean_to       | "Lean-to"  | 20         | 8830
 }
 
+pub Shape is Json
+
 // The floor allowance of the first house, which all the others are cut from.
 pub const whole_allowance = 10_000
 
@@ -18,6 +21,7 @@ pub type Tiles = Int where 0 <= it <= whole_allowance
 
 // The longer slope is on the left, unless the roof is flipped.
 pub data Roof { shape: Shape, is_flipped: Bool = false }
+pub Roof is Json
 
 // Shares an allowance between the two houses on this roof, and gives the larger part first.
 pub fn Roof.split(self, allowance: Tiles) -> (Tiles, Tiles) {

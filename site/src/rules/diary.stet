@@ -1,0 +1,28 @@
+// What's saved of a town. Loading plays its moves again, so even a save that's been edited by hand
+// can't hold a town that breaks the rules.
+import json { Json }
+import time
+import ./deal { Deal, TownNumber, last_town }
+import ./game { Game, Mode, Move }
+
+pub data Diary { town: TownNumber, mode: Mode = :dealt, moves: List<Move> = [] }
+pub Diary is Json
+
+// This stops at the first move that isn't allowed.
+pub fn Diary.replay(self) -> Game {
+  var game = Game(Deal(@town), @mode)
+  for move in @moves {
+    game.play(move) catch _ { break }
+  }
+
+  game
+}
+
+// Town 1 is for New Year's Day of 2027, and each day has the next.
+pub fn town_of_the_day(day: time.Date) -> TownNumber {
+  first_day = time.Date { year: 2027, month: 1, day: 1 }
+  (Int(day.day_number()) - first_day.day_number()).floor_mod(last_town) + 1
+}
+
+expect town_of_the_day(time.Date { year: 2027, month: 2, day: 1 }) == 32
+expect town_of_the_day(time.Date { year: 2026, month: 12, day: 31 }) == last_town

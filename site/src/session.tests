@@ -1,0 +1,84 @@
+import test_tabs { css, open_tab }
+import ./playing { add_roof, houses_built, open_town, save_key, site }
+
+with test_tabs
+
+test "a town is still there after a reload" {
+  tab = open_town()
+  add_roof(tab, 0, "Barn", is_flipped: true)
+  tab.reload()
+  expect tab.name_of(site(1)) == "Roof house 2, 6,710 tiles at 35°"
+  expect tab.texts(css(".roof-card b")) == ["Saltbox", "Lean-to", "Gable"]
+}
+
+test "Undo puts the last roof back in the hand, as it was held" {
+  tab = open_town(roofs: 3)
+  tab.click("Undo")
+  expect houses_built(tab) == 5
+  expect tab.texts(css(".roof-card[aria-pressed=true]")) == ["Saltbox 25% ↶60° 75% ↷30°"]
+  tab.focus(site(4))
+  tab.click("Undo")
+  tab.click("Undo")
+  tab.reload()
+  expect tab.count(css(".house")) == 1 and tab.is_disabled("Undo")
+}
+
+test "a second tab follows the first, even while it's aiming at a house that goes" {
+  first = open_town(roofs: 2)
+  second = open_tab("/")
+  second.focus(site(4))
+  first.click("Undo")
+  expect second.count(css(".house")) == 3
+  add_roof(second, 2, "Gable")
+  expect houses_built(first) == 5 and first.count(site(2)) == 0
+}
+
+test "a save with a move that's not allowed is kept up to that move" {
+  tab = open_town()
+  barn = `{"site":0,"roof":{"shape":"barn"}}`
+  tab.store(:local, save_key, `{"town":7,"moves":[` + "{barn},{barn}" + "]}")
+  tab.reload()
+  add_roof(tab, 1, "Gable")
+  tab.reload()
+  expect houses_built(tab) == 5
+}
+
+test "a save that can't be read gives a fresh town" {
+  tab = open_town()
+  tab.store(:local, save_key, each("nonsense", `{"town":0}`))
+  tab.reload()
+  expect houses_built(tab) == 1
+}
+
+test "the game goes on when the storage is full" {
+  tab = open_town()
+  tab.set_storage_full(true)
+  add_roof(tab, 0, "Barn")
+  add_roof(tab, 1, "Gable")
+  tab.click("Undo")
+  expect houses_built(tab) == 3
+}
+
+test "a new town needs a proper number, and canceling keeps the old one" {
+  tab = open_town(roofs: 2)
+  tab.click("New town")
+  tab.type(css("dialog [inputmode]"), each("", "0", "100000", "oak"))
+  tab.click("Plant it")
+  tab.click("Cancel")
+  expect houses_built(tab) == 5 and tab.is_visible("Town 7")
+}
+
+test "free building has every shape, and a dealt town can follow it" {
+  tab = open_town(roofs: 2)
+  tab.click("New town")
+  tab.click("Freely, with 60 roofs of any shape")
+  tab.type(css("dialog [inputmode]"), "41")
+  tab.click("Plant it")
+  add_roof(tab, 0, "Lean-to")
+  expect tab.count(css(".roof-card")) == 6 and tab.is_visible("Town 41")
+  tab.click("New town")
+  tab.click("With three dealt roofs, for a score")
+  tab.click("This one again")
+  tab.click("Plant it")
+  expect tab.count(css(".roof-card")) == 3 and houses_built(tab) == 1 and tab.is_visible("Town 41")
+}
