@@ -1,9 +1,11 @@
 // The Tree of Square Houses: a game of growing a town in the shape of a Pythagoras tree.
 import extra/zoomable { Zoomable }
+import widgets/tooltips
 import ./panels/advice { Advice }
 import ./panels/hand { Hand }
 import ./panels/masthead { Masthead }
 import ./panels/new_town { NewTown }
+import ./panels/register { Register }
 import ./picture/scene { Scene }
 import ./session
 
@@ -16,6 +18,8 @@ view Page() {
     </div>
     <Masthead on.new_town={@is_planting = true}/>
     <div class="tray"><Hand/><Advice/></div>
+    <Register/>
+    <tooltips.Tooltips/>
     if @is_planting { <NewTown on.close={@is_planting = false}/> }
   </main>
 }

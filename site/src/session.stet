@@ -6,6 +6,7 @@ import ./rules/deal { TownNumber }
 import ./rules/diary { Diary, town_of_the_day }
 import ./rules/game { Mode, Move }
 import ./rules/roofs { Roof }
+import ./rules/score { score }
 
 var first_town = todays_town()
 
@@ -23,12 +24,14 @@ pub var is_flipped = false
 pub var aim: Int? = none
 
 pub live roof = Roof { shape: @town.hand[@card], is_flipped: @is_flipped }
+pub live points = score(@town)
 pub live is_over = @town.is_over()
 
 // While there's an aim, it has either an obstacle or a preview.
 pub live obstacle = if @aim is some(site) { @town.tree.obstacle(site, @roof) } else { none }
 pub live preview = if @aim is some(site) { @town.after(Move { site, roof: @roof }) } else { none }
 pub live shown = @preview else @town
+pub live gain = @preview.map(next => score(next).total() - @points.total())
 
 pub fn todays_town() -> TownNumber {
   now = Clock.now()

@@ -1,4 +1,7 @@
 // The sentences that describe a town.
+import ./rules/bridges { find_bridges }
+import ./rules/creatures { Creature }
+import ./rules/game { Game }
 import ./rules/lodging { Room }
 import ./rules/tree { Obstacle, smallest_allowance }
 
@@ -13,4 +16,45 @@ pub fn refusal(obstacle: Obstacle) -> Text {
     :collision(_) => "That roof would run into another house."
     :collision_in_wind(_) => "That’s too close. The houses would knock together in the wind."
   }
+}
+
+fn full_name(creature: Creature) -> Text {
+  if creature.species == :person { return creature.name }
+  "{creature.name} the {creature.species.name}"
+}
+
+pub fn letting(town: Game, house: Int) -> Text {
+  room = town.lodging.rooms[house]
+  who = if room.tenant is some(tenant) { "for {full_name(tenant)}" } else { "empty for now" }
+  sun = if town.is_sunny(house) { ", in the sun" } else { "" }
+  "{room_size(room)}, {who}{sun}"
+}
+
+// What a roof would do, apart from letting its own two rooms.
+pub fn side_effects(town: Game, next: Game) -> Text {
+  var sentences = List<Text>()
+  earned = next.roofs_left() - (town.roofs_left() - 1)
+  if earned > 0 { sentences.push("The sunlight earns {earned} more roofs.") }
+
+  bridges = Int(find_bridges(next.tree).size) - find_bridges(town.tree).size
+  counted = bridges.abs().with_noun("footbridge", "footbridges")
+  if bridges > 0 { sentences.push("It sprouts {counted}.") }
+  if bridges < 0 { sentences.push("It takes the place of {counted}.") }
+
+  for house, room in town.lodging.rooms {
+    if room.tenant is none and next.lodging.rooms[house].tenant is some(newcomer) {
+      sentences.push("{full_name(newcomer)} finds an empty room.")
+    }
+  }
+
+  if next.gave_up is some(leaver) { sentences.push("{leaver.name} gives up waiting.") }
+  sentences.join(" ")
+}
+
+// What came of the latest roof.
+pub fn news(town: Game) -> Text {
+  rooms = town.lodging.rooms
+  names = rooms[rooms.size - 2..].filter_map(room => room.tenant.map(tenant => full_name(tenant)))
+  moved = "{if names.is_empty() { "Nobody" } else { names.join(" and ") }} moved in."
+  if town.gave_up is some(leaver) { "{moved} {leaver.name} gave up waiting." } else { moved }
 }

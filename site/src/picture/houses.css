@@ -14,6 +14,12 @@
 .window { fill: var(--glass); }
 .sill { fill: color-mix(in srgb, var(--trim), var(--night) var(--darkness)); }
 
+.sunny:not([data-home="empty"]) > .window { fill: #ffdf6b; }
+.leaves, .petals, .hearts { stroke-linecap: round; }
+.leaves { stroke: #3f7d34; stroke-width: 11; }
+.petals { stroke: #ffd23e; stroke-width: 15; }
+.hearts { stroke: #a8501e; stroke-width: 6; }
+
 .roof { fill: color-mix(in srgb, var(--roof), var(--night) var(--darkness)); }
 .tiles { fill: #5a140c26; }
 .attic .window { stroke: #7d2e22; stroke-width: 2.2; }

@@ -15,11 +15,15 @@ table wall_pattern(species: Species?) -> Str {
   none    => "M-43-40h12M28-42h14M-42 41h16M24 41h12"
 }
 
-pub view House(frame: Frame, tenant: Creature?, is_planned: Bool) {
+pub view House(frame: Frame, tenant: Creature?, label: Str, is_sunny: Bool, is_planned: Bool) {
   live species = tenant?.species
 
   <g
     class="house"
+    class.sunny={is_sunny}
+    role="img"
+    aria-label={label}
+    data-tip={label}
     class.planned={is_planned}
     data-home={@species?.name else "empty"}
     transform={placement(frame)}
@@ -33,8 +37,16 @@ pub view House(frame: Frame, tenant: Creature?, is_planned: Bool) {
       <path class="bars" d="M0-37v65M-31-4h62"/>
     }
     <rect class="sill" x="-37" y="27" width="74" height="7" rx="2"/>
+    if is_sunny { <WindowBox/> }
     if frame.peak() is some(peak) { <Attic peak={within(frame, peak)}/> }
   </g>
+}
+
+// Flowers grow on the sill of a house that's in the sun.
+view WindowBox() {
+  <path class="leaves" d="M-32 36h64"/>
+  <path class="petals" d="M-28 36h0M-9 38h0M9 38h0M28 36h0"/>
+  <path class="hearts" d="M-28 36h0M-9 38h0M9 38h0M28 36h0"/>
 }
 
 view Attic(peak: Spot) {

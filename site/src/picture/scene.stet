@@ -1,11 +1,12 @@
 // The whole picture of the town. While a roof is being tried on, this shows how it would turn out.
 import ../rules/bridges { find_bridges }
 import ../session
+import ../words
 import ./footbridge { Footbridge }
 import ./houses { House }
 import ./motion
 import ./scenery { Backdrop, Gradients, SunPool }
-import ./sites { Clash, Site }
+import ./sites { Clash, Gain, Site }
 
 live frames = motion.pose.frames
 live bridges = find_bridges(session.shown.tree)
@@ -37,6 +38,8 @@ pub view Scene() {
         <House
           frame={@frames[i]}
           tenant={room.tenant}
+          label={words.letting(session.shown, i)}
+          is_sunny={session.shown.is_sunny(i)}
           is_planned={i >= session.town.lodging.rooms.size}
         />
       }
@@ -46,6 +49,9 @@ pub view Scene() {
     }
     if session.aim is some(site) and session.obstacle is some(obstacle) {
       <Clash frames={@frames} site={site} roof={session.roof} obstacle={obstacle}/>
+    }
+    if session.aim is some(site) and session.gain is some(points) {
+      <Gain frame={@frames[site]} points={points}/>
     }
   </svg>
 }

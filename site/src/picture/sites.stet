@@ -54,6 +54,16 @@ pub view Site(house: Int, frame: Frame) {
   </g>
 }
 
+// What the roof on this frame would add to the score, which is shown just beyond its two houses.
+pub view Gain(frame: Frame, points: Int) {
+  live up = Spot(frame.left_eave()) - Spot(frame.left_foot())
+  live spot = Spot(frame.middle()) + @up * (1.65 + 14.0 / @up.x.hypot(@up.y))
+
+  <text class="gain" x={@spot.x} y={@spot.y}>
+    if points < 0 { "−{-points}" } else { "+{points}" }
+  </text>
+}
+
 // A dashed sketch of the houses that can't be built, and of the one that's in their way.
 pub view Clash(frames: [Frame], site: Int, roof: Roof, obstacle: Obstacle) {
   <g class="clash">

@@ -1,0 +1,61 @@
+.register {
+  grid-area: side;
+  display: flex;
+  flex-direction: column;
+  gap: 0.9rem;
+  width: 18.5rem;
+  padding: 1rem 1.1rem;
+  border-left: 1px solid var(--edge);
+  overflow: hidden auto;
+}
+
+dl, dd, h2, p, ol { margin: 0; padding: 0; }
+
+.totals { display: flex; }
+.totals div { flex: 1; display: flex; flex-direction: column-reverse; align-items: center; gap: 0; }
+.totals div + div { border-left: 1px solid var(--edge); }
+.totals dd { font: 700 2.6rem/1.05 var(--font-heading); }
+.totals dt { font-size: 0.72rem; letter-spacing: 0.08em; text-transform: uppercase; }
+#score { color: var(--primary-text); }
+
+.bear { --color: var(--bear); }
+.person { --color: var(--person); }
+.cat { --color: var(--cat); }
+.beetle { --color: var(--beetle); }
+.sun { --color: #ffd23e; }
+.bridges { --color: #6e4327; }
+
+h2 { font-size: 1.2rem; }
+.line p { margin: 0.1rem 0 0.6rem; font-size: 0.82rem; color: var(--muted-foreground); }
+ol { display: grid; gap: 0.35rem; list-style: none; }
+
+li {
+  display: grid;
+  grid-template: "face name worth" "face needs worth" / auto 1fr auto;
+  gap: 0 0.6rem;
+  align-items: center;
+  margin: 0;
+  padding: 0.25rem 0.6rem 0.25rem 0.35rem;
+  border: 2px solid transparent;
+  border-radius: 10px;
+  background: color-mix(in srgb, var(--color) 24%, #fffdf7);
+  line-height: 1.2;
+  transition: border-color 0.15s, opacity 0.15s, background 0.15s;
+  animation: arrive 0.5s ease-out;
+}
+li > :global(svg) { grid-area: face; }
+li.moving { border-color: #3f7d34; background: #fff; }
+li.leaving { border: 2px dashed #8a7b68; opacity: 0.55; }
+.needs { grid-area: needs; display: grid; grid-template-columns: 4.7rem auto; font-size: 0.82rem; }
+.worth { grid-area: worth; font: 700 1.1rem var(--font-heading); }
+.moving .worth { color: #2f6a26; }
+
+.census { display: grid; grid-template-columns: 1fr; gap: 0.2rem; margin-top: auto; padding-top: 0.8rem; border-top: 1px solid var(--edge); font-size: 0.88rem; }
+.census div { display: flex; gap: 0.5rem; align-items: center; }
+.census div::before { content: ""; width: 0.7rem; height: 0.7rem; background: var(--color); }
+.census .sun::before { border-radius: 50%; }
+.census .bridges::before { height: 0.2rem; }
+.census dt { flex: 1; color: inherit; font: inherit; }
+.census dd { font-weight: 700; }
+
+@keyframes arrive { from { opacity: 0; scale: 0.85; } }

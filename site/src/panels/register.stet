@@ -1,0 +1,60 @@
+// The town's register: its score, and the line of creatures who are waiting for a room.
+import ../picture/portraits { Badge }
+import ../rules/creatures { Creature, Species }
+import ../rules/score { points_per_bridge }
+import ../session
+
+pub view Register() {
+  <aside class="register" aria-label="Town register">
+    <dl class="totals">
+      <div><dt>"Score"</dt><dd id="score">{session.points.total()}</dd></div>
+      <div><dt>"Roofs left"</dt><dd id="roofs-left">{session.town.roofs_left()}</dd></div>
+    </dl>
+    <section class="line">
+      <h2>"Waiting for a room"</h2>
+      <p>"Each room goes to the largest who fits and can stand its tilt."</p>
+      <ol>
+        for creature in session.town.lodging.waiting key creature.name {
+          <Waiter creature={creature}/>
+        }
+      </ol>
+    </section>
+    <Census/>
+  </aside>
+}
+
+view Waiter(creature: Creature) {
+  live would_move_in = session.shown.lodging.tenants().has(creature)
+  live would_leave = session.preview?.gave_up == creature
+
+  <li class={creature.species.name} class.moving={@would_move_in} class.leaving={@would_leave}>
+    <Badge creature={creature}/>
+    <b>{creature.name}</b>
+    <span class="needs">
+      <span>"{creature.size.with_commas()} tiles"</span>
+      <span>
+        if creature.tolerance < 180 { "up to {creature.tolerance}°" } else { "any tilt" }
+      </span>
+    </span>
+    <span class="worth">"+{creature.species.points}"</span>
+  </li>
+}
+
+// Where the score comes from.
+view Census() {
+  live tenants = session.town.lodging.tenants()
+
+  <dl class="census">
+    for species in Species.all {
+      count = @tenants.count(tenant => tenant.species == species)
+      <div class={species.name}>
+        <dt>{count.with_noun(species.name, species.plural)}</dt>
+        <dd>{count * species.points}</dd>
+      </div>
+    }
+    <div class="sun"><dt>"Sunlit rooms count twice"</dt><dd>{session.points.sunshine}</dd></div>
+    <div class="bridges">
+      <dt>"Footbridges, {points_per_bridge} each"</dt><dd>{session.points.bridges}</dd>
+    </div>
+  </dl>
+}
