@@ -13,26 +13,26 @@ const sample: List<(Int, Shape, Bool)> = [
   (1, :gable, false),
   (4, :saltbox, true),
   (2, :cottage, true),
-  (8, :barn, false),
-  (9, :lean_to, true),
-  (5, :saltbox, false),
-  (6, :gable, false),
-  (3, :catslide, true),
-  (17, :cottage, true),
-  (7, :lean_to, false),
-  (21, :catslide, false),
-  (23, :barn, false),
-  (11, :lean_to, true),
-  (13, :saltbox, false),
-  (19, :catslide, false),
-  (29, :gable, false),
-  (20, :barn, true),
-  (25, :catslide, false),
-  (31, :saltbox, true),
-  (16, :gable, false),
-  (35, :lean_to, false),
-  (10, :cottage, false),
+  (8, :catslide, false),
+  (9, :catslide, true),
+  (5, :saltbox, true),
+  (3, :lean_to, false),
   (15, :gable, false),
+  (7, :lean_to, false),
+  (18, :lean_to, true),
+  (19, :barn, false),
+  (23, :cottage, false),
+  (13, :catslide, false),
+  (6, :barn, false),
+  (21, :cottage, true),
+  (30, :saltbox, false),
+  (26, :gable, false),
+  (17, :cottage, false),
+  (27, :barn, false),
+  (25, :lean_to, true),
+  (29, :catslide, true),
+  (39, :saltbox, false),
+  (32, :cottage, false),
 ]
 
 // Opens town 7, with this many of the sample's roofs already built.

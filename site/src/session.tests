@@ -8,7 +8,7 @@ test "a town is still there after a reload" {
   add_roof(tab, 0, "Barn", is_flipped: true)
   tab.reload()
   expect tab.name_of(site(1)) == "Roof house 2, 6,710 tiles at 35°"
-  expect tab.texts(css(".roof-card b")) == ["Saltbox", "Lean-to", "Gable"]
+  expect tab.texts(css(".roof-card b")) == ["Saltbox", "Gable", "Lean-to"]
 }
 
 test "Undo puts the last roof back in the hand, as it was held" {

@@ -12,11 +12,16 @@ pub table Species | plural: Str | points: Int | least: Int | most: Int | toleran
 // `size` is the number of tiles that it needs, and `tolerance` is the most tilt that it can stand.
 pub data Creature { name: Text, species: Species, size: Int, tolerance: Int }
 
-table names(species: Species) -> Str {
-  :bear   => "Bruno Ursula Bjorn Honey Orson Bramble Mishka Hazel Barley Truffle Nanook Maple"
-  :person => "Ada Theo Imani Hugo Noor Emmy Kenji Rosa Omar Hypatia Milo Priya Lars Wren Mei Otto"
-  :cat    => "Miso Pickle Tansy Soot Olive Noodle Fig Pepper Mochi Juno Biscuit Clove Ziggy Velvet"
-  :beetle => "Dot Pip Speck Tick Button Crumb Jot Nib Bead Poppy Iota Fleck Lentil Sequin"
+fn names(species: Species) -> Text {
+  match species {
+    :bear => "Bruno Ursula Bjorn Honey Orson Bramble Mishka Hazel Barley Truffle Nanook Maple"
+    :person => "Ada Theo Imani Hugo Noor Emmy Kenji Rosa Omar Hypatia Milo Priya Lars Wren Mei"
+      + " Otto Sofia Idris Theano Tomas"
+    :cat => "Miso Pickle Tansy Soot Olive Noodle Fig Pepper Mochi Juno Biscuit Clove Ziggy Velvet"
+      + " Ginger Smudge Nutmeg Tuna Waffle Pesto Mitten Saffron Cosmo Toffee"
+    :beetle => "Dot Pip Speck Tick Button Crumb Jot Nib Bead Poppy Iota Fleck Lentil Sequin Tack"
+      + " Midge Caper Rivet Sesame Dab Whit Pixel Sprig Mote Pebble Dime Zip Acorn"
+  }
 }
 
 // Everyone who may come to a town, in order. The first is a bear, for the first house.
@@ -37,13 +42,15 @@ pub fn gather_crowd(edit rng: Rng, count: Int) -> List<Creature> {
 
 // The large ones mostly come early, while there are still large rooms to be had.
 fn pick_species(edit rng: Rng, place: Int) -> Species {
-  roll = rng.below(70) + min(place, 45)
+  lateness = min(place + max(place - 16, 0), 60)
+  roll = rng.below(70) + lateness
   if roll < 30 { :bear } else if roll < 60 { :person } else if roll < 82 { :cat } else { :beetle }
 }
 
 // Once the names have run out, they're used again with a number.
 fn nth_name(species: Species, n: Int) -> Text {
-  choices = names(species).split(' ').list()
+  all = names(species)
+  choices = all.split(' ').list()
   (name, round) = (choices[n % choices.size], n / choices.size)
   if round == 0 { "{name}" } else { "{name} {round + 1}" }
 }

@@ -7,6 +7,9 @@ import ./sunlight { Pool, scatter_pools }
 pub const last_town = 99_999
 pub const most_roofs = 60
 
+// The deck has random numbers of its own, so that a change to the creatures doesn't reshuffle it.
+const deck_stream = 5
+
 pub type TownNumber = Int where 1 <= it <= last_town, "Towns are numbered from 1 to 99999."
 
 pub data Deal { deck: List<Shape>, crowd: List<Creature>, pools: List<Pool> }
@@ -18,8 +21,8 @@ pub fn Deal.new(town: TownNumber) -> Deal {
   crowd = gather_crowd(edit rng, 3 * most_roofs + 10)
 
   // The shapes are shuffled a set at a time, so that none is missing for long.
-  var deck = List<Shape>()
-  while deck.size < most_roofs { deck.append(rng.sample(Shape.all, Shape.all.size)) }
+  var deck = List<Shape>(), dealer = random.stream(town, deck_stream)
+  while deck.size < most_roofs { deck.append(dealer.sample(Shape.all, Shape.all.size)) }
   Deal { deck, crowd, pools }
 }
 
