@@ -16,16 +16,20 @@
   --lit-glass: #fff5d6;
   --dark-glass: #b4c3c9;
 
-  /* The picture's colors are mixed with this much of the night's. */
   --night: #1c1b45;
-  --darkness: 0%;
 }
+
+/* The picture's colors are mixed with this much of the night's. */
+@property --darkness { syntax: "<percentage>"; inherits: true; initial-value: 0%; }
+
+.night { --darkness: 36%; --lit-glass: #ffdd7a; --dark-glass: #3b3f66; }
 
 .game {
   display: grid;
   grid-template: "stage side" minmax(0, 1fr) "tray side" auto / minmax(0, 1fr) auto;
   height: 100dvh;
   background: var(--paper);
+  transition: --darkness 1.5s;
 }
 
 .stage {
@@ -35,13 +39,24 @@
   background: linear-gradient(#8ec8e6, #c9e6ea 55%, #fbefd2);
 }
 
+.stage::before {
+  content: "";
+  position: absolute;
+  inset: 0;
+  background: linear-gradient(#171a45, #41397a 50%, #a8618a 82%, #f0a070);
+  opacity: 0;
+  transition: opacity 1.5s;
+}
+
+.night .stage::before { opacity: 1; }
+
 .tray {
   grid-area: tray;
   display: flex;
   gap: 0.25rem 1.5rem;
   align-items: center;
   padding: 0.85rem 1.25rem 0.7rem;
-  border-top: 4px solid #5d8f49;
+  border-top: 4px solid color-mix(in srgb, #5d8f49, var(--night) calc(var(--darkness) * 2));
 }
 
 h2 { font-family: var(--font-heading); }

@@ -2,6 +2,7 @@
 import extra/zoomable { Zoomable }
 import widgets/tooltips
 import ./panels/advice { Advice }
+import ./panels/ending { Ending }
 import ./panels/hand { Hand }
 import ./panels/masthead { Masthead }
 import ./panels/new_town { NewTown }
@@ -12,12 +13,19 @@ import ./session
 view Page() {
   var is_planting = false
 
-  <main class="game light" on.keydown.escape={session.aim_at(none)}>
+  <main class="game light" class.night={session.is_over} on.keydown.escape={session.aim_at(none)}>
     <div class="stage">
       <Zoomable label="Town view" fills wheel_zooms most={6.0}><Scene/></Zoomable>
     </div>
     <Masthead on.new_town={@is_planting = true}/>
-    <div class="tray"><Hand/><Advice/></div>
+    <div class="tray">
+      if session.is_over {
+        <Ending on.new_town={@is_planting = true}/>
+      } else {
+        <Hand/>
+        <Advice/>
+      }
+    </div>
     <Register/>
     <tooltips.Tooltips/>
     if @is_planting { <NewTown on.close={@is_planting = false}/> }

@@ -3,7 +3,7 @@ import locale
 import storage
 import time
 import ./rules/deal { TownNumber }
-import ./rules/diary { Diary, town_of_the_day }
+import ./rules/diary { Bests, Diary, town_of_the_day }
 import ./rules/game { Mode, Move }
 import ./rules/roofs { Roof }
 import ./rules/score { score }
@@ -12,6 +12,8 @@ var first_town = todays_town()
 
 live saved =
   storage.slot("square-houses.town", Diary { town: @first_town }, on.outside_change: load())
+
+live bests = storage.slot("square-houses.best", Bests {})
 
 pub var town = @saved.value.replay()
 pub var number = @saved.value.town
@@ -25,6 +27,7 @@ pub var aim: Int? = none
 
 pub live roof = Roof { shape: @town.hand[@card], is_flipped: @is_flipped }
 pub live points = score(@town)
+pub live best = @bests.value.by_town.get(@number) else 0
 pub live is_over = @town.is_over()
 
 // While there's an aim, it has either an obstacle or a preview.
@@ -55,7 +58,12 @@ pub fn build(site: Int) -> ignorable Bool {
 
   @aim = none
   @saved.set(diary())
+  if @is_over and @town.mode == :dealt { record_score(@number, @points.total()) }
   true
+}
+
+fn record_score(town: Int, total: Int) {
+  @bests.change(it => it.by_town[town] = max(it.by_town.get(town) else 0, total))
 }
 
 pub fn undo() {

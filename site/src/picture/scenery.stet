@@ -1,4 +1,5 @@
 // The land and the sky. They run far past the camera, so that they fill a window of any shape.
+import random
 import ../rules/game { roofs_per_pool }
 import ../rules/sunlight { Pool, pool_radius }
 import ./units { Spot, grid_per_unit }
@@ -15,7 +16,22 @@ const firs = [
 
 const flowers = [-385, -320, -196, -150, -84, 92, 131, 176, 290, 338]
 
+const stars = scatter_stars()
+
+fn scatter_stars() -> Text {
+  var rng = random.new(1), path = ""
+  for _ in 0..320 {
+    path.add("M{rng.below(2000) - 1000} {-130 - rng.below(900)}h0")
+  }
+
+  path
+}
+
 pub view Backdrop() {
+  <g class="night-sky">
+    <path class="stars" d={stars}/>
+    <path d="M270-440a26 26 0 1 0 30 34a23 23 0 0 1-30-34z"/>
+  </g>
   for i, (x, y, size) in clouds key i {
     <g transform="translate({x} {y}) scale({size})">
       <path

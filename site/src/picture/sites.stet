@@ -23,7 +23,8 @@ pub view Site(house: Int, frame: Frame) {
 
   fn press_key(event: KeyEvent) {
     next = session.town.lodging.rooms.size
-    if not event.repeat and session.build(house) { Window.focus("site-{next}") }
+    if event.repeat or not session.build(house) { return }
+    Window.focus(if session.is_over { "ending" } else { "site-{next}" })
   }
 
   <g

@@ -8,6 +8,9 @@ import ./game { Game, Mode, Move }
 pub data Diary { town: TownNumber, mode: Mode = :dealt, moves: List<Move> = [] }
 pub Diary is Json
 
+pub data Bests { by_town: Map<Int, Int> = Map() }
+pub Bests is Json
+
 // This stops at the first move that isn't allowed.
 pub fn Diary.replay(self) -> Game {
   var game = Game(Deal(@town), @mode)

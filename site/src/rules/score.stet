@@ -20,3 +20,18 @@ pub fn score(game: Game) -> Score {
 
   tally
 }
+
+// Roofs that are placed at random make about 110 points, and a greedy player makes about 185.
+pub table Rank | title: Str              | least: Int {
+  hamlet       | "a hamlet"              | 0
+  village      | "a village"             | 100
+  market_town  | "a market town"         | 145
+  city         | "a treetop city"        | 180
+  wonder       | "a wonder of the world" | 215
+}
+
+pub fn rank_of(points: Int) -> Rank {
+  Rank.all.last_where(rank => rank.least <= points) else :hamlet
+}
+
+expect [8, 99, 100, 214, 215].map(rank_of) == [:hamlet, :hamlet, :village, :city, :wonder]

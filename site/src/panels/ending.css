@@ -1,0 +1,14 @@
+.ending {
+  flex: 1;
+  display: flex;
+  flex-wrap: wrap;
+  gap: 0.6rem 2rem;
+  align-items: center;
+  justify-content: space-between;
+  min-height: 7.5rem;
+}
+
+.ending > :first-child { flex: 1 1 18rem; }
+h2 { margin: 0 0 0.25rem; font-size: clamp(1.3rem, 3vw, 1.8rem); outline: none; }
+p { margin: 0; }
+.best { color: var(--muted-foreground); }

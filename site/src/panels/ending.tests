@@ -1,0 +1,33 @@
+import test_tabs { css }
+import ../playing { add_roof, houses_built, open_town }
+
+with test_tabs
+
+test "night falls after the last roof, and Undo brings the day back" {
+  tab = open_town(roofs: 23)
+  expect tab.texts(css("#roofs-left")) == ["1"] and tab.count(css(".night")) == 0
+  add_roof(tab, 32, "Cottage")
+  expect tab.is_focused(css("#ending")) and tab.is_visible("Night falls on a treetop city")
+  expect tab.count(css(".house .portrait")) == 45 and tab.texts(css("#score")) == ["194"]
+  expect tab.texts(css(".ending p")) == [
+    "45 creatures have a home, for 194 points. Another 21 would have made it a wonder of the world.",
+    "Your best in town 7 is 194.",
+  ]
+  expect tab.count(css(".night")) == 1 and tab.count(css(".site, .roof-card")) == 0
+
+  tab.click("Undo")
+  expect tab.count(css(".night")) == 0 and tab.count(css(".roof-card")) == 3
+}
+
+fn saved_bests(in_town_7: Int) -> Text { `{"by_town":` + "[[7,{in_town_7}],[8,999]]}" }
+
+test "each town keeps its own best score" {
+  tab = open_town(roofs: 23)
+  (before, after) = each((150, 194), (300, 300))
+  tab.store(:local, "square-houses.best", saved_bests(before))
+  add_roof(tab, 32, "Cottage")
+  expect tab.is_visible("Your best in town 7 is {after}.")
+  tab.click("Try it again")
+  expect houses_built(tab) == 1 and tab.is_visible("Town 7")
+  expect tab.stored(:local, "square-houses.best") == saved_bests(after)
+}
