@@ -1,9 +1,12 @@
 // The Tree of Square Houses: a game of growing a town in the shape of a Pythagoras tree.
 import extra/zoomable { Zoomable }
+import widgets/shortcuts
 import widgets/tooltips
+import ./keys
 import ./panels/advice { Advice }
 import ./panels/ending { Ending }
 import ./panels/hand { Hand }
+import ./panels/help { Help }
 import ./panels/masthead { Masthead }
 import ./panels/new_town { NewTown }
 import ./panels/register { Register }
@@ -12,12 +15,25 @@ import ./session
 
 view Page() {
   var is_planting = false
+  var shows_help = false
+  var listener = shortcuts.Listener()
 
-  <main class="game light" class.night={session.is_over} on.keydown.escape={session.aim_at(none)}>
+  fn press_key(event: KeyEvent) {
+    if event.key == "Escape" { session.aim_at(none) }
+    command = @listener.press(event, keys.commands) else return
+    match command {
+      :choose(place) => session.choose_card(place)
+      :flip => session.flip()
+      :undo => session.undo()
+      :help => @shows_help = true
+    }
+  }
+
+  <main class="game light" class.night={session.is_over} on.keydown={press_key(event)}>
     <div class="stage">
       <Zoomable label="Town view" fills wheel_zooms most={6.0}><Scene/></Zoomable>
     </div>
-    <Masthead on.new_town={@is_planting = true}/>
+    <Masthead on.new_town={@is_planting = true} on.help={@shows_help = true}/>
     <div class="tray">
       if session.is_over {
         <Ending on.new_town={@is_planting = true}/>
@@ -29,5 +45,6 @@ view Page() {
     <Register/>
     <tooltips.Tooltips/>
     if @is_planting { <NewTown on.close={@is_planting = false}/> }
+    if @shows_help { <Help on.close={@shows_help = false}/> }
   </main>
 }

@@ -49,3 +49,20 @@ test "Enter builds one roof even if it's held, and moves on to the larger new ho
   tab.key_repeat("enter")
   expect houses_built(tab) == 5 and tab.is_focused(site(3))
 }
+
+test "keys choose a roof, flip it and undo it" {
+  tab = open_town(roofs: 1)
+  for key in ["3", "f", "4"] { tab.press(key) }
+  expect tab.texts(css(".roof-card[aria-pressed=true]")) == ["Lean-to 12% ↶70° 88% ↷20°"]
+  tab.press("ctrl+z")
+  tab.press("ctrl+z")
+  expect houses_built(tab) == 1
+}
+
+test "the town's keys do nothing while the help is open" {
+  tab = open_town(roofs: 1)
+  tab.press("?")
+  tab.press("ctrl+z")
+  tab.click("Back to the town")
+  expect houses_built(tab) == 3 and tab.count(css("dialog")) == 0
+}

@@ -10,7 +10,14 @@ pub view Hand() {
     for place, shape in session.town.hand key place {
       <Card place={place} shape={shape} key={shape}/>
     }
-    <button class="flip" aria-pressed={session.is_flipped} on.click={session.flip()}>
+    <button
+      class="flip"
+      data-tip="Swap the slopes"
+      data-tip-keys="F"
+      data-tip-side="top"
+      aria-pressed={session.is_flipped}
+      on.click={session.flip()}
+    >
       <Icon name={icons.arrow_left_right}/>"Flip"
     </button>
   </div>

@@ -3,7 +3,7 @@ import icons { Icon }
 import ../picture/motion
 import ../session
 
-pub view Masthead(on.new_town) {
+pub view Masthead(on.new_town, on.help) {
   <header class="masthead">
     <hgroup><h1>"The Tree of Square Houses"</h1><p>"Town {session.number}"</p></hgroup>
     <div class="tools">
@@ -14,10 +14,14 @@ pub view Masthead(on.new_town) {
       <button
         class="icon"
         aria-label="Wind"
+        data-tip="Wind"
         aria-pressed={motion.is_windy}
         on.click={motion.toggle_wind()}
       >
         <Icon name={icons.wind}/>
+      </button>
+      <button class="icon" aria-label="How to play" data-tip="How to play" on.click={on.help()}>
+        <Icon name={icons.circle_question_mark}/>
       </button>
     </div>
   </header>
