@@ -42,8 +42,14 @@ pub fn open_town(roofs: Int = 0) -> BrowserTab {
     roof: Roof { shape, is_flipped },
   })
 
+  open_saved(Diary { town: 7, moves })
+}
+
+pub fn open_free_town() -> BrowserTab { open_saved(Diary { town: 7, mode: :free }) }
+
+fn open_saved(diary: Diary) -> BrowserTab {
   tab = open_blank_tab()
-  tab.store(:local, save_key, json.encode(Diary { town: 7, moves }))
+  tab.store(:local, save_key, json.encode(diary))
   tab.visit("/")
   tab
 }

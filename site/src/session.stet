@@ -25,6 +25,9 @@ pub var is_flipped = false
 // The house that the chosen roof is being tried on.
 pub var aim: Int? = none
 
+// In free building, the town can be left to grow by itself.
+pub var is_growing = false
+
 pub live roof = Roof { shape: @town.hand[@card], is_flipped: @is_flipped }
 pub live points = score(@town)
 pub live best = @bests.value.by_town.get(@number) else 0
@@ -56,14 +59,32 @@ pub fn build(site: Int) -> ignorable Bool {
     return false
   }
 
+  finish_move()
+  true
+}
+
+fn finish_move() {
   @aim = none
   @saved.set(diary())
   if @is_over and @town.mode == :dealt { record_score(@number, @points.total()) }
-  true
 }
 
 fn record_score(town: Int, total: Int) {
   @bests.change(it => it.by_town[town] = max(it.by_town.get(town) else 0, total))
+}
+
+pub fn toggle_growing() { @is_growing = not @is_growing }
+
+task grow {
+  run while @is_growing
+
+  while @town.next_shoot(@roof) is some(move) {
+    @town.play(move) catch _ { panic("a shoot was chosen that can't be played") }
+    finish_move()
+    await sleep(350ms)
+  }
+
+  @is_growing = false
 }
 
 pub fn undo() {
@@ -94,4 +115,5 @@ fn open(entry: Diary) {
   @number = entry.town
   @card = 0
   @aim = none
+  @is_growing = false
 }

@@ -1,5 +1,5 @@
-import test_tabs { css, open_tab }
-import ./playing { add_roof, houses_built, open_town, save_key, site }
+import test_tabs { css, open_tab, wait }
+import ./playing { add_roof, choose, houses_built, open_free_town, open_town, save_key, site }
 
 with test_tabs
 
@@ -81,4 +81,26 @@ test "free building has every shape, and a dealt town can follow it" {
   tab.click("This one again")
   tab.click("Plant it")
   expect tab.count(css(".roof-card")) == 3 and houses_built(tab) == 1 and tab.is_visible("Town 41")
+}
+
+test "a town that's left to grow takes the chosen roof, until it's paused or undone" {
+  tab = open_free_town()
+  choose(tab, "Saltbox")
+  tab.click("Grow")
+  wait(500ms)
+  (button, houses) = each(("Grow", 5), ("Undo", 3))
+  expect tab.name_of(site(3)) == "Roof house 4, 5,625 tiles at 60°"
+  tab.click(button)
+  wait(1s)
+  expect houses_built(tab) == houses
+}
+
+test "a free town grows to its last roof, and sets no best score" {
+  set_time_limit(120s)
+  tab = open_free_town()
+  tab.click("Wind")
+  tab.click("Grow")
+  wait(25s)
+  expect houses_built(tab) == 121 and tab.is_visible("Night falls on your town")
+  expect tab.stored(:local, "square-houses.best") is none
 }

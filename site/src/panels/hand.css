@@ -29,6 +29,8 @@ b { font-family: var(--font-heading); font-size: 1rem; }
 
 .slopes { display: flex; justify-content: space-around; width: 100%; font-size: 0.72rem; }
 .slopes span { display: grid; line-height: 1.2; text-align: center; }
-.flip { flex-direction: column; gap: 0.15rem; height: auto; padding: 0.6rem 0.75rem; }
+.full { gap: 0.35rem; }
+.full .roof-card { width: 5.4rem; }
+.tool { flex: none; flex-direction: column; gap: 0.15rem; height: auto; padding: 0.6rem 0.75rem; }
 
 @keyframes deal { from { opacity: 0; translate: 0 1rem; } }

@@ -6,12 +6,12 @@ import ../rules/roofs { Roof, Shape }
 import ../session
 
 pub view Hand() {
-  <div class="hand" role="group" aria-label="Your roofs">
+  <div class="hand" class.full={session.town.mode == :free} role="group" aria-label="Your roofs">
     for place, shape in session.town.hand key place {
       <Card place={place} shape={shape} key={shape}/>
     }
     <button
-      class="flip"
+      class="tool"
       data-tip="Swap the slopes"
       data-tip-keys="F"
       data-tip-side="top"
@@ -20,6 +20,17 @@ pub view Hand() {
     >
       <Icon name={icons.arrow_left_right}/>"Flip"
     </button>
+    if session.town.mode == :free {
+      <button
+        class="tool"
+        data-tip="Let the town grow by itself, with the chosen roof"
+        data-tip-side="top"
+        aria-pressed={session.is_growing}
+        on.click={session.toggle_growing()}
+      >
+        <Icon name={if session.is_growing { icons.pause } else { icons.play }}/>"Grow"
+      </button>
+    }
   </div>
 }
 

@@ -86,9 +86,15 @@ fn Game.moves_to_try(self) -> List<Move> {
 
 fn Game.has_room_for(self, move: Move) -> Bool { @tree.obstacle(move.site, move.roof) is none }
 
-pub fn Game.legal_moves(self) -> List<Move> { @moves_to_try().filter(move => @has_room_for(move)) }
-
 pub fn Game.is_over(self) -> Bool { not @moves_to_try().any(move => @has_room_for(move)) }
+
+// The move that a town makes when it's left to grow. It roofs the largest house that it can, with
+// the favorite roof if that fits there.
+pub fn Game.next_shoot(self, favorite: Roof) -> Move? {
+  var moves = @moves_to_try()
+  moves.sort_by(move => (-@tree.plan.houses[move.site].allowance, move.site, move.roof != favorite))
+  moves.first_where(move => @has_room_for(move))
+}
 
 // Fails with a Refusal, or with the tree's Obstacle.
 pub fn Game.play(edit self, move: Move) {

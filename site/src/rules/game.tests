@@ -51,7 +51,7 @@ test "a roof has to be in the hand, and to have somewhere to go" {
 test "a game ends, and the line is full all the way" {
   town = each(1..=3)
   var game = Game(Deal(town), each(Mode.dealt, Mode.free)), rng = random.new(town)
-  while rng.choice(game.legal_moves()) is some(move) {
+  while rng.choice(game.moves_to_try().filter(tried => game.has_room_for(tried))) is some(move) {
     game.play(move)
     expect game.lodging.waiting.size == line_length
   }

@@ -67,3 +67,15 @@ test "a wind that the tree has no room for is eased" {
   expect Pose.in_wind(tree.plan, storm) is none
   expect tree.sway(storm).frames.size == tree.plan.houses.size
 }
+
+test "the longest branch that there can be stays on the grid" {
+  var tree = Tree(), tip = 0, is_flipped = false
+  while tree.obstacle(tip, Roof { shape: :lean_to, is_flipped }) is none {
+    tree.grow(tip, Roof { shape: :lean_to, is_flipped })
+    tip = tree.plan.houses.size - 2
+    is_flipped = not is_flipped
+  }
+
+  expect tree.plan.houses[tip].allowance < 510
+  expect tree.still.frames[tip].middle().y > -outlines.grid_reach / 2
+}
