@@ -5,6 +5,9 @@ import ./camera { Camera }
 
 const glide_milliseconds = 900.0
 
+// The sway is slow, so about 30 frames a second is smooth, and spares a phone's battery.
+const sway_milliseconds = 30.0
+
 pub var is_windy = not Window.matches_media("(prefers-reduced-motion: reduce)")
 var seconds = 0.0
 
@@ -21,6 +24,7 @@ task blow {
   var last_frame = await Window.next_frame()
   loop {
     now = await Window.next_frame()
+    if now - last_frame < sway_milliseconds { continue }
 
     // A hidden tab gets no frames, so a long gap counts as a short one.
     @seconds += min(now - last_frame, 250.0) / 1000.0
