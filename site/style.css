@@ -60,3 +60,21 @@
 }
 
 h2 { font-family: var(--font-heading); }
+
+@media (max-width: 1150px) and (min-height: 521px) {
+  .game { grid-template-areas: "stage side" "tray tray"; }
+}
+
+@media (max-width: 900px) and (orientation: portrait) {
+  .game {
+    grid-template: "stage" minmax(19rem, 1fr) "tray" auto "side" auto / minmax(0, 1fr);
+    height: auto;
+    min-height: 100dvh;
+  }
+
+  .tray { flex-direction: column; align-items: stretch; padding: 0.7rem 0.6rem 0; }
+}
+
+@media (max-height: 520px) and (orientation: landscape) {
+  .tray { gap: 0.75rem; padding: 0.4rem 0.6rem 0.2rem; }
+}

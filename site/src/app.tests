@@ -1,4 +1,4 @@
-import test_tabs { css }
+import test_tabs { css, wait }
 import ./playing { add_roof, choose, houses_built, open_town, site }
 
 with test_tabs
@@ -65,4 +65,21 @@ test "the town's keys do nothing while the help is open" {
   tab.press("ctrl+z")
   tab.click("Back to the town")
   expect houses_built(tab) == 3 and tab.count(css("dialog")) == 0
+}
+
+test "a phone shows the picture, the hand and the whole line at once" {
+  tab = open_town(roofs: 8)
+  (width, height) = each((390, 760), (844, 390))
+  tab.resize(width, height)
+  wait(1s)
+  expect not tab.overflows_horizontally(css("html"))
+  (register, last) =
+    (tab.bounding_box(css(".register")), tab.bounding_box(css(".line li:last-child")))
+  expect last.y + last.height <= register.y + register.height
+  buttons = tab.bounding_box(css(".tools"))
+  expect not tab.bounding_boxes(css(".house")).any(house => house.overlaps(buttons))
+  for box in tab.bounding_boxes(css(".house, .roof-card, .line li")) {
+    expect box.x >= 0.0 and box.x + box.width <= F64(width)
+    expect box.y >= 0.0 and box.y + box.height <= F64(height)
+  }
 }

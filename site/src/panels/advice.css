@@ -20,3 +20,12 @@ button { display: none; }
   .advice:has(button) { padding-right: 4.6rem; }
   button { display: block; position: absolute; right: 0; top: 50%; translate: 0 -50%; }
 }
+
+@media (max-width: 900px) and (orientation: portrait), (max-height: 520px) and (orientation: landscape) {
+  .advice { height: 5.6rem; font-size: 0.8rem; line-height: 1.25; }
+  h2 { margin: 0; font-size: 1.05rem; }
+}
+
+@media (max-width: 900px) and (orientation: portrait) {
+  .advice { flex: none; }
+}

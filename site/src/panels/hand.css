@@ -5,6 +5,7 @@
   grid-template-columns: minmax(0, 1fr);
   justify-items: center;
   gap: 0;
+  flex: 0 1 auto;
   width: 8.6rem;
   min-width: 0;
   padding: 0.45rem 0.4rem 0.35rem;
@@ -34,3 +35,22 @@ b { font-family: var(--font-heading); font-size: 1rem; }
 .tool { flex: none; flex-direction: column; gap: 0.15rem; height: auto; padding: 0.6rem 0.75rem; }
 
 @keyframes deal { from { opacity: 0; translate: 0 1rem; } }
+
+@media (max-width: 900px) and (orientation: portrait), (max-height: 520px) and (orientation: landscape) {
+  .hand { gap: 0.35rem; }
+  .roof-card { padding: 0.2rem 0.1rem; }
+  .roof-card svg { height: 2.3rem; }
+  .tool { padding: 0.5rem; }
+  b { font-size: 0.85rem; line-height: 1.2; }
+}
+
+@media (max-width: 560px) {
+  .full { display: grid; grid-template-columns: repeat(3, minmax(0, 1fr)) auto; }
+  .full .roof-card { width: auto; }
+  .full .tool { grid-area: 1 / 4; }
+  .full .tool:last-child { grid-row: 2; }
+}
+
+@media (max-height: 520px) and (orientation: landscape) {
+  .roof-card { width: 5.4rem; }
+}

@@ -19,8 +19,8 @@ pub fn Camera.framing(town: Game) -> Camera {
     }
   }
 
-  // The title is over the top of the picture, and the tips need room to sway.
-  camera + Camera { left: -12.0, top: -45.0, right: 12.0 }
+  // The tips need room to sway.
+  camera + Camera { left: -12.0, top: 0.0, right: 12.0 }
 }
 
 fn Camera.take_in(edit self, center: Spot, grid_radius: F64) {

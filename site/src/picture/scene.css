@@ -1,1 +1,10 @@
-.scene { display: block; width: 100cqw; height: 100cqh; user-select: none; }
+/* The padding keeps the tree below the title and its buttons, while the sky runs on behind them. */
+.scene {
+  display: block;
+  box-sizing: border-box;
+  width: 100cqw;
+  height: 100cqh;
+  padding-top: 2.6rem;
+  overflow: visible;
+  user-select: none;
+}
