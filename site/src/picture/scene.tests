@@ -1,6 +1,6 @@
 // These read the drawing back from its attributes, and judge it without the rules' own geometry.
 import test_tabs { BrowserTab, css, open_blank_tab, wait }
-import ../playing { add_roof, choose, houses_built, open_town, site }
+import ../playing { add_roof, choose, houses_built, open_free_town, open_town, site }
 
 with test_tabs
 
@@ -115,4 +115,20 @@ test "a roof can be built while zoomed in, and dragging the picture builds nothi
   wait(1s)
   tab.click(site(1))
   expect houses_built(tab) == 5
+}
+
+test "two quick taps build a roof, and don't zoom in" {
+  tab = open_town()
+  tab.tap(site(0))
+  tab.tap(site(0))
+  wait(1s)
+  expect houses_built(tab) == 3 and tab.bounding_box(css(".scene")).x >= 0.0
+}
+
+// The marker of the first house is where the larger house on a lean-to will be.
+test "a double click builds only one roof" {
+  tab = open_free_town()
+  choose(tab, "Lean-to")
+  tab.double_click(css("#site-0 .rafters"))
+  expect houses_built(tab) == 3
 }

@@ -13,12 +13,18 @@ pub view Site(house: Int, frame: Frame) {
   live is_blocked = session.town.tree.obstacle(house, session.roof) is not none
   live size = session.town.lodging.rooms.get(house).map(room => words.room_size(room)) else ""
 
-  fn press(event: PointerEvent) { @is_first_tap = event.touch and session.aim != house }
+  fn press(event: PointerEvent) {
+    @is_first_tap = event.touch and session.aim != house
+
+    // If the picture's frame heard both taps, it would take them as a request to zoom.
+    if event.touch and not @is_first_tap { event.stop_propagation() }
+  }
 
   fn click(event: PointerEvent) {
     // The second half of a double click would land on a house that the first had just built.
     if event.click_count > 1 and not event.touch { return }
     if @is_first_tap { session.aim_at(house) } else { session.build(house) }
+    @is_first_tap = false
   }
 
   fn press_key(event: KeyEvent) {
