@@ -61,7 +61,7 @@
 
 h2 { font-family: var(--font-heading); }
 
-@media (max-width: 1150px) and (min-height: 521px) {
+@media (max-width: 1150px) {
   .game { grid-template-areas: "stage side" "tray tray"; }
 }
 
@@ -75,6 +75,6 @@ h2 { font-family: var(--font-heading); }
   .tray { flex-direction: column; align-items: stretch; padding: 0.7rem 0.6rem 0; }
 }
 
-@media (max-height: 520px) and (orientation: landscape) {
+@media (max-height: 520px) {
   .tray { gap: 0.75rem; padding: 0.4rem 0.6rem 0.2rem; }
 }

@@ -21,7 +21,7 @@ button { display: none; }
   button { display: block; position: absolute; right: 0; top: 50%; translate: 0 -50%; }
 }
 
-@media (max-width: 900px) and (orientation: portrait), (max-height: 520px) and (orientation: landscape) {
+@media (max-width: 900px) and (orientation: portrait), (max-height: 520px) {
   .advice { height: 5.6rem; font-size: 0.8rem; line-height: 1.25; }
   h2 { margin: 0; font-size: 1.05rem; }
 }

@@ -36,7 +36,7 @@ b { font-family: var(--font-heading); font-size: 1rem; }
 
 @keyframes deal { from { opacity: 0; translate: 0 1rem; } }
 
-@media (max-width: 900px) and (orientation: portrait), (max-height: 520px) and (orientation: landscape) {
+@media (max-width: 900px) and (orientation: portrait), (max-height: 520px) {
   .hand { gap: 0.35rem; }
   .roof-card { padding: 0.2rem 0.1rem; }
   .roof-card svg { height: 2.3rem; }
@@ -51,6 +51,6 @@ b { font-family: var(--font-heading); font-size: 1rem; }
   .full .tool:last-child { grid-row: 2; }
 }
 
-@media (max-height: 520px) and (orientation: landscape) {
+@media (max-height: 520px) {
   .roof-card { width: 5.4rem; }
 }

@@ -50,7 +50,15 @@ li.leaving { border: 2px dashed #8a7b68; opacity: 0.55; }
 .worth { grid-area: worth; font: 700 1.1rem var(--font-heading); }
 .moving .worth { color: #2f6a26; }
 
-.census { display: grid; grid-template-columns: 1fr; gap: 0.2rem; margin-top: auto; padding-top: 0.8rem; border-top: 1px solid var(--edge); font-size: 0.88rem; }
+.census {
+  display: grid;
+  grid-template-columns: 1fr;
+  gap: 0.2rem;
+  margin-top: auto;
+  padding-top: 0.8rem;
+  border-top: 1px solid var(--edge);
+  font-size: 0.88rem;
+}
 .census div { display: flex; gap: 0.5rem; align-items: center; }
 .census div::before { content: ""; width: 0.7rem; height: 0.7rem; background: var(--color); }
 .census .sun::before { border-radius: 50%; }
@@ -60,26 +68,28 @@ li.leaving { border: 2px dashed #8a7b68; opacity: 0.55; }
 
 @keyframes arrive { from { opacity: 0; scale: 0.85; } }
 
-@media (max-height: 520px) and (orientation: landscape) {
-  .register { gap: 0.3rem; width: 16rem; padding: 0.4rem 0.6rem; }
-  .totals dd { font-size: 1.3rem; }
-  .line h2, .line p { display: none; }
-  ol { gap: 0.15rem; }
-  li { padding-block: 0; font-size: 0.8rem; }
-  li > :global(svg) { height: 1.8rem; }
-}
-
-/* On a phone the line runs across the screen, under the hand. */
-@media (max-width: 900px) and (orientation: portrait) {
-  .register { gap: 0.4rem; width: auto; padding: 0.4rem 0.6rem 0.6rem; border: 0; border-top: 1px solid var(--edge); }
+/* On a phone, the creatures in the line stand two or three abreast. */
+@media (max-width: 900px) and (orientation: portrait), (max-height: 520px) {
+  .register { gap: 0.4rem; width: 17rem; padding: 0.4rem 0.6rem 0.6rem; }
   .totals div { flex-direction: row; gap: 0.5rem; align-items: baseline; justify-content: center; }
   .totals dd { font-size: 1.6rem; }
   h2 { font-size: 1rem; }
   .line p { margin: 0 0 0.3rem; font-size: 0.75rem; }
-  ol { grid-template-columns: repeat(3, minmax(0, 1fr)); gap: 0.25rem; }
-  li { grid-template-areas: "face name worth" "face needs needs"; gap: 0 0.2rem; padding: 0.1rem 0.2rem; font-size: 0.75rem; }
+  ol { grid-template-columns: repeat(2, minmax(0, 1fr)); gap: 0.25rem; }
+  li {
+    grid-template-areas: "face name worth" "face needs needs";
+    gap: 0 0.2rem;
+    padding: 0.1rem 0.2rem;
+    font-size: 0.75rem;
+  }
   li > :global(svg) { width: 2rem; }
   .needs { grid-template-columns: 1fr; font-size: 0.72rem; }
   .worth { font-size: 0.8rem; }
-  .census { grid-template: repeat(3, auto) / 2fr 3fr; grid-auto-flow: column; gap: 0 1.2rem; padding-top: 0.4rem; font-size: 0.78rem; }
+  .census { gap: 0 1.2rem; padding-top: 0.4rem; font-size: 0.78rem; }
+}
+
+@media (max-width: 900px) and (orientation: portrait) {
+  .register { width: auto; border: 0; border-top: 1px solid var(--edge); }
+  ol { grid-template-columns: repeat(3, minmax(0, 1fr)); }
+  .census { grid-template: repeat(3, auto) / 2fr 3fr; grid-auto-flow: column; }
 }
