@@ -83,3 +83,11 @@ test "a phone shows the picture, the hand and the whole line at once" {
     expect box.y >= 0.0 and box.y + box.height <= F64(height)
   }
 }
+
+test "the sound stays off once it's been turned off" {
+  tab = open_town()
+  expect tab.attribute("Sound", "aria-pressed") == "true"
+  tab.click("Sound")
+  tab.reload()
+  expect tab.attribute("Sound", "aria-pressed") == "false"
+}

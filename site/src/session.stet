@@ -2,6 +2,7 @@
 import locale
 import storage
 import time
+import ./chimes
 import ./rules/deal { TownNumber }
 import ./rules/diary { Bests, Diary, town_of_the_day }
 import ./rules/game { Mode, Move }
@@ -64,6 +65,8 @@ pub fn build(site: Int) -> ignorable Bool {
 }
 
 fn finish_move() {
+  rooms = @town.lodging.rooms
+  chimes.ring(rooms[rooms.size - 2..].map(room => room.allowance))
   @aim = none
   @saved.set(diary())
   if @is_over and @town.mode == :dealt { record_score(@number, @points.total()) }

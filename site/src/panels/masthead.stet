@@ -1,5 +1,6 @@
 // The title, and the buttons over the picture.
 import icons { Icon }
+import ../chimes
 import ../picture/motion
 import ../session
 
@@ -19,6 +20,15 @@ pub view Masthead(on.new_town, on.help) {
         on.click={motion.toggle_wind()}
       >
         <Icon name={icons.wind}/>
+      </button>
+      <button
+        class="icon"
+        aria-label="Sound"
+        data-tip="Sound"
+        aria-pressed={chimes.is_on}
+        on.click={chimes.toggle()}
+      >
+        <Icon name={if chimes.is_on { icons.volume_2 } else { icons.volume_x }}/>
       </button>
       <button class="icon" aria-label="How to play" data-tip="How to play" on.click={on.help()}>
         <Icon name={icons.circle_question_mark}/>
