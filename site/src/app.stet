@@ -1,5 +1,5 @@
 // The Tree of Square Houses: a game of growing a town in the shape of a Pythagoras tree.
-import extra/zoomable { Zoomable }
+import extra/zoomable { Zoom, Zoomable }
 import widgets/shortcuts
 import widgets/tooltips
 import ./keys
@@ -17,6 +17,14 @@ view Page() {
   var is_planting = false
   var shows_help = false
   var listener = shortcuts.Listener()
+  var zoom = Zoom.new()
+
+  // A new town's one house could be out of sight if the picture stayed zoomed in.
+  task show_all {
+    run while session.town.moves.is_empty()
+
+    @zoom = Zoom.new()
+  }
 
   fn press_key(event: KeyEvent) {
     if event.key == "Escape" { session.aim_at(none) }
@@ -31,7 +39,7 @@ view Page() {
 
   <main class="game light" class.night={session.is_over} on.keydown={press_key(event)}>
     <div class="stage">
-      <Zoomable label="Town view" fills wheel_zooms most={6.0}><Scene/></Zoomable>
+      <Zoomable label="Town view" fills wheel_zooms most={6.0} zoom={edit @zoom}><Scene/></Zoomable>
     </div>
     <Masthead on.new_town={@is_planting = true} on.help={@shows_help = true}/>
     <div class="tray">

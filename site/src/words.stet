@@ -55,6 +55,11 @@ pub fn side_effects(town: Game, next: Game) -> Text {
 pub fn news(town: Game) -> Text {
   rooms = town.lodging.rooms
   names = rooms[rooms.size - 2..].filter_map(room => room.tenant.map(tenant => full_name(tenant)))
-  moved = "{if names.is_empty() { "Nobody" } else { names.join(" and ") }} moved in."
+  moved = if names.is_empty() {
+    "Both new rooms are empty."
+  } else {
+    "{names.join(" and ")} moved in."
+  }
+
   if town.gave_up is some(leaver) { "{moved} {leaver.name} gave up waiting." } else { moved }
 }

@@ -79,3 +79,14 @@ test "a roof that's refused says why, and costs nothing" {
   expect tab.name_of(site(12)).ends_with("blocked")
   expect tab.texts(css(".totals dd, .roof-card b, .line b")) == before
 }
+
+test "the forecast warns who would give up, and then they do" {
+  tab = open_town(roofs: 20)
+  first = tab.texts(css(".line b"))[0]
+  tab.focus(site(24))
+  expect tab.texts(css(".leaving b")) == [first] and tab.is_visible("{first} gives up waiting.")
+  tab.press("enter")
+  tab.press("escape")
+  expect not tab.texts(css(".line b")).has(first)
+  expect tab.has_text(css(".advice"), "{first} gave up waiting.")
+}

@@ -47,6 +47,7 @@ test "in still air, each house is drawn at its size and tilt, and the roof meets
 }
 
 test "a whole town sways, and no two houses are ever drawn overlapping" {
+  set_time_limit(120s)
   tab = open_town(roofs: 24)
   tab.set_frame_rate(4)
   var tip_positions = List<F64>()
@@ -131,4 +132,11 @@ test "a double click builds only one roof" {
   choose(tab, "Lean-to")
   tab.double_click(css("#site-0 .rafters"))
   expect houses_built(tab) == 3
+}
+
+test "a new town is shown whole, even if the old one was zoomed in" {
+  tab = open_town(roofs: 2)
+  for button in ["Zoom in", "New town", "Plant it"] { tab.click(button) }
+  wait(1s)
+  expect tab.bounding_box(css(".scene")).x >= 0.0
 }

@@ -13,7 +13,8 @@
 .night-sky { opacity: calc(var(--darkness) * 2.8); fill: #fff3c9; }
 .stars { stroke: #fff3c9; stroke-width: 1.6; stroke-linecap: round; }
 
-.pool { opacity: calc(100% - var(--darkness) * 2.8); }
+.sun { fill: #ffe27a; stroke: #fff3b880; stroke-width: 40; }
+.sun, .pool { opacity: calc(100% - var(--darkness) * 2.8); }
 .disc { fill: #fff3b833; stroke: #fffbe6; stroke-width: 1.2; transition: fill 1s; }
 .beam { fill: #fff8d6; fill-opacity: 0.3; }
 .motes { fill: none; stroke: #fffbe6; stroke-width: 2.5; stroke-linecap: round; stroke-dasharray: 0 1; }

@@ -28,6 +28,7 @@ fn scatter_stars() -> Text {
 }
 
 pub view Backdrop() {
+  <circle class="sun" cx={sun.x} cy={sun.y} r="90"/>
   <g class="night-sky">
     <path class="stars" d={stars}/>
     <path d="M270-440a26 26 0 1 0 30 34a23 23 0 0 1-30-34z"/>

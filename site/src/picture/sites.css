@@ -2,7 +2,7 @@
 .site.blocked { cursor: not-allowed; }
 .reach { fill: transparent; }
 
-.ring { fill: none; stroke-width: 2.5; vector-effect: non-scaling-stroke; }
+.ring { fill: transparent; stroke-width: 2.5; vector-effect: non-scaling-stroke; }
 .aimed .ring { stroke: #fff; }
 .site:focus-visible .ring { stroke: #17344a; }
 

@@ -51,7 +51,10 @@ pub view Site(house: Int, frame: Frame) {
     on.keydown.enter={press_key(event)}
     on.keydown.space.prevent={press_key(event)}
   >
-    <path class="reach" d="M-50 50v-130a50 50 0 0 1 100 0v130z"/>
+    // The air over a blocked house may be another house's, so it doesn't catch the pointer.
+    if not @is_blocked or session.aim == house {
+      <path class="reach" d="M-50-50v-30a50 50 0 0 1 100 0v30z"/>
+    }
     <rect class="ring" x="-50" y="-50" width="100" height="100"/>
     <path class="rafters" d="M-44-54l44-42 44 42z"/>
     <path
