@@ -91,3 +91,10 @@ test "the sound stays off once it's been turned off" {
   tab.reload()
   expect tab.attribute("Sound", "aria-pressed") == "false"
 }
+
+test "random clicks and keys never break the page" {
+  set_time_limit(120s)
+  tab = open_town(roofs: each(0, 22))
+  tab.set_frame_rate(4)
+  tab.run_random_steps(40)
+}

@@ -8,7 +8,7 @@ import ./rules/roofs { Roof, Shape }
 pub const save_key = "square-houses.town"
 
 // A whole game of town 7, which reaches every pool and has two footbridges.
-const sample: List<(Int, Shape, Bool)> = [
+pub const sample: List<(Int, Shape, Bool)> = [
   (0, :barn, false),
   (1, :gable, false),
   (4, :saltbox, true),

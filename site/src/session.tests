@@ -104,3 +104,13 @@ test "a free town grows to its last roof, and sets no best score" {
   expect houses_built(tab) == 121 and tab.is_visible("Night falls on your town")
   expect tab.stored(:local, "square-houses.best") is none
 }
+
+test "a first visit opens today's town" {
+  tab = open_tab("/")
+  tab.click("New town")
+  tab.click("Today’s town")
+  today = town_of_the_day(time.date(Clock.now()))
+  expect tab.value(css("dialog [inputmode]")) == "{today}"
+  tab.click("Cancel")
+  expect tab.is_visible("Town {today}")
+}

@@ -1,8 +1,8 @@
 // The creatures of town 7 come in this order, with these sizes and tolerances:
 // Bruno 2,200 25°, Ada 900 55°, Miso 620 115°, Dot 240, Theo 1,400 45°, Imani 900 40°,
 // Ursula 3,400 35°, Bjorn 3,600 15°, Honey 3,200 20°, Hugo 800 40°, Pickle 700 115°.
-import test_tabs { css }
-import ../playing { add_roof, choose, open_town, site }
+import test_tabs { BrowserTab, css }
+import ../playing { add_roof, choose, open_town, sample, site }
 
 with test_tabs
 
@@ -50,6 +50,8 @@ test "sunlight doubles the residents in it, and earns two roofs" {
   expect tab.texts(css(".extras")) == ["The sunlight earns 2 more roofs."]
   tab.press("enter")
   expect tab.texts(css(".totals dd")) == ["48", "15"]
+  expect tab.count(css(".pool.reached")) == 1 and tab.count(css(".house.sunny")) == 2
+  expect tab.name_of(css(".house:nth-child(4)")) == "3,355 tiles at 80°, for Miso the cat"
   expect tab.texts(css(".census div")) == [
     "3 bears 24",
     "2 people 10",
@@ -67,7 +69,7 @@ test "the census agrees with the picture of a whole town" {
   )
   figures = tab.texts(css(".census dd"))
   expect figures[..4] == drawn and figures[5] == "{4 * tab.count(css(".footbridge"))}"
-  expect tab.texts(css("#score")) == ["{figures.filter_map(figure => figure.to_int()).sum()}"]
+  expect tab.texts(css("#score")) == ["{figures.filter_map(text => text.to_int()).sum()}"]
 }
 
 test "a roof that's refused says why, and costs nothing" {
@@ -89,4 +91,36 @@ test "the forecast warns who would give up, and then they do" {
   tab.press("escape")
   expect not tab.texts(css(".line b")).has(first)
   expect tab.has_text(css(".advice"), "{first} gave up waiting.")
+}
+
+test "all through a game, each roof brings the points, roofs and bridges that were forecast" {
+  set_time_limit(120s)
+  tab = open_town()
+  tab.click("Wind")
+  for (house, shape, is_flipped) in sample {
+    choose(tab, shape.label, is_flipped: is_flipped)
+    tab.focus(site(house))
+    extras = tab.texts(css(".extras")).join("")
+    points = figure(tab, "#score") + figure(tab, ".gain")
+    roofs = figure(tab, "#roofs-left") + (if extras.contains("earns 2 more") { 1 } else { -1 })
+    bridges = figure(tab, ".bridges dd") / 4
+      + (if extras.contains("sprouts 1 footbridge") { 1 } else { 0 })
+      - (if extras.contains("place of 1 footbridge") { 1 } else { 0 })
+
+    tab.press("enter")
+    expect (figure(tab, "#score"), figure(tab, "#roofs-left")) == (points, roofs)
+    tab.press("escape")
+    expect tab.count(css(".footbridge")) == bridges
+  }
+}
+
+fn figure(tab: BrowserTab, selector: Str) -> Int {
+  tab.texts(css(selector))[0].to_int() else panic("{selector} doesn't show a number")
+}
+
+test "a roof that would collide marks the house that's in its way, and isn't drawn as built" {
+  tab = open_town(roofs: 20)
+  tab.press_in(site(11), "enter")
+  expect tab.has_text(css(".advice"), "would run into another house")
+  expect tab.count(css(".struck")) == 1 and tab.count(css(".house")) == 41
 }
