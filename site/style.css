@@ -26,7 +26,8 @@
 
 .game {
   display: grid;
-  grid-template: "stage side" minmax(0, 1fr) "tray side" auto / minmax(0, 1fr) auto;
+  grid-template: minmax(0, 1fr) auto / minmax(0, 1fr) auto;
+  grid-template-areas: "stage side" var(--tray-row, "tray side");
   height: 100dvh;
   background: var(--paper);
   transition: --darkness 1.5s;
@@ -61,8 +62,13 @@
 
 h2 { font-family: var(--font-heading); }
 
-@media (max-width: 1150px) {
-  .game { grid-template-areas: "stage side" "tray tray"; }
+/* The tray takes the whole width once the hand would crowd out the words beside it. */
+@media (max-width: 1300px) {
+  .game:has(.hand.full) { --tray-row: "tray tray"; }
+}
+
+@media (max-width: 1080px) {
+  .game { --tray-row: "tray tray"; }
 }
 
 @media (max-width: 900px) and (orientation: portrait) {
