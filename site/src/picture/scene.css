@@ -7,4 +7,7 @@
   padding-top: 2.6rem;
   overflow: visible;
   user-select: none;
+
+  /* Unless the wide landscape is clipped here, Chromium draws a zoomed picture blurred. */
+  clip-path: inset(0);
 }
