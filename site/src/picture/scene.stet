@@ -21,13 +21,15 @@ pub view Scene() {
   >
     <Gradients/>
     <Backdrop/>
-    for i, pool in session.shown.deal.pools key i {
-      <SunPool
-        pool={pool}
-        is_reached={session.shown.has_reached(pool)}
-        has_prize={session.shown.mode == :dealt}
-      />
-    }
+    <g>
+      for i, pool in session.shown.deal.pools key i {
+        <SunPool
+          pool={pool}
+          is_reached={session.shown.has_reached(pool)}
+          has_prize={session.shown.mode == :dealt}
+        />
+      }
+    </g>
     <g>
       for bridge in @bridges key (bridge.from.house, bridge.to.house) {
         <Footbridge bridge={bridge} frames={@frames}/>

@@ -9,7 +9,7 @@ data Square { cos: F64, sin: F64, x: F64, y: F64 }
 
 fn numbers_in(tab: BrowserTab, selector: Str, name: Str) -> List<F64> {
   var text = tab.attribute(css(selector), name) else panic("{selector} has no {name}")
-  for mark in ["matrix(", ")", "M", "Q"] { text = text.replace(mark, " ") }
+  for mark in ["matrix(", "translate(", ")", "M", "Q", "z"] { text = text.replace(mark, " ") }
   text.split(' ').list().filter_map(word => word.to_float())
 }
 
@@ -139,4 +139,27 @@ test "a new town is shown whole, even if the old one was zoomed in" {
   for button in ["Zoom in", "New town", "Plant it"] { tab.click(button) }
   wait(1s)
   expect tab.bounding_box(css(".scene")).x >= 0.0
+}
+
+test "a house has sunflowers just if its middle is drawn inside a pool" {
+  tab = open_town(roofs: 20)
+  tab.click("Wind")
+  pools = List.filled_by(4, i => numbers_in(tab, ".pool:nth-child({i + 1})", "transform"))
+  radius = numbers_in(tab, ".pool:first-child .disc", "r")[0]
+  for i, square in squares(tab) {
+    is_inside = pools.any(pool => (square.x - pool[0]).hypot(square.y - pool[1]) <= radius)
+    expect is_inside == (tab.count(css(".house:nth-child({i + 1}) .petals")) == 1)
+  }
+}
+
+test "the house that's marked as in the way is the nearest one above the refused roof" {
+  tab = open_town(roofs: 20)
+  tab.focus(site(11))
+  corners = numbers_in(tab, ".struck", "d")
+  drawn = squares(tab)
+  (x, y) = (drawn[11].x + 150.0 * drawn[11].sin, drawn[11].y - 150.0 * drawn[11].cos)
+  nearest = drawn.min_by(square => (square.x - x).hypot(square.y - y).to_int_clamped())
+    else panic("there are houses")
+  expect nearest.x.is_near((corners[0] + corners[4]) / 2.0, 0.01)
+  expect nearest.y.is_near((corners[1] + corners[5]) / 2.0, 0.01)
 }
