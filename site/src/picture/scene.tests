@@ -126,11 +126,18 @@ test "two quick taps build a roof, and don't zoom in" {
   expect houses_built(tab) == 3 and tab.bounding_box(css(".scene")).x >= 0.0
 }
 
-// The marker of the first house is where the larger house on a lean-to will be.
+// The tip of the first house's marker is where the larger house on a lean-to will be.
 test "a double click builds only one roof" {
   tab = open_free_town()
   choose(tab, "Lean-to")
-  tab.double_click(css("#site-0 .rafters"))
+  marker = tab.bounding_box(css("#site-0 .rafters"))
+  tab.point_at(css(".stage"), marker.x + marker.width / 2.0, marker.y)
+  for _ in 0..2 {
+    tab.pointer_down()
+    tab.pointer_up()
+    wait(100ms)
+  }
+
   expect houses_built(tab) == 3
 }
 

@@ -7,6 +7,10 @@ import ../session
 import ../words
 import ./units { Spot, placement }
 
+const double_click_milliseconds = 300.0
+
+var last_built_at: F64? = none
+
 pub view Site(house: Int, frame: Frame) {
   // A finger can't hover, so its first tap only tries the roof on.
   var is_first_tap = false
@@ -22,8 +26,16 @@ pub view Site(house: Int, frame: Frame) {
 
   fn click(event: PointerEvent) {
     // The second half of a double click would land on a house that the first had just built.
-    if event.click_count > 1 and not event.touch { return }
-    if @is_first_tap { session.aim_at(house) } else { session.build(house) }
+    if @last_built_at is some(then) and event.time_stamp - then < double_click_milliseconds {
+      return
+    }
+
+    if @is_first_tap {
+      session.aim_at(house)
+    } else if session.build(house) {
+      @last_built_at = event.time_stamp
+    }
+
     @is_first_tap = false
   }
 
