@@ -4,6 +4,9 @@ import ./creatures { Creature }
 pub data Room { allowance: Int, tilt: Int, tenant: Creature? = none }
 
 pub fn Room.suits(self, creature: Creature) -> Bool {
+  // The other claims rest on this, so it mustn't turn anyone away for any other reason.
+  claim result or creature.size > @allowance or @tilt > creature.tolerance
+
   creature.size <= @allowance and @tilt <= creature.tolerance
 }
 

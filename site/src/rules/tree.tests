@@ -68,7 +68,7 @@ test "a wind that the tree has no room for is eased" {
   expect tree.sway(storm).frames.size == tree.plan.houses.size
 }
 
-test "the longest branch that there can be stays on the grid" {
+test "a branch of the most lopsided roofs stays on the grid" {
   var tree = Tree(), tip = 0, is_flipped = false
   while tree.obstacle(tip, Roof { shape: :lean_to, is_flipped }) is none {
     tree.grow(tip, Roof { shape: :lean_to, is_flipped })
