@@ -6,10 +6,7 @@ proof fn inside_follows_corners(outline: Outline, from: Point, to: Point, point:
   require every corner in outline.corners { side(from, to, corner) <= 0 }
   claim if outline.contains(point) { side(from, to, point) <= 0 }
 
-  if outline.contains(point) {
-    prove outline.is_within_edge(0, point)
-    search_fan(outline, from, to, point, 1)
-  }
+  if outline.contains(point) { search_fan(outline, from, to, point, 1) }
 }
 
 // An outline is a fan of triangles round its first corner, and the point is in the one that starts
@@ -22,8 +19,6 @@ proof fn search_fan(outline: Outline, from: Point, to: Point, point: Point, i: I
   decreases outline.corners.size - i
 
   corners = outline.corners
-  prove outline.is_within_edge(i, point)
-  prove i + 1 < corners.size
   if side(corners[0], corners[i + 1], point) > 0 {
     search_fan(outline, from, to, point, i + 1)
   } else {
