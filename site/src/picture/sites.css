@@ -8,7 +8,7 @@
 
 .rafters { fill: #ffffffa6; stroke: #b8452f; stroke-width: 2.5; stroke-dasharray: 7 5; }
 .sign { stroke: #b8452f; stroke-width: 5; stroke-linecap: round; }
-.first .rafters { animation: beckon 1s infinite alternate; }
+.first .rafters { fill: #ffe9a3; animation: beckon 1s infinite alternate; }
 .blocked .rafters { display: none; }
 .blocked .sign { stroke: #4d637399; stroke-width: 4; }
 .aimed .rafters, .aimed .sign { opacity: 0; }
@@ -29,4 +29,4 @@
 .sketch { fill: #c21f2b1f; stroke-dasharray: 5 4; }
 .struck { fill: #e0343f66; }
 
-@keyframes beckon { to { fill: #ffd96b; } }
+@keyframes beckon { to { opacity: 0.45; } }
