@@ -13,6 +13,8 @@ pub Bests is Json
 
 // This stops at the first move that isn't allowed.
 pub fn Diary.replay(self) -> Game {
+  claim result.mode == @mode and result.moves.is_prefix_of(@moves)
+
   var game = Game(Deal(@town), @mode)
   for move in @moves {
     game.play(move) catch _ { break }

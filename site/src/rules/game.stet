@@ -35,6 +35,13 @@ pub type Game {
   claim every i, house in @tree.plan.houses {
     @lodging.rooms[i].allowance == house.allowance and @lodging.rooms[i].tilt == house.tilt()
   }
+  // The moves are what's saved, and they're just the tree's roofs, in the order they were built.
+  claim @tree.plan.houses.size == 1 + 2 * @moves.size
+  claim every i, move in @moves {
+    @tree.plan.houses.get(move.site)?.attic is some(attic)
+      and attic.roof == move.roof
+      and attic.larger == 1 + 2 * i
+  }
 
 pub fn Game.new(take deal: Deal, mode: Mode) -> Game {
   var lodging = Lodging([]), arrivals = 0
@@ -98,7 +105,18 @@ pub fn Game.next_shoot(self, favorite: Roof) -> Move? {
 
 // Fails with a Refusal, or with the tree's Obstacle.
 pub fn Game.play(edit self, move: Move) {
-  claim if fails { identical(self, old self) }
+  spec before = old self
+  claim succeeds
+    == (before.roofs_left() > 0 and before.hand.has(move.roof.shape) and before.has_room_for(move))
+  claim if fails { identical(self, before) }
+
+  // The roof that was asked for goes on the house that was asked for.
+  claim if succeeds {
+    @tree.plan.has_grown_from(before.tree.plan, move.site, move.roof)
+      and @moves == before.moves + [move]
+  }
+
+  claim @mode == before.mode and identical(@deal, before.deal)
 
   // Nobody is ever turned out of a room.
   claim every i, room in old @lodging.rooms { @lodging.rooms[i].carries_on(room) }

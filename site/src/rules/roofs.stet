@@ -44,6 +44,10 @@ pub fn Roof.left_angle(self) -> Int {
 pub fn Roof.turns(self) -> (Int, Int) {
   claim (result.0 - result.1).abs() == 90
 
+  // Each house leans out over its own slope, and the longer slope is the gentler one.
+  spec pitch = @shape.pitch
+  claim result == if @is_flipped { (pitch, pitch - 90) } else { (-pitch, 90 - pitch) }
+
   left = -@left_angle()
   if @is_flipped { (left + 90, left) } else { (left, left + 90) }
 }

@@ -66,11 +66,9 @@ fn obstacle_among(frames: [Frame], site: Int, left_angle: F64) -> Obstacle? {
 
 // Fails with the Obstacle, if there is one.
 pub fn Tree.grow(edit self, site: Int, roof: Roof) {
+  claim succeeds == ((old self).obstacle(site, roof) is none)
   claim if fails { identical(self, old self) }
-  claim if succeeds { @plan.houses.size == old @plan.houses.size + 2 }
-  claim every i, house in old @plan.houses {
-    @plan.houses[i].allowance == house.allowance and @plan.houses[i].heading == house.heading
-  }
+  claim if succeeds { @plan.has_grown_from(old @plan, site, roof) }
 
   if @obstacle(site, roof) is some(found) { fail found }
   var plan = @plan
