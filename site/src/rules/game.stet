@@ -42,8 +42,13 @@ pub type Game {
       and attic.roof == move.roof
       and attic.larger == 1 + 2 * i
   }
+  // The line is full for as long as there's anyone left to come.
+  claim 0 <= @arrivals <= @deal.crowd.size and @lodging.waiting.size <= line_length
+  claim @lodging.waiting.size == line_length or @arrivals == @deal.crowd.size
 
 pub fn Game.new(take deal: Deal, mode: Mode) -> Game {
+  claim result.lodging.rooms[0].went_to_largest(deal.crowd[..min(line_length, deal.crowd.size)])
+
   var lodging = Lodging([]), arrivals = 0
   fill_line(edit lodging, deal.crowd, edit arrivals)
   lodging.open_room(whole_allowance, 0)
@@ -53,6 +58,14 @@ pub fn Game.new(take deal: Deal, mode: Mode) -> Game {
 }
 
 fn fill_line(edit lodging: Lodging, crowd: [Creature], edit arrivals: Int) {
+  proved require 0 <= arrivals <= crowd.size and lodging.waiting.size <= line_length
+  claim old arrivals <= arrivals <= crowd.size and lodging.waiting.size <= line_length
+  claim lodging.waiting.size == line_length or arrivals == crowd.size
+  claim (old lodging.waiting).is_prefix_of(lodging.waiting)
+  claim if lodging.rooms.is_empty() {
+    lodging.waiting == old lodging.waiting + crowd[old arrivals..arrivals]
+  }
+
   claim lodging.rooms.size == old lodging.rooms.size
   claim every i, room in old lodging.rooms { lodging.rooms[i].carries_on(room) }
 
@@ -117,6 +130,23 @@ pub fn Game.play(edit self, move: Move) {
   }
 
   claim @mode == before.mode and identical(@deal, before.deal)
+
+  // The larger room is offered to the line just as the player saw it, and then the smaller room is
+  // offered to those who are left. The rest keep their order, ahead of any newcomers, except that
+  // the first gives up if a full line was passed over.
+  claim if succeeds {
+    line = before.lodging.waiting
+    first = @lodging.rooms[before.lodging.rooms.size]
+    second = @lodging.rooms[before.lodging.rooms.size + 1]
+    rest = second.leaves_waiting(first.leaves_waiting(line))
+    first.went_to_largest(line)
+      and second.went_to_largest(first.leaves_waiting(line))
+      and if rest.size == line_length {
+        @gave_up == line[0] and line[1..].is_prefix_of(@lodging.waiting)
+      } else {
+        @gave_up is none and rest.is_prefix_of(@lodging.waiting)
+      }
+  }
 
   // Nobody is ever turned out of a room.
   claim every i, room in old @lodging.rooms { @lodging.rooms[i].carries_on(room) }

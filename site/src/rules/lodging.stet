@@ -45,6 +45,28 @@ pub spec fn has_first_claim(waiting: [Creature], place: Int, room: Room) -> Bool
   }
 }
 
+// The place of whoever has first claim on this room. Its present tenant makes no difference.
+spec fn claimant(line: [Creature], room: Room) -> Int? {
+  claim match result {
+    some(place) => has_first_claim(line, place, room)
+    none => every place in 0..line.size { not has_first_claim(line, place, room) }
+  }
+
+  range_list(0, line.size).first_where(place => has_first_claim(line, place, room))
+}
+
+// Whether this room went to the largest in the line that it suits, if it suits any.
+pub spec fn Room.went_to_largest(self, line: [Creature]) -> Bool {
+  if line.any(creature => @suits(creature)) {
+    claimant(line, self) is some(place) and @tenant == line[place]
+  }
+}
+
+// The line as it's left once this room has been offered to it.
+pub spec fn Room.leaves_waiting(self, line: [Creature]) -> [Creature] {
+  if claimant(line, self) is some(place) { line[..place] + line[place + 1..] } else { line }
+}
+
 fn largest_suited(waiting: [Creature], room: Room) -> Int? {
   claim match result {
     some(place) => has_first_claim(waiting, place, room)
@@ -75,6 +97,10 @@ pub fn Lodging.open_room(edit self, allowance: Int, tilt: Int) {
     @rooms == old @rooms + [empty] and @waiting == line
   }
 
+  claim @rooms.last() is some(opened)
+    and opened.went_to_largest(line)
+    and @waiting == opened.leaves_waiting(line)
+
   var room = Room { allowance, tilt }
   if largest_suited(@waiting, room) is some(place) { room.tenant = @waiting.remove(place) }
   @rooms.push(room)
@@ -93,6 +119,13 @@ pub fn Lodging.welcome(edit self, take newcomer: Creature) {
   claim (@rooms.count(is_let) == were_let + 1 and @waiting == old @waiting)
     or (@rooms.count(is_let) == were_let and @waiting == old @waiting + [newcomer])
 
+  // It passes no older room that's empty and would suit it.
+  claim every i, room in old @rooms {
+    if @rooms[i] != room {
+      every older in 0..i { is_let(@rooms[older]) or not @rooms[older].suits(newcomer) }
+    }
+  }
+
   match @rooms.find_where(room => not is_let(room) and room.suits(newcomer)) {
     some(i) => @rooms[i].tenant = newcomer
     none => @waiting.push(newcomer)
@@ -104,6 +137,10 @@ pub fn is_let(room: Room) -> Bool { room.tenant is not none }
 // Whoever has waited longest gives up, and is returned.
 pub fn Lodging.give_up(edit self) -> Creature? {
   claim @rooms == old @rooms
+  claim match result {
+    some(leaver) => old @waiting == [leaver] + @waiting
+    none => (old @waiting).is_empty() and @waiting.is_empty()
+  }
 
   if @waiting.is_empty() { none } else { @waiting.remove(0) }
 }
