@@ -28,3 +28,10 @@ pub fn Deal.new(town: TownNumber) -> Deal {
 
 expect Deal(7) == Deal(7) and Deal(7) != Deal(8)
 expect Deal(7).deck.chunks(6).all(set => Shape.all.all(shape => set.has(shape)))
+
+// The line has six, and each roof adds two rooms and may make one creature give up.
+test "a crowd has no name twice, and outlasts the longest game" (town: TownNumber) {
+  crowd = Deal(town).crowd
+  expect Set.of(crowd.map(creature => creature.name)).size == crowd.size
+  expect crowd.size >= 1 + 6 + 3 * 60
+}

@@ -29,6 +29,7 @@ pub type Game {
   pub readonly moves: List<Move> = [],
   pub readonly gave_up: Creature? = none,  // This is whoever left the line after the latest roof.
   arrivals: Int,
+  departed: ProofOnly<List<Creature>> = proof_only([]),  // These are all who have given up.
 }
   // Each house is let as one room, with that house's own allowance and tilt.
   claim @lodging.rooms.size == @tree.plan.houses.size
@@ -45,9 +46,15 @@ pub type Game {
   // The line is full for as long as there's anyone left to come.
   claim 0 <= @arrivals <= @deal.crowd.size and @lodging.waiting.size <= line_length
   claim @lodging.waiting.size == line_length or @arrivals == @deal.crowd.size
+  // Nobody is lost, made up or in two places. Each arrival is housed, is waiting or has given up.
+  claim every creature: Creature {
+    @lodging.places_of(creature) + @departed.count_of(creature)
+      == @deal.crowd[..@arrivals].count_of(creature)
+  }
 
 pub fn Game.new(take deal: Deal, mode: Mode) -> Game {
   claim result.lodging.rooms[0].went_to_largest(deal.crowd[..min(line_length, deal.crowd.size)])
+  claim result.departed.is_empty()
 
   var lodging = Lodging([]), arrivals = 0
   fill_line(edit lodging, deal.crowd, edit arrivals)
@@ -68,6 +75,10 @@ fn fill_line(edit lodging: Lodging, crowd: [Creature], edit arrivals: Int) {
 
   claim lodging.rooms.size == old lodging.rooms.size
   claim every i, room in old lodging.rooms { lodging.rooms[i].carries_on(room) }
+  claim every creature: Creature {
+    lodging.places_of(creature)
+      == (old lodging).places_of(creature) + crowd[old arrivals..arrivals].count_of(creature)
+  }
 
   while lodging.waiting.size < line_length and arrivals < crowd.size {
     lodging.welcome(crowd[arrivals])
@@ -148,6 +159,11 @@ pub fn Game.play(edit self, move: Move) {
       }
   }
 
+  // Nobody leaves but the one who's said to have given up.
+  claim if succeeds {
+    @departed == before.departed + if @gave_up is some(leaver) { [leaver] } else { [] }
+  }
+
   // Nobody is ever turned out of a room.
   claim every i, room in old @lodging.rooms { @lodging.rooms[i].carries_on(room) }
 
@@ -165,6 +181,7 @@ pub fn Game.play(edit self, move: Move) {
 
   // Otherwise a line of bears could block the town for good once the large rooms had run out.
   @gave_up = if @lodging.waiting.size == line_length { @lodging.give_up() } else { none }
+  if @gave_up is some(leaver) { @departed = proof_only(@departed + [leaver]) }
   fill_line(edit @lodging, @deal.crowd, edit @arrivals)
 }
 

@@ -1,6 +1,8 @@
 import random
 import ./creatures { Species }
+import ./lodging { Room }
 import ./outlines { Point }
+import ./plan { House }
 import ./score { Score, score }
 import ./tree { Obstacle }
 
@@ -59,5 +61,47 @@ test "a game ends, and the line is full all the way" {
   expect game.is_over() and game.roofs_left() >= 0
   for site in game.tree.open_sites() {
     for roof in game.roofs_in_hand() { expect game.after(Move { site, roof }) is none }
+  }
+}
+
+// The rules of letting as README.md gives them, written without the help of a Lodging.
+data Ledger { to_come: List<Creature>, line: List<Creature> = [], rooms: List<Room> = [] }
+
+fn can_move_in(newcomer: Creature, room: Room) -> Bool {
+  room.tenant is none and newcomer.size <= room.allowance and room.tilt <= newcomer.tolerance
+}
+
+fn Ledger.let_house(edit self, house: House) {
+  room = Room { allowance: house.allowance, tilt: house.tilt() }
+  hopefuls = @line.filter(waiter => can_move_in(waiter, room)).sorted_by(waiter => -waiter.size)
+  @rooms.push(Room { ..room, tenant: hopefuls.first() })
+  @line.retain(waiter => waiter != hopefuls.first())
+}
+
+fn Ledger.refill(edit self) {
+  while @line.size < 6 {
+    newcomer = @to_come.remove(0)
+    match @rooms.find_where(room => can_move_in(newcomer, room)) {
+      some(i) => @rooms[i].tenant = newcomer
+      none => @line.push(newcomer)
+    }
+  }
+}
+
+test "all through a game, the rooms and the line agree with a plain ledger" {
+  town = each(1, 7, 500, 99_999)
+  var game = Game(Deal(town), each(Mode.dealt, Mode.free)), rng = random.new(town)
+  var ledger = Ledger { to_come: Deal(town).crowd }
+  ledger.refill()
+  ledger.let_house(House { allowance: 10_000 })
+  ledger.refill()
+  while not game.is_over() {
+    move = rng.choice(game.moves_to_try()) else panic("a game that isn't over has a move")
+    game.play(move) catch _ { continue }
+    for house in game.tree.plan.houses[ledger.rooms.size..] { ledger.let_house(house) }
+    leaver = if ledger.line.size == 6 { some(ledger.line.remove(0)) } else { none }
+    ledger.refill()
+    expect game.gave_up == leaver
+    expect game.lodging.rooms == ledger.rooms and game.lodging.waiting == ledger.line
   }
 }

@@ -36,6 +36,11 @@ pub fn Lodging.new(take waiting: List<Creature>) -> Lodging { Lodging { rooms: [
 
 pub fn Lodging.tenants(self) -> List<Creature> { @rooms.filter_map(room => room.tenant) }
 
+// How many rooms and places in the line this creature has.
+pub spec fn Lodging.places_of(self, creature: Creature) -> Int {
+  @rooms.count(room => room.tenant == creature) + @waiting.count_of(creature)
+}
+
 // Whether the creature at `place` is the largest that the room suits, and the first of that size.
 pub spec fn has_first_claim(waiting: [Creature], place: Int, room: Room) -> Bool {
   0 <= place < waiting.size and room.suits(waiting[place]) and every i, other in waiting {
@@ -100,6 +105,7 @@ pub fn Lodging.open_room(edit self, allowance: Int, tilt: Int) {
   claim @rooms.last() is some(opened)
     and opened.went_to_largest(line)
     and @waiting == opened.leaves_waiting(line)
+  claim every creature: Creature { @places_of(creature) == (old self).places_of(creature) }
 
   var room = Room { allowance, tilt }
   if largest_suited(@waiting, room) is some(place) { room.tenant = @waiting.remove(place) }
@@ -118,6 +124,9 @@ pub fn Lodging.welcome(edit self, take newcomer: Creature) {
   spec were_let = (old @rooms).count(is_let)
   claim (@rooms.count(is_let) == were_let + 1 and @waiting == old @waiting)
     or (@rooms.count(is_let) == were_let and @waiting == old @waiting + [newcomer])
+  claim every creature: Creature {
+    @places_of(creature) == (old self).places_of(creature) + Int(creature == newcomer)
+  }
 
   // It passes no older room that's empty and would suit it.
   claim every i, room in old @rooms {
