@@ -6,9 +6,24 @@ pub const trunk_width = 100_000
 
 // The corners start at the right eave, so that a peak can be added at the end.
 pub type Frame { pub readonly outline: Outline } where 4 <= outline.corners.size <= 5
+  // It's exactly square: each wall is the floor, turned a quarter turn toward the sky.
+  claim is_square(@outline.corners)
+
+spec fn is_square(corners: [Point]) -> Bool {
+  [right_eave, right_foot, left_foot, left_eave, ..] = corners else return false
+  wall = (right_foot.y - left_foot.y, left_foot.x - right_foot.x)
+  (left_eave.x - left_foot.x, left_eave.y - left_foot.y) == wall
+    and (right_eave.x - right_foot.x, right_eave.y - right_foot.y) == wall
+}
+
+pub spec fn Frame.stands_on(self, left: Point, right: Point) -> Bool {
+  @left_foot() == left and @right_foot() == right
+}
 
 // The square that stands on this floor.
 pub fn Frame.new(left: Point, right: Point) -> Frame {
+  claim result.stands_on(left, right) and result.peak() is none
+
   (up_x, up_y) = (right.y - left.y, left.x - right.x)
   left_eave = Point { x: left.x + up_x, y: left.y + up_y }
   right_eave = Point { x: right.x + up_x, y: right.y + up_y }
@@ -34,6 +49,11 @@ pub fn Frame.is_above_ground(self) -> Bool { @outline.corners.all(corner => corn
 // and right slopes. The peak is on the half circle over the eaves, which makes it a right angle.
 pub fn Frame.raise_roof(edit self, left_angle: F64) -> (Frame, Frame) {
   require @peak() is none
+  claim @peak() is some(apex)
+    and @outline.corners == old @outline.corners + [apex]
+    and result.0.stands_on(@left_eave(), apex)
+    and result.1.stands_on(apex, @right_eave())
+  claim result.0.peak() is none and result.1.peak() is none
 
   (left, right) = (@left_eave(), @right_eave())
   (cos, sin) = (left_angle.to_radians().cos(), left_angle.to_radians().sin())

@@ -13,10 +13,30 @@ pub type Pose { pub readonly frames: List<Frame> }
     }
   }
 
+// Whether this house has a peak just if it has a roof, and that roof's slopes are the floors of its
+// two houses. The larger is on the left, unless the roof is flipped.
+spec fn is_joined(frames: [Frame], plan: Plan, site: Int) -> Bool {
+  frame = frames.get(site) else return false
+  attic = plan.houses.get(site)?.attic else return frame.peak() is none
+  peak = frame.peak() else return false
+  left = frames.get(attic.larger + Int(attic.roof.is_flipped)) else return false
+  right = frames.get(attic.larger + Int(not attic.roof.is_flipped)) else return false
+  left.stands_on(frame.left_eave(), peak) and right.stands_on(peak, frame.right_eave())
+}
+
+// Whether there's one frame for each house, and they're joined up from the ground as the plan says.
+pub spec fn follow_plan(frames: [Frame], plan: Plan) -> Bool {
+  frames.size == plan.houses.size
+    and frames[0].stands_on(Frame.trunk().left_foot(), Frame.trunk().right_foot())
+    and every site in 0..frames.size { is_joined(frames, plan, site) }
+}
+
 pub fn Pose.new() -> Pose { Pose { frames: [Frame.trunk()] } }
 
 // This is none if that wind would push two houses into each other.
 pub fn Pose.in_wind(plan: Plan, wind: Wind) -> Pose? {
+  claim if result is some(pose) { follow_plan(pose.frames, plan) }
+
   frames = lay_out(plan, wind)
   if are_all_apart(frames) { Pose { frames } } else { none }
 }
@@ -29,10 +49,15 @@ fn are_all_apart(frames: [Frame]) -> Bool {
 
 // Where the wind would put each house, whether or not there's room for it.
 pub fn lay_out(plan: Plan, wind: Wind) -> List<Frame> {
+  claim follow_plan(result, plan)
+
   var frames = List.filled(plan.houses.size, Frame.trunk())
 
   // A house comes after the one that it stands on, so its frame is ready by its turn.
   for i, house in plan.houses {
+    invariant every site in 0..i { is_joined(frames, plan, site) }
+    invariant every later in i..frames.size { frames[later].peak() is none }
+
     attic = house.attic else continue
     (left, right) = frames[i].raise_roof(wind.bend(attic.roof, house.allowance))
     (larger, smaller) = if attic.roof.is_flipped { (right, left) } else { (left, right) }

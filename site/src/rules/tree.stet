@@ -2,7 +2,7 @@
 import ./frames { Frame }
 import ./outlines { are_apart }
 import ./plan { Plan }
-import ./poses { Pose, lay_out }
+import ./poses { Pose, follow_plan, lay_out }
 import ./roofs { Roof }
 import ./wind { Wind, gales }
 
@@ -22,6 +22,7 @@ pub type Tree {
   bent: Frozen<List<List<Frame>>>,  // These are the houses' frames in each of the gales.
 }
   claim every house in @plan.houses { house.allowance >= smallest_allowance }
+  claim follow_plan(@still.frames, @plan)
 
 pub fn Tree.new() -> Tree {
   Tree { plan: Plan(), still: Pose(), bent: bend_in_gales(Plan()) }
@@ -79,6 +80,8 @@ pub fn Tree.grow(edit self, site: Int, roof: Roof) {
 
 // The gales are only samples, so two corners could still meet between them. The wind then eases.
 pub fn Tree.sway(self, wind: Wind) -> Pose {
+  claim follow_plan(result.frames, @plan)
+
   for share in [1.0, 0.9, 0.75, 0.5] {
     eased = Wind { ..wind, strength: wind.strength * share }
     if Pose.in_wind(@plan, eased) is some(pose) { return pose }
