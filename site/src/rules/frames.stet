@@ -1,5 +1,7 @@
 // Where one house stands: its square, and the peak of its roof if it has one.
-import ./outlines { Outline, Point }
+import ./outlines { Outline, Point, side }
+
+part lemmas/frames
 
 // The first house is this wide, so a tile is 1,000 by 1,000.
 pub const trunk_width = 100_000
@@ -44,6 +46,45 @@ pub fn Frame.peak(self) -> Point? { @outline.corners.get(4) }
 pub fn Frame.middle(self) -> Point { @left_foot().halfway_to(@right_eave()) }
 pub fn Frame.width(self) -> F64 { @left_foot().distance_to(@right_foot()) }
 pub fn Frame.is_above_ground(self) -> Bool { @outline.corners.all(corner => corner.y <= 0) }
+
+fn Frame.has_in_square(self, point: Point) -> Bool {
+  side(@left_foot(), @left_eave(), point) > 0
+    and side(@left_eave(), @right_eave(), point) > 0
+    and side(@right_eave(), @right_foot(), point) > 0
+    and side(@right_foot(), @left_foot(), point) > 0
+}
+
+spec fn Frame.has_in_attic(self, point: Point) -> Bool {
+  peak = @peak() else return false
+  side(@left_eave(), peak, point) > 0
+    and side(peak, @right_eave(), point) > 0
+    and side(@right_eave(), @left_eave(), point) >= 0
+}
+
+// Whether a point is inside this house as the player sees it, whatever its outline may say.
+pub spec fn Frame.covers(self, point: Point) -> Bool {
+  @has_in_square(point) or @has_in_attic(point)
+}
+
+// Whether the outline really encloses the house. A wild enough wind would shrink a house to
+// nothing, or fold its peak below its eaves, and then a test of outlines could miss an overlap.
+pub fn Frame.is_sound(self) -> Bool {
+  claim if result { @covers(@middle()) }
+  claim every point: Point {
+    if result and @covers(point) { @outline.contains(point) }
+  } by {
+    outline_encloses(self, point)
+  }
+
+  @has_in_square(@middle()) and @has_peak_between_walls()
+}
+
+fn Frame.has_peak_between_walls(self) -> Bool {
+  peak = @peak() else return true
+  side(@left_eave(), @right_eave(), peak) < 0
+    and side(@left_foot(), @left_eave(), peak) > 0
+    and side(@right_eave(), @right_foot(), peak) > 0
+}
 
 // Adds a roof that has this many degrees at its left corner, and returns the squares on its left
 // and right slopes. The peak is on the half circle over the eaves, which makes it a right angle.

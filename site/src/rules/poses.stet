@@ -1,7 +1,7 @@
 // Where all the houses stand at one moment. The page draws houses only from a Pose, and there can't
 // be a Pose in which two of them overlap.
 import ./frames { Frame }
-import ./outlines { are_apart, overlap }
+import ./outlines { Point, are_apart, overlap }
 import ./plan { Plan }
 import ./wind { Wind }
 
@@ -10,6 +10,17 @@ pub type Pose { pub readonly frames: List<Frame> }
   claim every later in 0..@frames.size {
     every earlier in 0..later {
       not overlap(@frames[earlier].outline, @frames[later].outline)
+    }
+  }
+  // That would say nothing of an outline with no inside, or of one that left out part of its house.
+  claim every frame in @frames {
+    frame.covers(frame.middle()) and frame.outline.contains(frame.middle())
+  }
+  claim every later in 0..@frames.size {
+    every earlier in 0..later {
+      not any point: Point {
+        @frames[earlier].covers(point) and @frames[later].covers(point)
+      }
     }
   }
 
@@ -33,12 +44,16 @@ pub spec fn follow_plan(frames: [Frame], plan: Plan) -> Bool {
 
 pub fn Pose.new() -> Pose { Pose { frames: [Frame.trunk()] } }
 
-// This is none if that wind would push two houses into each other.
+// This is none if that wind would push two houses into each other, or crush one.
 pub fn Pose.in_wind(plan: Plan, wind: Wind) -> Pose? {
   claim if result is some(pose) { follow_plan(pose.frames, plan) }
 
   frames = lay_out(plan, wind)
-  if are_all_apart(frames) { Pose { frames } } else { none }
+  if frames.all(frame => frame.is_sound()) and are_all_apart(frames) {
+    Pose { frames }
+  } else {
+    none
+  }
 }
 
 fn are_all_apart(frames: [Frame]) -> Bool {

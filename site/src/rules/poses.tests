@@ -36,6 +36,25 @@ test "each frame has its middle inside it" (steps: List<(u8, Roof)>, seconds: u1
   expect frames.all(frame => frame.outline.contains(frame.middle()))
 }
 
+// This wind turns the roof's left corner to 90°. The edge that's left with no length has nothing on
+// its right, so a test of outlines alone would find the house apart from anything, even itself.
+test "a house that's blown down to nothing has no pose" {
+  plan = careless_plan([(0, Roof { shape: :gable })])
+  storm = Wind { strength: 45.0 / 0.55, phase: 90.0.to_radians() }
+  frames = lay_out(plan, storm)
+  expect frames[1].width() == 0.0 and are_apart(frames[0].outline, frames[0].outline)
+  expect Pose.in_wind(plan, storm) is none
+}
+
+// This wind turns the roof's left corner to 100°, which puts the peak inside the house below.
+test "a roof that's blown inside out has no pose" {
+  plan = careless_plan([(0, Roof { shape: :gable })])
+  storm = Wind { strength: each(100.0, -100.0), phase: 1.57 }
+  frames = lay_out(plan, storm)
+  expect frames[0].peak() is some(peak) and Frame.trunk().outline.contains(peak)
+  expect Pose.in_wind(plan, storm) is none
+}
+
 test "the squares on a roof add up to the one below in any breeze" (roof: Roof, seconds: u16) {
   frames = lay_out(careless_plan([(0, roof)]), breeze(F64(seconds) / 7.0))
   tiles = frames.map(frame => (frame.width() / 1000.0).powi(2))
