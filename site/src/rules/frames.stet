@@ -1,5 +1,5 @@
 // Where one house stands: its square, and the peak of its roof if it has one.
-import ./outlines { Outline, Point, side }
+import ./outlines { Outline, Point, are_apart, side }
 
 part lemmas/frames
 
@@ -86,24 +86,45 @@ fn Frame.has_peak_between_walls(self) -> Bool {
     and side(@right_eave(), @right_foot(), peak) > 0
 }
 
-// Adds a roof that has this many degrees at its left corner, and returns the squares on its left
-// and right slopes. The peak is on the half circle over the eaves, which makes it a right angle.
-pub fn Frame.raise_roof(edit self, left_angle: F64) -> (Frame, Frame) {
-  require @peak() is none
-  claim @peak() is some(apex)
-    and @outline.corners == old @outline.corners + [apex]
-    and result.0.stands_on(@left_eave(), apex)
-    and result.1.stands_on(apex, @right_eave())
-  claim result.0.peak() is none and result.1.peak() is none
-
-  (left, right) = (@left_eave(), @right_eave())
+// The peak is on the half circle over the eaves, which makes it a right angle.
+fn peak_over(left: Point, right: Point, left_angle: F64) -> Point {
   (cos, sin) = (left_angle.to_radians().cos(), left_angle.to_radians().sin())
   (dx, dy) = (F64(right.x - left.x), F64(right.y - left.y))
-  peak = Point.nearest(
+  Point.nearest(
     F64(left.x) + cos * (dx * cos + dy * sin),
     F64(left.y) + cos * (dy * cos - dx * sin),
   )
+}
 
+pub spec fn Frame.is_pitched_at(self, left_angle: F64) -> Bool {
+  opaque
+  @peak() == peak_over(@left_eave(), @right_eave(), left_angle)
+}
+
+// Whether this house's two slopes are the floors of those two.
+pub spec fn Frame.carries(self, left: Frame, right: Frame) -> Bool {
+  peak = @peak() else return false
+  left.stands_on(@left_eave(), peak) and right.stands_on(peak, @right_eave())
+}
+
+// Whether `parts` is that house with a roof at this angle, and the bare houses on its two slopes.
+pub spec fn is_raised(bare: Frame, left_angle: F64, parts: (Frame, Frame, Frame)) -> Bool {
+  (roofed, left, right) = parts
+  roofed.stands_on(bare.left_foot(), bare.right_foot())
+    and roofed.is_pitched_at(left_angle)
+    and roofed.carries(left, right)
+    and left.peak() is none
+    and right.peak() is none
+}
+
+// Adds a roof that has this many degrees at its left corner, and returns the squares on its left
+// and right slopes.
+pub fn Frame.raise_roof(edit self, left_angle: F64) -> (Frame, Frame) {
+  require @peak() is none
+  claim is_raised(old self, left_angle, (self, result.0, result.1))
+
+  (left, right) = (@left_eave(), @right_eave())
+  peak = peak_over(left, right, left_angle)
   @outline.corners.push(peak)
   (Frame(left, peak), Frame(peak, right))
 }

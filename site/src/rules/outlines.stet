@@ -55,7 +55,13 @@ pub fn are_apart(a: Outline, b: Outline) -> Bool {
   a.shuts_out(b) or b.shuts_out(a)
 }
 
+// Whether the other is wholly on or beyond edge `i`.
+pub spec fn Outline.has_beyond_edge(self, i: Int, other: Outline) -> Bool {
+  0 <= i < @corners.size and every corner in other.corners { not @is_within_edge(i, corner) }
+}
+
 fn Outline.shuts_out(self, other: Outline) -> Bool {
+  claim result == any i in 0..@corners.size { @has_beyond_edge(i, other) }
   claim if result { not overlap(self, other) }
 
   for i, from in @corners {

@@ -2,7 +2,7 @@
 // be a Pose in which two of them overlap.
 import ./frames { Frame }
 import ./outlines { Point, are_apart, overlap }
-import ./plan { Plan }
+import ./plan { House, Plan }
 import ./wind { Wind }
 
 // The frames are in the same order as the plan's houses.
@@ -29,10 +29,9 @@ pub type Pose { pub readonly frames: List<Frame> }
 spec fn is_joined(frames: [Frame], plan: Plan, site: Int) -> Bool {
   frame = frames.get(site) else return false
   attic = plan.houses.get(site)?.attic else return frame.peak() is none
-  peak = frame.peak() else return false
   left = frames.get(attic.larger + Int(attic.roof.is_flipped)) else return false
   right = frames.get(attic.larger + Int(not attic.roof.is_flipped)) else return false
-  left.stands_on(frame.left_eave(), peak) and right.stands_on(peak, frame.right_eave())
+  frame.carries(left, right)
 }
 
 // Whether there's one frame for each house, and they're joined up from the ground as the plan says.
@@ -42,18 +41,28 @@ pub spec fn follow_plan(frames: [Frame], plan: Plan) -> Bool {
     and every site in 0..frames.size { is_joined(frames, plan, site) }
 }
 
+spec fn is_bent(frame: Frame, house: House, wind: Wind) -> Bool {
+  if house.attic is some(attic) { frame.is_pitched_at(wind.bend(attic.roof, house.allowance)) }
+}
+
+// Whether these frames follow the plan, with each roof at the angle that this wind gives it.
+pub spec fn is_layout(frames: [Frame], plan: Plan, wind: Wind) -> Bool {
+  follow_plan(frames, plan) and every i, house in plan.houses { is_bent(frames[i], house, wind) }
+}
+
 pub fn Pose.new() -> Pose { Pose { frames: [Frame.trunk()] } }
 
 // This is none if that wind would push two houses into each other, or crush one.
 pub fn Pose.in_wind(plan: Plan, wind: Wind) -> Pose? {
-  claim if result is some(pose) { follow_plan(pose.frames, plan) }
+  claim if result is some(pose) { is_layout(pose.frames, plan, wind) }
+  claim (result is not none) == have_room(lay_out(plan, wind))
 
   frames = lay_out(plan, wind)
-  if frames.all(frame => frame.is_sound()) and are_all_apart(frames) {
-    Pose { frames }
-  } else {
-    none
-  }
+  if have_room(frames) { Pose { frames } } else { none }
+}
+
+pub fn have_room(frames: [Frame]) -> Bool {
+  frames.all(frame => frame.is_sound()) and are_all_apart(frames)
 }
 
 fn are_all_apart(frames: [Frame]) -> Bool {
@@ -64,13 +73,15 @@ fn are_all_apart(frames: [Frame]) -> Bool {
 
 // Where the wind would put each house, whether or not there's room for it.
 pub fn lay_out(plan: Plan, wind: Wind) -> List<Frame> {
-  claim follow_plan(result, plan)
+  claim is_layout(result, plan, wind)
 
   var frames = List.filled(plan.houses.size, Frame.trunk())
 
   // A house comes after the one that it stands on, so its frame is ready by its turn.
   for i, house in plan.houses {
     invariant every site in 0..i { is_joined(frames, plan, site) }
+    invariant every site in 0..i { is_bent(frames[site], plan.houses[site], wind) }
+    invariant frames[0].stands_on(Frame.trunk().left_foot(), Frame.trunk().right_foot())
     invariant every later in i..frames.size { frames[later].peak() is none }
 
     attic = house.attic else continue
@@ -80,5 +91,6 @@ pub fn lay_out(plan: Plan, wind: Wind) -> List<Frame> {
     frames[attic.larger + 1] = smaller
   }
 
+  prove follow_plan(frames, plan)
   frames
 }

@@ -1,10 +1,12 @@
 // The growing tree, and where a roof may go on it.
-import ./frames { Frame }
+import ./frames { Frame, is_raised, raising_is_unique }
 import ./outlines { are_apart }
 import ./plan { Plan }
-import ./poses { Pose, follow_plan, lay_out }
+import ./poses { Pose, follow_plan, have_room, is_layout, lay_out }
 import ./roofs { Roof }
 import ./wind { Wind, gales }
+
+part lemmas/tree
 
 pub const smallest_allowance = 60
 
@@ -22,13 +24,23 @@ pub type Tree {
   bent: Frozen<List<List<Frame>>>,  // These are the houses' frames in each of the gales.
 }
   claim every house in @plan.houses { house.allowance >= smallest_allowance }
-  claim follow_plan(@still.frames, @plan)
+  // The frames that are kept are never out of date.
+  claim is_layout(@still.frames, @plan, Wind {})
+  claim @bent.size == gales.size and every i, gale in gales { is_layout(@bent[i], @plan, gale) }
+  // No house is in the ground or in another, in still air or in any of the gales.
+  claim stand_clear(@still.frames) and every frames in @bent { stand_clear(frames) }
+
+spec fn stand_clear(frames: [Frame]) -> Bool {
+  have_room(frames) and every frame in frames { frame.is_above_ground() }
+}
 
 pub fn Tree.new() -> Tree {
   Tree { plan: Plan(), still: Pose(), bent: bend_in_gales(Plan()) }
 }
 
 fn bend_in_gales(plan: Plan) -> Frozen<List<List<Frame>>> {
+  claim result.size == gales.size and every i, gale in gales { is_layout(result[i], plan, gale) }
+
   Frozen.of(gales.map(gale => lay_out(plan, gale)))
 }
 
@@ -37,10 +49,21 @@ pub fn Tree.open_sites(self) -> List<Int> {
 }
 
 pub fn Tree.obstacle(self, site: Int, roof: Roof) -> Obstacle? {
+  claim if result is none {
+    @plan.is_open(site)
+      and roof.split(@plan.houses[site].allowance).1 >= smallest_allowance
+      and can_raise(@still.frames, site, Wind {}.bend(roof, @plan.houses[site].allowance))
+      and every i, gale in gales {
+        can_raise(@bent[i], site, gale.bend(roof, @plan.houses[site].allowance))
+      }
+  }
+
   if not @plan.is_open(site) { return :no_site }
   allowance = @plan.houses[site].allowance
   if roof.split(allowance).1 < smallest_allowance { return :too_small }
-  if obstacle_among(@still.frames, site, F64(roof.left_angle())) is some(found) { return found }
+  if obstacle_among(@still.frames, site, Wind {}.bend(roof, allowance)) is some(found) {
+    return found
+  }
 
   for i, gale in gales {
     found = obstacle_among(@bent[i], site, gale.bend(roof, allowance)) else continue
@@ -50,16 +73,43 @@ pub fn Tree.obstacle(self, site: Int, roof: Roof) -> Obstacle? {
   none
 }
 
+spec fn fits_among(added: Frame, frames: [Frame], site: Int) -> Bool {
+  added.is_sound()
+    and added.is_above_ground()
+    and every house, frame in frames { house == site or are_apart(added.outline, frame.outline) }
+}
+
+// Whether a roof at this angle, and the two houses on it, would be clear of everything else.
+spec fn can_raise(frames: [Frame], site: Int, left_angle: F64) -> Bool {
+  bare = frames.get(site) else return false
+  every parts: (Frame, Frame, Frame) {
+    if is_raised(bare, left_angle, parts) {
+      fits_among(parts.0, frames, site)
+        and fits_among(parts.1, frames, site)
+        and fits_among(parts.2, frames, site)
+    }
+  }
+}
+
 fn obstacle_among(frames: [Frame], site: Int, left_angle: F64) -> Obstacle? {
+  claim if result is none { can_raise(frames, site, left_angle) }
+
   var roofed = copy frames[site]
   (left, right) = roofed.raise_roof(left_angle)
-  if not (left.is_above_ground() and right.is_above_ground()) { return :ground }
-
-  added = [roofed.outline, left.outline, right.outline]
+  added = [roofed, left, right]
+  if not added.all(piece => piece.is_above_ground()) { return :ground }
+  if not added.all(piece => piece.is_sound()) { return :too_small }
   for house, frame in frames {
-    if house != site and added.any(outline => not are_apart(outline, frame.outline)) {
+    if house != site and added.any(piece => not are_apart(piece.outline, frame.outline)) {
       return :collision(house)
     }
+  }
+
+  prove every piece in added { fits_among(piece, frames, site) }
+  prove every parts: (Frame, Frame, Frame) {
+    if is_raised(frames[site], left_angle, parts) { parts == (added[0], added[1], added[2]) }
+  } by {
+    raising_is_unique(frames[site], left_angle, parts, (added[0], added[1], added[2]))
   }
 
   none
@@ -74,8 +124,20 @@ pub fn Tree.grow(edit self, site: Int, roof: Roof) {
   if @obstacle(site, roof) is some(found) { fail found }
   var plan = @plan
   plan.add_roof(site, roof)
-  still = Pose.in_wind(plan, Wind {}) else panic("a roof with no obstacle has made an overlap")
-  self = Tree { bent: bend_in_gales(plan), plan, still }
+  bent = bend_in_gales(plan)
+  pose = Pose.in_wind(plan, Wind {})
+
+  // `obstacle` looked only at what the roof adds, but that's enough for the whole tree.
+  prove pose is some(grown) and stand_clear(grown.frames) by {
+    growth_stays_clear(@plan, @still.frames, site, roof, plan, lay_out(plan, Wind {}), Wind {})
+  }
+
+  prove every i in 0..gales.size { stand_clear(bent[i]) } by {
+    growth_stays_clear(@plan, @bent[i], site, roof, plan, bent[i], gales[i])
+  }
+
+  still = pose else never
+  self = Tree { plan, still, bent }
 }
 
 // The gales are only samples, so two corners could still meet between them. The wind then eases.

@@ -20,13 +20,15 @@ test "a roof is refused if its smaller house would be too small" {
   expect tree.obstacle(4, gable) is none
 }
 
-test "a branch that droops is stopped by the ground" {
+fn drooping_tree() -> Tree {
   var tree = Tree()
   for site in [0, 1, 3] { tree.grow(site, gable) }
-  tree.grow(5, Roof { shape: :lean_to })
-  tree.grow(7, Roof { shape: :lean_to })
-  tree.grow(9, Roof { shape: :lean_to })
-  expect tree.obstacle(11, gable) == :ground
+  for site in [5, 7, 9] { tree.grow(site, Roof { shape: :lean_to }) }
+  tree
+}
+
+test "a branch that droops is stopped by the ground" {
+  expect drooping_tree().obstacle(11, gable) == :ground
 }
 
 // In the classic tree, the inner houses of the fourth level meet in the middle.
@@ -37,19 +39,28 @@ test "two branches can't grow into each other" {
   expect tree.obstacle(11, gable) is some(:collision(_) | :collision_in_wind(_))
 }
 
-test "a roof collides just when the whole tree would have an overlap with it" {
-  tree = tangled_tree(each(0..4))
-  roof = Roof { shape: each(Shape.gable, Shape.saltbox) }
+fn is_in_ground(plan: Plan, wind: Wind) -> Bool {
+  lay_out(plan, wind).any(frame => frame.outline.corners.any(corner => corner.y > 0))
+}
+
+test "a roof is refused just when the whole tree would have that fault with it" {
+  seed = each(0..=4)
+  tree = if seed < 4 { tangled_tree(seed) } else { drooping_tree() }
+  roof = Roof { shape: Shape.all[each(0..6)], is_flipped: each(false, true) }
   for site in tree.open_sites() {
     var plan = copy tree.plan
     plan.add_roof(site, roof)
     fits = Pose.in_wind(plan, Wind {}) is not none
     fits_gales = gales.all(gale => Pose.in_wind(plan, gale) is not none)
+    digs = is_in_ground(plan, Wind {}) or gales.any(gale => is_in_ground(plan, gale))
+    is_cramped = plan.houses.any(house => house.allowance < 60)
     match tree.obstacle(site, roof) {
-      none => expect fits and fits_gales
+      none => expect fits and fits_gales and not digs and not is_cramped
       some(:collision(_)) => expect not fits
       some(:collision_in_wind(_)) => expect fits and not fits_gales
-      else => continue
+      some(:ground) => expect digs
+      some(:too_small) => expect is_cramped
+      some(:no_site) => panic("an open site was refused as no site")
     }
   }
 }

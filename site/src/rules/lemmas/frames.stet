@@ -46,3 +46,62 @@ proof fn slope_meets_wall(width: Int, slope_side: Int, point: (Int, Int), peak: 
   claim if point.1 <= 0 and point.0 > 0 { slope_side > 0 }
   claim if point.1 >= 0 and slope_side > 0 { point.0 > 0 }
 }
+
+pub proof fn floor_and_peak_decide(a: Frame, b: Frame) {
+  claim if a.stands_on(b.left_foot(), b.right_foot()) and a.peak() == b.peak() { a == b }
+}
+
+// The two houses on a sound roof can't run into each other, or into the house below.
+pub proof fn roof_keeps_houses_apart(roofed: Frame, left: Frame, right: Frame) {
+  require roofed.is_sound() and roofed.carries(left, right)
+  require left.peak() is none and right.peak() is none
+  claim are_apart(roofed.outline, left.outline) and are_apart(roofed.outline, right.outline)
+  claim are_apart(left.outline, right.outline)
+
+  // Each is beyond its own slope.
+  prove roofed.outline.has_beyond_edge(3, left.outline) by { house_is_over_its_floor(left) }
+  prove roofed.outline.has_beyond_edge(4, right.outline) by { house_is_over_its_floor(right) }
+
+  houses_lean_apart(left, right)
+}
+
+spec fn Frame.is_beyond(self, from: Point, to: Point) -> Bool {
+  side(from, to, @left_foot()) <= 0
+    and side(from, to, @right_foot()) <= 0
+    and side(from, to, @left_eave()) <= 0
+    and side(from, to, @right_eave()) <= 0
+}
+
+proof fn house_is_over_its_floor(frame: Frame) {
+  claim frame.is_beyond(frame.left_foot(), frame.right_foot())
+}
+
+proof fn houses_lean_apart(left: Frame, right: Frame) {
+  require left.right_foot() == right.left_foot() and right.peak() is none
+  require side(left.left_foot(), right.right_foot(), left.right_foot()) < 0
+  claim are_apart(left.outline, right.outline)
+
+  // Rounding leaves the peak a little blunt or a little sharp. So the right house is beyond either
+  // the left one's wall or its floor.
+  if side(left.right_eave(), left.right_foot(), right.right_foot()) <= 0 {
+    prove right.is_beyond(left.right_eave(), left.right_foot())
+    prove left.outline.has_beyond_edge(0, right.outline)
+  } else {
+    prove right.is_beyond(left.right_foot(), left.left_foot())
+    prove left.outline.has_beyond_edge(1, right.outline)
+  }
+}
+
+pub proof fn raising_is_unique(
+  bare: Frame,
+  left_angle: F64,
+  a: (Frame, Frame, Frame),
+  b: (Frame, Frame, Frame),
+) {
+  require is_raised(bare, left_angle, a) and is_raised(bare, left_angle, b)
+  claim a == b
+
+  floor_and_peak_decide(a.0, b.0)
+  floor_and_peak_decide(a.1, b.1)
+  floor_and_peak_decide(a.2, b.2)
+}

@@ -1,0 +1,80 @@
+// Why it's enough to test only the parts that a roof adds.
+part of tree
+
+proof fn growth_stays_clear(
+  plan: Plan,
+  before: [Frame],
+  site: Int,
+  roof: Roof,
+  grown: Plan,
+  after: [Frame],
+  wind: Wind,
+) {
+  require grown.has_grown_from(plan, site, roof)
+  require is_layout(before, plan, wind) and is_layout(after, grown, wind)
+  require stand_clear(before)
+    and can_raise(before, site, wind.bend(roof, plan.houses[site].allowance))
+  claim stand_clear(after)
+
+  prove every house in 0..before.size {
+    after[house].stands_on(before[house].left_foot(), before[house].right_foot())
+  } by {
+    floor_stays_put(plan, before, site, roof, grown, after, wind, house)
+  }
+
+  prove every house in 0..before.size { house == site or after[house] == before[house] } by {
+    frames.floor_and_peak_decide(after[house], before[house])
+  }
+
+  left = after[before.size + Int(roof.is_flipped)]
+  right = after[before.size + Int(not roof.is_flipped)]
+  prove is_raised(
+    before[site],
+    wind.bend(roof, plan.houses[site].allowance),
+    (after[site], left, right),
+  )
+  prove fits_among(after[site], before, site)
+    and fits_among(left, before, site)
+    and fits_among(right, before, site)
+  frames.roof_keeps_houses_apart(after[site], left, right)
+  parts_make_whole(before, site, after)
+}
+
+proof fn parts_make_whole(before: [Frame], site: Int, after: [Frame]) {
+  require 0 <= site < before.size and after.size == before.size + 2 and stand_clear(before)
+  require every house in 0..before.size { house == site or after[house] == before[house] }
+  require fits_among(after[site], before, site)
+  require fits_among(after[before.size], before, site)
+    and fits_among(after[before.size + 1], before, site)
+  require are_apart(after[site].outline, after[before.size].outline)
+  require are_apart(after[site].outline, after[before.size + 1].outline)
+  require are_apart(after[before.size].outline, after[before.size + 1].outline)
+  claim stand_clear(after)
+
+  prove every i in 0..after.size { after[i].is_sound() and after[i].is_above_ground() }
+  prove every later in 0..after.size {
+    every earlier in 0..later { are_apart(after[earlier].outline, after[later].outline) }
+  }
+}
+
+// A new roof moves no older house, since it doesn't move that house's parent.
+proof fn floor_stays_put(
+  plan: Plan,
+  before: [Frame],
+  site: Int,
+  roof: Roof,
+  grown: Plan,
+  after: [Frame],
+  wind: Wind,
+  house: Int,
+) {
+  require grown.has_grown_from(plan, site, roof)
+  require is_layout(before, plan, wind) and is_layout(after, grown, wind)
+  require 0 <= house < before.size
+  claim after[house].stands_on(before[house].left_foot(), before[house].right_foot())
+  decreases house
+
+  if plan.houses[house].parent is some(parent) {
+    floor_stays_put(plan, before, site, roof, grown, after, wind, parent)
+  }
+}
