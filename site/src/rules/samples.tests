@@ -14,3 +14,7 @@ pub fn tangled_tree(seed: Int) -> Tree {
 
   tree
 }
+
+// About one tangled tree in 300 has two corners that meet between the gales. With this seed they do
+// just over four seconds into the breeze.
+pub const pinched_seed = 295

@@ -10,6 +10,9 @@ part lemmas/tree
 
 pub const smallest_allowance = 60
 
+// These shares of a gust are tried in turn, if the tree has no room for all of it.
+const easings = [0.9, 0.75, 0.5]
+
 // Why a roof can't go somewhere.
 pub type Obstacle =
   | no_site
@@ -144,9 +147,18 @@ pub fn Tree.grow(edit self, site: Int, roof: Roof) {
 pub fn Tree.sway(self, wind: Wind) -> Pose {
   claim follow_plan(result.frames, @plan)
 
-  for share in [1.0, 0.9, 0.75, 0.5] {
-    eased = Wind { ..wind, strength: wind.strength * share }
-    if Pose.in_wind(@plan, eased) is some(pose) { return pose }
+  // The wind is eased only if it has to be, and drops altogether only if no easing makes room.
+  claim if Pose.in_wind(@plan, wind) is some(full) {
+    result == full
+  } else if every share in easings { Pose.in_wind(@plan, wind.eased(share)) is none } {
+    result == @still
+  } else {
+    any share in easings { Pose.in_wind(@plan, wind.eased(share)) == result }
+  }
+
+  if Pose.in_wind(@plan, wind) is some(pose) { return pose }
+  for share in easings {
+    if Pose.in_wind(@plan, wind.eased(share)) is some(pose) { return pose }
   }
 
   @still

@@ -1,5 +1,5 @@
 import ./roofs { Shape }
-import ./samples { tangled_tree }
+import ./samples { pinched_seed, tangled_tree }
 import ./wind { breeze }
 
 const gable = Roof { shape: :gable }
@@ -72,11 +72,30 @@ test "crowded trees have room for the full breeze" {
   }
 }
 
-test "a wind that the tree has no room for is eased" {
+test "a wind that the tree has no room for is eased, and no further than it has to be" {
+  tree = tangled_tree(pinched_seed)
+  (seconds, share) = each((3.9, 1.0), (4.0, 0.9), (4.05, 0.75), (4.1, 0.5))
+  gust = breeze(seconds)
+  pose = tree.sway(gust)
+  expect pose.frames == lay_out(tree.plan, Wind { ..gust, strength: gust.strength * share })
+  expect pose != tree.still
+  for stronger in [1.0, 0.9, 0.75].filter(other => other > share) {
+    expect Pose.in_wind(tree.plan, Wind { ..gust, strength: gust.strength * stronger }) is none
+  }
+}
+
+test "a tree stands still in a storm that no easing makes room for" {
+  tree = tangled_tree(1)
+  storm = Wind { strength: 400.0, phase: 2.0 }
+  expect Pose.in_wind(tree.plan, storm) is none
+  expect tree.sway(storm) == tree.still
+}
+
+test "a storm that's a little too strong still bends the tree" {
   tree = tangled_tree(1)
   storm = Wind { strength: 40.0, phase: 2.0 }
   expect Pose.in_wind(tree.plan, storm) is none
-  expect tree.sway(storm).frames.size == tree.plan.houses.size
+  expect tree.sway(storm).frames == lay_out(tree.plan, Wind { ..storm, strength: 36.0 })
 }
 
 test "a branch of the most lopsided roofs stays on the grid" {

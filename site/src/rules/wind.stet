@@ -6,6 +6,8 @@ import ./roofs { Roof, Tiles, whole_allowance }
 // `phase` is how far the tree is through one swing, in radians.
 pub data Wind { strength: F64 = 0.0, phase: F64 = 0.0 }
 
+pub fn Wind.eased(self, share: F64) -> Wind { Wind { ..self, strength: @strength * share } }
+
 // A new roof is tried at sixteen moments of a swing that's wider than any breeze makes.
 pub const gales: List<Wind> =
   List.filled_by(16, i => Wind { strength: 1.2, phase: F64(i) * tau / 16.0 })
