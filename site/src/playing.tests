@@ -45,7 +45,9 @@ pub fn open_town(roofs: Int = 0) -> BrowserTab {
   open_saved(Diary { town: 7, moves })
 }
 
-pub fn open_free_town() -> BrowserTab { open_saved(Diary { town: 7, mode: :free }) }
+pub fn open_free_town(take moves: List<Move> = []) -> BrowserTab {
+  open_saved(Diary { town: 7, mode: :free, moves })
+}
 
 fn open_saved(diary: Diary) -> BrowserTab {
   tab = open_blank_tab()

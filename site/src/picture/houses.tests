@@ -1,0 +1,186 @@
+// These read back each square and each attic, and judge them without the rules' own geometry.
+import test_tabs { BrowserTab, css, wait }
+import ../playing { open_free_town, open_town, site }
+import ../rules/deal { Deal }
+import ../rules/game { Game, Move }
+import ../rules/roofs { Roof, Shape }
+import ../rules/samples { pinched_seed, tangled_tree }
+import ./drawing { Square, numbers_in, squares }
+
+with test_tabs
+
+// A house's middle is rounded to a thousandth, so two corners that meet can miss by about that.
+const rounding = 0.002
+
+// The corners go clockwise from the left end of the floor, or from the left eave of an attic.
+data Piece { corners: List<Spot> }
+data DrawnHouse { square: Piece, attic: Piece? }
+
+fn place(square: Square, points: [F64]) -> Piece {
+  corners = List.filled_by(points.size / 2, i => {
+    (x, y) = (points[2 * i], points[2 * i + 1])
+    Spot {
+      x: square.x + square.cos * x - square.sin * y,
+      y: square.y + square.sin * x + square.cos * y,
+    }
+  })
+
+  Piece { corners }
+}
+
+fn drawn_houses(tab: BrowserTab) -> List<DrawnHouse> {
+  var drawn = List<DrawnHouse>()
+  for i, square in squares(tab) {
+    roof = ".house:nth-child({i + 1}) .roof"
+    drawn.push(DrawnHouse {
+      square: place(square, [-50.0, 50.0, -50.0, -50.0, 50.0, -50.0, 50.0, 50.0]),
+      attic: if tab.count(css(roof)) > 0 {
+        place(square, numbers_in(tab, roof, "points"))
+      } else {
+        none
+      },
+    })
+  }
+
+  drawn
+}
+
+fn distance(a: Spot, b: Spot) -> F64 { (a.x - b.x).hypot(a.y - b.y) }
+
+fn Piece.has_edge_between(self, other: Piece) -> Bool {
+  any i, from in @corners {
+    to = @corners[(i + 1) % @corners.size]
+    along = (to - from) / distance(from, to)
+    other.corners.all(
+      corner => along.x * (corner.y - from.y) - along.y * (corner.x - from.x) <= rounding
+    )
+  }
+}
+
+fn overlaps(drawn: [DrawnHouse]) -> Int {
+  pieces = drawn.map(house => house.square) + drawn.filter_map(house => house.attic)
+  var found = 0
+  for i, a in pieces {
+    found += pieces[..i].count(b => not (a.has_edge_between(b) or b.has_edge_between(a)))
+  }
+
+  found
+}
+
+fn has_floor(drawn: [DrawnHouse], left: Spot, right: Spot) -> Bool {
+  drawn.any(
+    house => distance(house.square.corners[0], left) <= rounding
+      and distance(house.square.corners[3], right) <= rounding
+  )
+}
+
+fn expect_sound_town(tab: BrowserTab, roofs: Int) {
+  drawn = drawn_houses(tab)
+  attics = drawn.filter_map(house => house.attic)
+  expect attics.size == roofs and drawn.size == 1 + 2 * roofs
+  expect overlaps(drawn) == 0
+
+  // Each attic is right-angled, and each of its slopes is the floor of a house.
+  for attic in attics {
+    [left, peak, right] = attic.corners else panic("an attic has three corners")
+    expect distance(left, peak)
+      .hypot(distance(peak, right))
+      .is_near(distance(left, right), rounding)
+    expect has_floor(drawn, left, peak) and has_floor(drawn, peak, right)
+  }
+}
+
+// The town is left to grow, with each roof as its favorite in turn.
+fn full_free_town() -> List<Move> {
+  var game = Game(Deal(7), :free)
+  for turn in 0..60 {
+    favorite = Roof { shape: Shape.all[turn % 6], is_flipped: turn % 12 >= 6 }
+    game.play(game.next_shoot(favorite) else panic("the town has run out of room"))
+  }
+
+  game.moves
+}
+
+test "these tests would notice a square that's drawn across an attic" {
+  tab = open_town(roofs: 1)
+  var drawn = drawn_houses(tab)
+  expect overlaps(drawn) == 0
+  stray = place(squares(tab)[0], [0.0, -55.0, 0.0, -60.0, 5.0, -60.0, 5.0, -55.0])
+  drawn.push(DrawnHouse { square: stray, attic: none })
+  expect overlaps(drawn) == 1
+}
+
+test "no square or attic overlaps another, through a whole swing of a finished town" {
+  set_time_limit(120s)
+  roofs = each(24, 60)
+  tab = if roofs == 24 { open_town(roofs: 24) } else { open_free_town(moves: full_free_town()) }
+  tab.set_frame_rate(4)
+  for _ in 0..10 {
+    wait(500ms)
+    expect_sound_town(tab, roofs)
+  }
+}
+
+test "nothing overlaps in a gust that the town has no room for" {
+  set_time_limit(120s)
+  houses = tangled_tree(pinched_seed).plan.houses
+  moves = List.filled_by(houses.size / 2, i => {
+    parent = houses[1 + 2 * i].parent else panic("only the first house has no parent")
+    Move { site: parent, roof: houses[parent].attic?.roof else panic("a parent has a roof") }
+  })
+
+  tab = open_free_town(moves: moves)
+  tab.set_frame_rate(20)
+  wait(3900ms)
+  for _ in 0..8 {
+    wait(50ms)
+    expect_sound_town(tab, houses.size / 2)
+  }
+}
+
+test "a roof that's being tried on overlaps nothing, and one that's refused adds no house" {
+  set_time_limit(120s)
+  tab = open_town(roofs: 20)
+  tab.set_frame_rate(4)
+  var tried = 0, refused = 0
+  for house in 0..41 {
+    if tab.count(site(house)) == 0 { continue }
+    tab.focus(site(house))
+    tab.press(["1", "2", "3", "f"][house % 4])
+    wait(250ms)
+    is_blocked = tab.name_of(site(house)).ends_with("blocked")
+    if is_blocked { refused += 1 } else { tried += 1 }
+    expect_sound_town(tab, if is_blocked { 20 } else { 21 })
+  }
+
+  expect tried > 0 and refused > 0
+}
+
+test "in still air, each house of a full town is drawn at the size and tilt on its label" {
+  set_time_limit(120s)
+  tab = open_free_town(moves: full_free_town())
+  tab.click("Wind")
+  expect_sound_town(tab, 60)
+  for i, square in squares(tab) {
+    label = tab.name_of(css(".house:nth-child({i + 1})")).replace(",", "").replace("°", "")
+    [tiles, tilt, ..] = label.split(' ').list().filter_map(word => word.to_float())
+      else panic("a label has a size and a tilt")
+    expect square.tiles().is_near(tiles, 1.5)
+    expect square.sin.atan2(square.cos).to_degrees().abs().is_near(tilt, 0.05)
+  }
+}
+
+// The ring round a site is its whole square. A box leaves out the walls' stroke, which is 3 wide.
+test "a house's walls, and all that's on them, stay within its square" {
+  tab = open_town()
+  wait(1s)
+  (house, square) = (tab.bounding_box(css(".house")), tab.bounding_box(css(".ring")))
+  margins = [
+    house.x - square.x,
+    house.y - square.y,
+    square.x + square.width - house.x - house.width,
+    square.y + square.height - house.y - house.height,
+  ]
+
+  expect margins.all(margin => (margin * 100.0 / square.width).is_near(1.5, 0.01))
+}
