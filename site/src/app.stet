@@ -11,7 +11,12 @@ import ./panels/masthead { Masthead }
 import ./panels/new_town { NewTown }
 import ./panels/register { Register }
 import ./picture/scene { Scene }
+import ./rules/poses
+import ./rules/tree
 import ./session
+
+// The page can't lay the houses out for itself, and so go round the check for overlaps.
+claim never uses poses.lay_out except [poses.Pose.in_wind, tree.bend_in_gales]
 
 view Page() {
   var is_planting = false
