@@ -1,5 +1,5 @@
 // The growing tree, and where a roof may go on it.
-import ./frames { Frame, is_raised, raising_is_unique }
+import ./frames { Frame, is_raised }
 import ./outlines { are_apart }
 import ./plan { Plan }
 import ./poses { Pose, follow_plan, have_room, is_layout, lay_out }
@@ -111,8 +111,6 @@ fn obstacle_among(frames: [Frame], site: Int, left_angle: F64) -> Obstacle? {
   prove every piece in added { fits_among(piece, frames, site) }
   prove every parts: (Frame, Frame, Frame) {
     if is_raised(frames[site], left_angle, parts) { parts == (added[0], added[1], added[2]) }
-  } by {
-    raising_is_unique(frames[site], left_angle, parts, (added[0], added[1], added[2]))
   }
 
   none

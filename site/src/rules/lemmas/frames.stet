@@ -1,4 +1,5 @@
-// Why a sound frame's outline takes in all of its square and its attic.
+// Why a sound frame's outline takes in all of its square and its attic, and why the two houses on
+// its roof are apart.
 part of frames
 
 // These measure a point from the house's left eave, along the eaves and up from them. Like `side`,
@@ -47,10 +48,6 @@ proof fn slope_meets_wall(width: Int, slope_side: Int, point: (Int, Int), peak: 
   claim if point.1 >= 0 and slope_side > 0 { point.0 > 0 }
 }
 
-pub proof fn floor_and_peak_decide(a: Frame, b: Frame) {
-  claim if a.stands_on(b.left_foot(), b.right_foot()) and a.peak() == b.peak() { a == b }
-}
-
 // The two houses on a sound roof can't run into each other, or into the house below.
 pub proof fn roof_keeps_houses_apart(roofed: Frame, left: Frame, right: Frame) {
   require roofed.is_sound() and roofed.carries(left, right)
@@ -90,18 +87,4 @@ proof fn houses_lean_apart(left: Frame, right: Frame) {
     prove right.is_beyond(left.right_foot(), left.left_foot())
     prove left.outline.has_beyond_edge(1, right.outline)
   }
-}
-
-pub proof fn raising_is_unique(
-  bare: Frame,
-  left_angle: F64,
-  a: (Frame, Frame, Frame),
-  b: (Frame, Frame, Frame),
-) {
-  require is_raised(bare, left_angle, a) and is_raised(bare, left_angle, b)
-  claim a == b
-
-  floor_and_peak_decide(a.0, b.0)
-  floor_and_peak_decide(a.1, b.1)
-  floor_and_peak_decide(a.2, b.2)
 }

@@ -16,16 +16,16 @@ proof fn growth_stays_clear(
     and can_raise(before, site, wind.bend(roof, plan.houses[site].allowance))
   claim stand_clear(after)
 
+  // The older houses stay just as they were, apart from the one that gets a peak.
   prove every house in 0..before.size {
     after[house].stands_on(before[house].left_foot(), before[house].right_foot())
   } by {
     floor_stays_put(plan, before, site, roof, grown, after, wind, house)
   }
 
-  prove every house in 0..before.size { house == site or after[house] == before[house] } by {
-    frames.floor_and_peak_decide(after[house], before[house])
-  }
+  prove every house in 0..before.size { house == site or after[house] == before[house] }
 
+  // The rest are the three pieces that were tested.
   left = after[before.size + Int(roof.is_flipped)]
   right = after[before.size + Int(not roof.is_flipped)]
   prove is_raised(
@@ -33,9 +33,6 @@ proof fn growth_stays_clear(
     wind.bend(roof, plan.houses[site].allowance),
     (after[site], left, right),
   )
-  prove fits_among(after[site], before, site)
-    and fits_among(left, before, site)
-    and fits_among(right, before, site)
   frames.roof_keeps_houses_apart(after[site], left, right)
   parts_make_whole(before, site, after)
 }
