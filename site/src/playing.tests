@@ -35,14 +35,16 @@ pub const sample: List<(Int, Shape, Bool)> = [
   (32, :cottage, false),
 ]
 
-// Opens town 7, with this many of the sample's roofs already built.
-pub fn open_town(roofs: Int = 0) -> BrowserTab {
-  moves = sample[..roofs].map(((house, shape, is_flipped)) => Move {
+pub fn sample_moves(roofs: Int) -> List<Move> {
+  sample[..roofs].map(((house, shape, is_flipped)) => Move {
     site: house,
     roof: Roof { shape, is_flipped },
   })
+}
 
-  open_saved(Diary { town: 7, moves })
+// Opens town 7, with this many of the sample's roofs already built.
+pub fn open_town(roofs: Int = 0) -> BrowserTab {
+  open_saved(Diary { town: 7, moves: sample_moves(roofs) })
 }
 
 pub fn open_free_town(take moves: List<Move> = []) -> BrowserTab {

@@ -1,5 +1,8 @@
-import test_tabs { css, open_tab, wait }
-import ./playing { add_roof, choose, houses_built, open_free_town, open_town, save_key, site }
+import json
+import test_tabs { BrowserTab, css, open_tab, wait }
+import ./playing {
+  add_roof, choose, houses_built, open_free_town, open_town, sample_moves, save_key, site,
+}
 
 with test_tabs
 
@@ -31,6 +34,20 @@ test "a second tab follows the first, even while it's aiming at a house that goe
   expect second.count(css(".house")) == 3
   add_roof(second, 2, "Gable")
   expect houses_built(first) == 5 and first.count(site(2)) == 0
+}
+
+// A tab that's frozen, or is in the back/forward cache, isn't told of what other tabs save.
+fn miss_a_save(tab: BrowserTab, roofs: Int) {
+  newer = Diary { town: 7, moves: sample_moves(roofs) }
+  tab.store(:local, save_key, json.encode(newer), is_heard: false)
+}
+
+test "Undo in a tab that has slept doesn't erase the roofs that another has built" {
+  tab = open_town(roofs: 2)
+  miss_a_save(tab, 20)
+  tab.click("Undo")
+  tab.reload()
+  expect houses_built(tab) == 41
 }
 
 test "a save with a move that's not allowed is kept up to that move" {
