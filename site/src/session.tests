@@ -50,6 +50,23 @@ test "Undo in a tab that has slept doesn't erase the roofs that another has buil
   expect houses_built(tab) == 41
 }
 
+test "whatever is done in a tab that has slept, it catches up and replaces nothing" {
+  (seen, missed) = each((2, 5), (5, 2))
+  tab = open_free_town(moves: sample_moves(seen))
+  miss_a_save(tab, missed)
+  newer = tab.stored(:local, save_key)
+  match each("build", "undo", "grow", "plant") {
+    "build" => tab.press_in(site(3), "enter")
+    "undo" => tab.click("Undo")
+    "grow" => tab.click("Grow")
+    else => for button in ["New town", "Plant it"] { tab.click(button) }
+  }
+
+  wait(1s)
+  expect tab.stored(:local, save_key) == newer
+  expect houses_built(tab) == 1 + 2 * missed
+}
+
 test "a save with a move that's not allowed is kept up to that move" {
   tab = open_town()
   barn = `{"site":0,"roof":{"shape":"barn"}}`
