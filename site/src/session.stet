@@ -5,7 +5,7 @@ import time
 import ./chimes
 import ./rules/deal { TownNumber }
 import ./rules/diary { Bests, Diary, town_of_the_day }
-import ./rules/game { Mode, Move }
+import ./rules/game { Game, Mode, Move }
 import ./rules/roofs { Roof }
 import ./rules/score { score }
 
@@ -53,23 +53,24 @@ pub fn choose_card(place: Int) {
 pub fn flip() { @is_flipped = not @is_flipped }
 pub fn aim_at(site: Int?) { @aim = site }
 
-// Returns false if the roof can't go there. The aim then stays on that house, to show why.
+// Returns whether it was built. A roof that's refused leaves the aim on that house, to show why.
 pub fn build(site: Int) -> ignorable Bool {
-  @town.play(Move { site, roof: @roof }) catch _ {
+  next = @town.after(Move { site, roof: @roof }) else {
     @aim = site
     return false
   }
 
-  finish_move()
-  true
+  move_on_to(next)
 }
 
-fn finish_move() {
+fn move_on_to(take next: Game) -> Bool {
+  if not save(diary_of(next)) { return false }
+  @town = next
   rooms = @town.lodging.rooms
   chimes.ring(rooms[rooms.size - 2..].map(room => room.allowance))
   @aim = none
-  @saved.set(diary())
   if @is_over and @town.mode == :dealt { record_score(@number, @points.total()) }
+  true
 }
 
 fn record_score(town: Int, total: Int) {
@@ -82,8 +83,8 @@ task grow {
   run while @is_growing
 
   while @town.next_shoot(@roof) is some(move) {
-    @town.play(move) catch _ { panic("a shoot was chosen that can't be played") }
-    finish_move()
+    next = @town.after(move) else panic("a shoot was chosen that can't be played")
+    if not move_on_to(next) { break }
     await sleep(350ms)
   }
 
@@ -91,9 +92,9 @@ task grow {
 }
 
 pub fn undo() {
-  var earlier = diary()
+  var earlier = diary_of(@town)
   last = earlier.moves.pop() else return
-  @saved.set(earlier)
+  if not save(earlier) { return }
   open(earlier)
 
   // The roof goes back to the hand just as it was held.
@@ -101,14 +102,25 @@ pub fn undo() {
   @is_flipped = last.roof.is_flipped
 }
 
-pub fn start(town: TownNumber, mode: Mode) {
+// Returns whether it was planted.
+pub fn start(town: TownNumber, mode: Mode) -> ignorable Bool {
   fresh = Diary { town, mode }
-  @saved.set(fresh)
+  if not save(fresh) { return false }
   open(fresh)
+  true
 }
 
-fn diary() -> Diary {
-  Diary { town: @number, mode: @town.mode, moves: @town.moves }
+fn diary_of(game: Game) -> Diary { Diary { town: @number, mode: game.mode, moves: game.moves } }
+
+// A tab that's been frozen may have missed another tab's saves. This then saves nothing and returns
+// false, and the slot reports the newer town as an outside change.
+fn save(entry: Diary) -> Bool {
+  seen = @saved.value
+  @saved.change(it => {
+    if it != seen { return false }
+    it = copy entry
+    true
+  })
 }
 
 fn load() { open(@saved.value) }

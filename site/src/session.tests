@@ -93,6 +93,16 @@ test "the game goes on when the storage is full" {
   expect houses_built(tab) == 3
 }
 
+test "the roofs that were built while the storage was full are saved once it has room" {
+  tab = open_town()
+  tab.set_storage_full(true)
+  add_roof(tab, 0, "Barn")
+  tab.set_storage_full(false)
+  add_roof(tab, 1, "Gable")
+  tab.reload()
+  expect houses_built(tab) == 5
+}
+
 test "a new town needs a proper number, and canceling keeps the old one" {
   tab = open_town(roofs: 2)
   tab.click("New town")

@@ -8,8 +8,7 @@ pub view NewTown(on.close) {
   var mode = session.town.mode
 
   fn start() {
-    session.start(@number else return, @mode)
-    on.close()
+    if session.start(@number else return, @mode) { on.close() }
   }
 
   <dialog.Dialog aria-label="Plant a new town" on.close={on.close()}>
