@@ -59,6 +59,14 @@ test "keys choose a roof, flip it and undo it" {
   expect houses_built(tab) == 1
 }
 
+test "Ctrl+Z undoes one roof even if it's held" {
+  tab = open_town(roofs: 10)
+  tab.key_down("ctrl")
+  tab.key_down("z")
+  for _ in 0..12 { tab.key_repeat("z") }
+  expect houses_built(tab) == 19
+}
+
 test "the town's keys do nothing while the help is open" {
   tab = open_town(roofs: 1)
   tab.press("?")
