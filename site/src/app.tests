@@ -67,6 +67,21 @@ test "Ctrl+Z undoes one roof even if it's held" {
   expect houses_built(tab) == 19
 }
 
+// This tries keys that have no shortcut too, so that it covers one that's added later.
+test "no key does any more for being held" {
+  set_time_limit(120s)
+  tab = open_town(roofs: 4)
+  if each(false, true) { tab.key_down("ctrl") }
+  for letter in "1234567890abcdefghijklmnopqrstuvwxyz".chars {
+    key = "{letter}"
+    tab.key_down(key)
+    pressed = tab.screen()
+    tab.key_repeat(key)
+    expect tab.screen() == pressed
+    tab.key_up(key)
+  }
+}
+
 test "the town's keys do nothing while the help is open" {
   tab = open_town(roofs: 1)
   tab.press("?")
