@@ -34,6 +34,9 @@ view Page() {
   fn press_key(event: KeyEvent) {
     if event.key == "Escape" { session.aim_at(none) }
     command = @listener.press(event, keys.commands) else return
+
+    // There's no Redo, so a key that's held mustn't run on through the whole town.
+    if event.repeat { return }
     match command {
       :choose(place) => session.choose_card(place)
       :flip => session.flip()
