@@ -19,6 +19,13 @@ test "night falls after the last roof, and Undo brings the day back" {
   expect tab.count(css(".night")) == 0 and tab.count(css(".roof-card")) == 3
 }
 
+test "a stray click on Try it again doesn't lose the finished town" {
+  tab = open_town(roofs: 24)
+  tab.click("Try it again")
+  tab.reload()
+  expect houses_built(tab) == 49
+}
+
 fn saved_bests(in_town_7: Int) -> Text { `{"by_town":` + "[[7,{in_town_7}],[8,999]]}" }
 
 test "each town keeps its own best score" {
