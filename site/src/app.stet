@@ -18,6 +18,9 @@ import ./session
 // The page can't lay the houses out for itself, and so go round the check for overlaps.
 claim never uses poses.lay_out except [poses.Pose.in_wind, tree.bend_in_gales]
 
+// A town is only ever replaced from the dialog that warns of that.
+claim never uses session.start except [NewTown]
+
 view Page() {
   var is_planting = false
   var shows_help = false
