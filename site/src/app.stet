@@ -11,6 +11,7 @@ import ./panels/masthead { Masthead }
 import ./panels/new_town { NewTown }
 import ./panels/register { Register }
 import ./picture/scene { Scene }
+import ./rules/deal { TownNumber, last_town }
 import ./rules/poses
 import ./rules/tree
 import ./session
@@ -22,7 +23,8 @@ claim never uses poses.lay_out except [poses.Pose.in_wind, tree.bend_in_gales]
 claim never uses session.start except [NewTown]
 
 view Page() {
-  var is_planting = false
+  // While the dialog for a new town is open, this is the number that it suggests.
+  var planting: TownNumber? = none
   var shows_help = false
   var listener = shortcuts.Listener()
   var zoom = Zoom.new()
@@ -33,6 +35,8 @@ view Page() {
 
     @zoom = Zoom.new()
   }
+
+  fn plant_another() { @planting = Random.below(last_town) + 1 }
 
   fn press_key(event: KeyEvent) {
     if event.key == "Escape" { session.aim_at(none) }
@@ -52,10 +56,10 @@ view Page() {
     <div class="stage">
       <Zoomable label="Town view" fills wheel_zooms most={6.0} zoom={edit @zoom}><Scene/></Zoomable>
     </div>
-    <Masthead on.new_town={@is_planting = true} on.help={@shows_help = true}/>
+    <Masthead on.new_town={plant_another()} on.help={@shows_help = true}/>
     <div class="tray">
       if session.is_over {
-        <Ending on.new_town={@is_planting = true}/>
+        <Ending on.again={@planting = session.number} on.new_town={plant_another()}/>
       } else {
         <Hand/>
         <Advice/>
@@ -63,7 +67,7 @@ view Page() {
     </div>
     <Register/>
     <tooltips.Tooltips/>
-    if @is_planting { <NewTown on.close={@is_planting = false}/> }
+    if @planting is some(number) { <NewTown suggested={number} on.close={@planting = none}/> }
     if @shows_help { <Help on.close={@shows_help = false}/> }
   </main>
 }

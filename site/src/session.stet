@@ -103,7 +103,7 @@ pub fn undo() {
 }
 
 // Returns whether it was planted.
-pub fn start(town: TownNumber, mode: Mode) -> ignorable Bool {
+pub fn start(town: TownNumber, mode: Mode) -> Bool {
   fresh = Diary { town, mode }
   if not save(fresh) { return false }
   open(fresh)

@@ -2,7 +2,7 @@
 import ../rules/score { Rank, rank_of }
 import ../session
 
-pub view Ending(on.new_town) {
+pub view Ending(on.again, on.new_town) {
   live total = session.points.total()
   live rank = rank_of(@total)
   live is_ranked = session.town.mode == :dealt
@@ -25,7 +25,7 @@ pub view Ending(on.new_town) {
       }
     </div>
     <div class="row">
-      <button on.click={session.start(session.number, session.town.mode)}>"Try it again"</button>
+      <button on.click={on.again()}>"Try it again"</button>
       <button class="primary" on.click={on.new_town()}>"Plant another"</button>
     </div>
   </section>

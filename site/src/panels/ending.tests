@@ -35,6 +35,8 @@ test "each town keeps its own best score" {
   add_roof(tab, 32, "Cottage")
   expect tab.is_visible("Your best in town 7 is {after}.")
   tab.click("Try it again")
+  expect tab.is_visible("It will replace the town that you have now.")
+  tab.click("Plant it")
   expect houses_built(tab) == 1 and tab.is_visible("Town 7")
   expect tab.stored(:local, "square-houses.best") == saved_bests(after)
 }

@@ -1,10 +1,10 @@
 // The dialog for starting another town.
 import widgets/dialog
-import ../rules/deal { TownNumber, last_town, most_roofs }
+import ../rules/deal { TownNumber, most_roofs }
 import ../session
 
-pub view NewTown(on.close) {
-  var number: TownNumber? = Random.below(last_town) + 1
+pub view NewTown(suggested: TownNumber, on.close) {
+  var number: TownNumber? = suggested
   var mode = session.town.mode
 
   fn start() {
