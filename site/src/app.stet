@@ -67,7 +67,9 @@ view Page() {
     </div>
     <Register/>
     <tooltips.Tooltips/>
-    if @planting is some(number) { <NewTown suggested={number} on.close={@planting = none}/> }
+    if @planting is some(number) {
+      <NewTown suggested={number} on.close={@planting = none}/>
+    }
     if @shows_help { <Help on.close={@shows_help = false}/> }
   </main>
 }

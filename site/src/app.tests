@@ -50,6 +50,15 @@ test "Enter builds one roof even if it's held, and moves on to the larger new ho
   expect houses_built(tab) == 5 and tab.is_focused(site(3))
 }
 
+test "Enter doesn't build on one house while the forecast is for another" {
+  tab = open_town(roofs: 1)
+  tab.focus(site(1))
+  tab.hover(site(2))
+  expect tab.texts(css(".advice h2")) == ["3,290 tiles = 2,468 + 822"]
+  tab.press("enter")
+  expect tab.count(site(1)) == 1
+}
+
 test "keys choose a roof, flip it and undo it" {
   tab = open_town(roofs: 1)
   for key in ["3", "f", "4"] { tab.press(key) }
