@@ -59,6 +59,34 @@ test "Enter doesn't build on one house while the forecast is for another" {
   expect tab.count(site(1)) == 1
 }
 
+test "however the mouse and the keys are mixed, a key builds no roof but the one that's shown" {
+  set_time_limit(120s)
+  tab = open_town(roofs: 1)
+  tab.click("Sound")
+  tab.focus(site(1))
+  for step in [each(0..5), each(0..5)] {
+    match step {
+      0 => tab.hover(site(1))
+      1 => tab.hover(site(2))
+      2 => tab.focus(site(2))
+      3 => tab.hover("Flip")
+      else => tab.press("f")
+    }
+  }
+
+  shown = tab.texts(css(".advice p"))
+  was_tried_on = tab.count(css(".planned")) == 2
+  tab.press(each("enter", "space"))
+  if houses_built(tab) == 3 {
+    tab.press("enter")
+  } else if was_tried_on {
+    expect [4, 5].map(house => tab.name_of(css(".house:nth-child({house})"))) == shown[..2]
+  }
+
+  // Where the first press only brings the aim back, the second builds.
+  expect houses_built(tab) == 5
+}
+
 test "keys choose a roof, flip it and undo it" {
   tab = open_town(roofs: 1)
   for key in ["3", "f", "4"] { tab.press(key) }
