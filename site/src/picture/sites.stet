@@ -40,8 +40,16 @@ pub view Site(house: Int, frame: Frame) {
   }
 
   fn press_key(event: KeyEvent) {
+    if event.repeat { return }
+
+    // The pointer may have taken the roof to another house, and then it's first brought back.
+    if session.aim is some(other) and other != house {
+      session.aim_at(house)
+      return
+    }
+
     next = session.town.lodging.rooms.size
-    if event.repeat or not session.build(house) { return }
+    if not session.build(house) { return }
     Window.focus(if session.is_over { "ending" } else { "site-{next}" })
   }
 
