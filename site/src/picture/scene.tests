@@ -1,5 +1,5 @@
 // These read the drawing back from its attributes, and judge it without the rules' own geometry.
-import test_tabs { css, open_blank_tab, wait }
+import test_tabs { BrowserTab, css, open_blank_tab, wait }
 import ../playing { add_roof, choose, houses_built, open_free_town, open_town, site }
 import ./drawing { numbers_in, squares }
 
@@ -93,8 +93,7 @@ test "two quick taps build a roof, and don't zoom in" {
   tab = open_town()
   tab.tap(site(0))
   tab.tap(site(0))
-  wait(1s)
-  expect houses_built(tab) == 3 and tab.bounding_box(css(".scene")).x >= 0.0
+  expect not is_zoomed_in(tab) and houses_built(tab) == 3
 }
 
 // The tip of the first house's marker is where the larger house on a lean-to will be.
@@ -112,11 +111,35 @@ test "a double click builds only one roof" {
   expect houses_built(tab) == 3
 }
 
+fn is_zoomed_in(tab: BrowserTab) -> Bool {
+  wait(1s)
+  tab.bounding_box(css(".scene")).x < 0.0
+}
+
+test "a double click on a house doesn't zoom in" {
+  tab = open_town()
+  tab.double_click(site(0))
+  expect not is_zoomed_in(tab) and houses_built(tab) == 3
+}
+
+test "a pinch zooms in, even with a finger on the house that's being tried" {
+  tab = open_town()
+  tab.click("Wind")
+  tab.tap(site(0))
+  wait(1s)
+  box = tab.bounding_box(css("#site-0 .ring"))
+  (x, y) = (box.x + box.width / 2.0, box.y + box.height / 2.0)
+  tab.finger_down(css(".stage"), x, y, finger: 1)
+  tab.finger_down(css(".stage"), x + 100.0, y - 100.0, finger: 2)
+  tab.finger_move(css(".stage"), x + 200.0, y - 200.0, finger: 2)
+  for finger in [2, 1] { tab.finger_up(finger: finger) }
+  expect is_zoomed_in(tab) and houses_built(tab) == 1
+}
+
 test "a new town is shown whole, even if the old one was zoomed in" {
   tab = open_town(roofs: 2)
   for button in ["Zoom in", "New town", "Plant it"] { tab.click(button) }
-  wait(1s)
-  expect tab.bounding_box(css(".scene")).x >= 0.0
+  expect not is_zoomed_in(tab)
 }
 
 test "a house has sunflowers just if its middle is drawn inside a pool" {
