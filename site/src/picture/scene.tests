@@ -136,6 +136,30 @@ test "a pinch zooms in, even with a finger on the house that's being tried" {
   expect is_zoomed_in(tab) and houses_built(tab) == 1
 }
 
+test "two presses at any speed build on a house, and only zoom in elsewhere" {
+  set_time_limit(120s)
+  (is_on_house, gap) = each((true, 50ms), (true, 320ms), (true, 450ms), (false, 50ms))
+  is_finger = each(false, true)
+  tab = open_town()
+  tab.click("Wind")
+  box = tab.bounding_box(css("#site-0 .ring"))
+  (x, y) = (box.x + if is_on_house { 20.0 } else { -100.0 }, box.y + box.height / 2.0)
+  for _ in 0..2 {
+    if is_finger {
+      tab.finger_down(css(".stage"), x, y)
+      tab.finger_up()
+    } else {
+      tab.point_at(css(".stage"), x, y)
+      tab.pointer_down()
+      tab.pointer_up()
+    }
+
+    wait(gap)
+  }
+
+  expect (is_zoomed_in(tab), houses_built(tab)) == if is_on_house { (false, 3) } else { (true, 1) }
+}
+
 test "a new town is shown whole, even if the old one was zoomed in" {
   tab = open_town(roofs: 2)
   for button in ["Zoom in", "New town", "Plant it"] { tab.click(button) }
