@@ -6,7 +6,7 @@ import ./footbridge { Footbridge }
 import ./houses { House }
 import ./motion
 import ./scenery { Backdrop, Gradients, SunPool }
-import ./sites { Clash, Gain, Site }
+import ./sites { Clash, Gain, Site, keep_from_zooming }
 
 live frames = motion.pose.frames
 live bridges = find_bridges(session.shown.tree)
@@ -18,6 +18,7 @@ pub view Scene() {
     preserveAspectRatio="xMidYMax meet"
     role="group"
     aria-label="The town"
+    on.pointerdown={keep_from_zooming(event)}
   >
     <Gradients/>
     <Backdrop/>

@@ -9,7 +9,18 @@ import ./units { Spot, placement }
 
 const double_click_milliseconds = 300.0
 
+// The picture's frame zooms in at two presses that are up to about 350 ms apart.
+const zoom_milliseconds = 400.0
+
 var last_built_at: F64? = none
+var last_clicked_at: F64? = none
+
+// A press that closely follows a click on a site is part of building, so the frame mustn't hear it.
+pub fn keep_from_zooming(press: PointerEvent) {
+  if @last_clicked_at is some(then) and press.time_stamp - then < zoom_milliseconds {
+    press.stop_propagation()
+  }
+}
 
 pub view Site(house: Int, frame: Frame) {
   // A finger can't hover, so its first tap only tries the roof on.
@@ -17,14 +28,9 @@ pub view Site(house: Int, frame: Frame) {
   live is_blocked = session.town.tree.obstacle(house, session.roof) is not none
   live size = session.town.lodging.rooms.get(house).map(room => words.room_size(room)) else ""
 
-  fn press(event: PointerEvent) {
-    @is_first_tap = event.touch and session.aim != house
-
-    // If the picture's frame heard both taps, it would take them as a request to zoom.
-    if event.touch and not @is_first_tap { event.stop_propagation() }
-  }
-
   fn click(event: PointerEvent) {
+    @last_clicked_at = event.time_stamp
+
     // The second half of a double click would land on a house that the first had just built.
     if @last_built_at is some(then) and event.time_stamp - then < double_click_milliseconds {
       return
@@ -66,7 +72,7 @@ pub view Site(house: Int, frame: Frame) {
     on.pointerenter={if not event.touch { session.aim_at(house) }}
     on.pointerleave={if not event.touch and session.aim == house { session.aim_at(none) }}
     on.focus={session.aim_at(house)}
-    on.pointerdown={press(event)}
+    on.pointerdown={@is_first_tap = event.touch and session.aim != house}
     on.click={click(event)}
     on.keydown.enter={press_key(event)}
     on.keydown.space.prevent={press_key(event)}
