@@ -161,7 +161,7 @@ test "two presses at any speed build on a house, and only zoom in elsewhere" {
 }
 
 test "a new town is shown whole, even if the old one was zoomed in" {
-  tab = open_town(roofs: 2)
+  tab = open_town(roofs: each(0, 2))
   for button in ["Zoom in", "New town", "Plant it"] { tab.click(button) }
   expect not is_zoomed_in(tab)
 }
