@@ -1,6 +1,6 @@
 // These read the drawing back from its attributes, and judge it without the rules' own geometry.
 import test_tabs { BrowserTab, css, open_blank_tab, wait }
-import ../playing { add_roof, choose, houses_built, open_free_town, open_town, site }
+import ../playing { add_roof, choose, houses_built, open_free_town, open_town, save_key, site }
 import ./drawing { numbers_in, squares }
 
 with test_tabs
@@ -162,7 +162,24 @@ test "two presses at any speed build on a house, and only zoom in elsewhere" {
 
 test "a new town is shown whole, even if the old one was zoomed in" {
   tab = open_town(roofs: each(0, 2))
-  for button in ["Zoom in", "New town", "Plant it"] { tab.click(button) }
+  tab.click("Zoom in")
+
+  // It may differ in its number or in how it's built, and may be planted here or in another tab.
+  match each("number", "mode", "other tab") {
+    "number" => for button in ["New town", "Plant it"] { tab.click(button) }
+    "mode" => {
+      for button in [
+        "New town",
+        "This one again",
+        "Freely, with 60 roofs of any shape",
+        "Plant it",
+      ] {
+        tab.click(button)
+      }
+    }
+    else => tab.store(:local, save_key, `{"town":8}`)
+  }
+
   expect not is_zoomed_in(tab)
 }
 
