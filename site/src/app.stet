@@ -32,6 +32,7 @@ view Page() {
   // A new town's one house could be out of sight if the picture stayed zoomed in.
   task show_all {
     run while session.town.moves.is_empty()
+    restart on session.number, session.town.mode
 
     @zoom = Zoom.new()
   }
