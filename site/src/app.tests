@@ -1,4 +1,4 @@
-import test_tabs { css, wait }
+import test_tabs { css, role, wait }
 import ./playing { add_roof, choose, houses_built, open_town, site }
 
 with test_tabs
@@ -117,6 +117,13 @@ test "no key does any more for being held" {
     expect tab.screen() == pressed
     tab.key_up(key)
   }
+}
+
+test "the keyboard can find out who lives in a house, as the pointer can" {
+  tab = open_town(roofs: 1)
+  if each(true, false) { tab.hover(css(".house:first-child")) } else { tab.press("n") }
+  wait(1s)
+  expect tab.texts(role(:tooltip)) == ["10,000 tiles at 0°, for Bruno the bear"]
 }
 
 test "the town's keys do nothing while the help is open" {
