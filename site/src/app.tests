@@ -1,5 +1,5 @@
 import test_tabs { css, role, wait }
-import ./playing { add_roof, choose, houses_built, open_town, site }
+import ./playing { add_roof, choose, houses_built, open_free_town, open_town, sample_moves, site }
 
 with test_tabs
 
@@ -124,6 +124,21 @@ test "the keyboard can find out who lives in a house, as the pointer can" {
   if each(true, false) { tab.hover(css(".house:first-child")) } else { tab.press("n") }
   wait(1s)
   expect tab.texts(role(:tooltip)) == ["10,000 tiles at 0°, for Bruno the bear"]
+}
+
+test "every tooltip on the page can be reached by Tab, or by going from house to house" {
+  set_time_limit(120s)
+  tab = open_free_town(moves: sample_moves(2))
+  tab.set_frame_rate(4)
+  step = each("n", "p")
+  var tips = Set<Text>()
+  for key in List.filled(25, "tab") + List.filled(5, step) {
+    tab.press(key)
+    wait(500ms)
+    for tip in tab.texts(role(:tooltip)) { tips.add(tip) }
+  }
+
+  expect tips.size == tab.count(css("[data-tip]"))
 }
 
 test "the town's keys do nothing while the help is open" {
