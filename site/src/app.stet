@@ -10,7 +10,7 @@ import ./panels/help { Help }
 import ./panels/masthead { Masthead }
 import ./panels/new_town { NewTown }
 import ./panels/register { Register }
-import ./picture/scene { Scene }
+import ./picture/scene { Scene, visit_house }
 import ./rules/deal { TownNumber, last_town }
 import ./rules/poses
 import ./rules/tree
@@ -49,6 +49,7 @@ view Page() {
       :choose(place) => session.choose_card(place)
       :flip => session.flip()
       :undo => session.undo()
+      :visit(step) => visit_house(step)
       :help => @shows_help = true
     }
   }

@@ -2,11 +2,13 @@
 import widgets/shortcuts { Command }
 import ./session
 
-pub type Action = choose(Int) | flip | undo | help
+pub type Action = choose(Int) | flip | undo | visit(step: Int) | help
 
 pub live commands = card_commands() + [
   Command { id: Action.flip, label: "Flip the roof", keys: "f" },
   Command { id: Action.undo, label: "Undo", keys: "mod+z" },
+  Command { id: Action.visit(1), label: "See who lives in the next house", keys: "n" },
+  Command { id: Action.visit(-1), label: "See who lives in the previous house", keys: "p" },
   Command { id: Action.help, label: "How to play", keys: "?" },
 ]
 

@@ -14,6 +14,9 @@
 .window { fill: var(--glass); }
 .sill { fill: color-mix(in srgb, var(--trim), var(--night) var(--darkness)); }
 
+.house { outline: none; }
+.house:focus-visible .wall { stroke: #17344a; stroke-width: 4; vector-effect: non-scaling-stroke; }
+
 .sunny:not([data-home="empty"]) > .window { fill: #ffdf6b; }
 .leaves, .petals, .hearts { stroke-linecap: round; }
 .leaves { stroke: #3f7d34; stroke-width: 11; }

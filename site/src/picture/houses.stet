@@ -15,7 +15,7 @@ table wall_pattern(species: Species?) -> Str {
   none    => "M-43-40h12M28-42h14M-42 41h16M24 41h12"
 }
 
-pub view House(frame: Frame, tenant: Creature?, label: Str, is_sunny: Bool, is_planned: Bool) {
+pub view House(frame: Frame, tenant: Creature?, label: Str, is_sunny: Bool, is_planned: Bool, ...g) {
   live species = tenant?.species
 
   <g
@@ -27,6 +27,7 @@ pub view House(frame: Frame, tenant: Creature?, label: Str, is_sunny: Bool, is_p
     class.planned={is_planned}
     data-home={@species?.name else "empty"}
     transform={placement(frame)}
+    ...
   >
     <rect class="wall" x="-48.5" y="-48.5" width="97" height="97"/>
     <path class="pattern" d={wall_pattern(@species)}/>

@@ -11,6 +11,18 @@ import ./sites { Clash, Gain, Site, keep_from_zooming }
 live frames = motion.pose.frames
 live bridges = find_bridges(session.shown.tree)
 
+// Only this house can take the focus, or else Tab would have to pass them all to reach a site.
+var visited: Int? = none
+
+// Moves the focus on or back by one house, starting at either end, and so shows its tooltip.
+pub fn visit_house(step: Int) {
+  next = if @visited is some(last) { last + step } else { min(step, 0) }
+  house = next.floor_mod(session.town.lodging.rooms.size)
+  session.aim_at(none)
+  @visited = house
+  Window.focus("house-{house}")
+}
+
 pub view Scene() {
   <svg
     class="scene"
@@ -39,6 +51,8 @@ pub view Scene() {
     <g>
       for i, room in session.shown.lodging.rooms key i {
         <House
+          id="house-{i}"
+          tabindex={if @visited == i { -1 } else { none }}
           frame={@frames[i]}
           tenant={room.tenant}
           label={words.letting(session.shown, i)}
