@@ -23,6 +23,8 @@ pub type Pose { pub readonly frames: List<Frame> }
       }
     }
   }
+  // No corner of any house is below the ground.
+  claim every frame in @frames { every corner in frame.outline.corners { corner.y <= 0 } }
 
 // Whether this house has a peak just if it has a roof, and that roof's slopes are the floors of its
 // two houses. The larger is on the left, unless the roof is flipped.
