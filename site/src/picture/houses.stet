@@ -15,7 +15,14 @@ table wall_pattern(species: Species?) -> Str {
   none    => "M-43-40h12M28-42h14M-42 41h16M24 41h12"
 }
 
-pub view House(frame: Frame, tenant: Creature?, label: Str, is_sunny: Bool, is_planned: Bool, ...g) {
+pub view House(
+  frame: Frame,
+  tenant: Creature?,
+  label: Str,
+  is_sunny: Bool,
+  is_planned: Bool,
+  ...g,
+) {
   live species = tenant?.species
 
   <g

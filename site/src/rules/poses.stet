@@ -1,5 +1,5 @@
 // Where all the houses stand at one moment. The page draws houses only from a Pose, and there can't
-// be a Pose in which two of them overlap.
+// be a Pose in which two of them overlap, or one is in the ground.
 import ./frames { Frame }
 import ./outlines { Point, are_apart, overlap }
 import ./plan { House, Plan }
@@ -24,7 +24,9 @@ pub type Pose { pub readonly frames: List<Frame> }
     }
   }
   // No corner of any house is below the ground.
-  claim every frame in @frames { every corner in frame.outline.corners { corner.y <= 0 } }
+  claim every frame in @frames {
+    every corner in frame.outline.corners { corner.y <= 0 }
+  }
 
 // Whether this house has a peak just if it has a roof, and that roof's slopes are the floors of its
 // two houses. The larger is on the left, unless the roof is flipped.
@@ -54,13 +56,34 @@ pub spec fn is_layout(frames: [Frame], plan: Plan, wind: Wind) -> Bool {
 
 pub fn Pose.new() -> Pose { Pose { frames: [Frame.trunk()] } }
 
-// This is none if that wind would push two houses into each other, or crush one.
+// This is none if that wind would push two houses into each other, crush one, or push one into the
+// ground.
 pub fn Pose.in_wind(plan: Plan, wind: Wind) -> Pose? {
   claim if result is some(pose) { is_layout(pose.frames, plan, wind) }
-  claim (result is not none) == have_room(lay_out(plan, wind))
+  claim (result is not none) == stand_clear(lay_out(plan, wind))
 
   frames = lay_out(plan, wind)
-  if have_room(frames) { Pose { frames } } else { none }
+  if not (have_room(frames) and frames.all(frame => frame.is_above_ground())) { return none }
+  prove every later in 0..frames.size {
+    every earlier in 0..later {
+      not any point: Point {
+        frames[earlier].covers(point) and frames[later].covers(point)
+      }
+    }
+  } by {
+    share_no_point(frames[earlier], frames[later])
+  }
+
+  Pose { frames }
+}
+
+proof fn share_no_point(a: Frame, b: Frame) {
+  require a.is_sound() and b.is_sound() and are_apart(a.outline, b.outline)
+  claim not any point: Point { a.covers(point) and b.covers(point) }
+}
+
+pub spec fn stand_clear(frames: [Frame]) -> Bool {
+  have_room(frames) and every frame in frames { frame.is_above_ground() }
 }
 
 pub fn have_room(frames: [Frame]) -> Bool {

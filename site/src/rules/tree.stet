@@ -2,7 +2,7 @@
 import ./frames { Frame, is_raised }
 import ./outlines { are_apart }
 import ./plan { Plan }
-import ./poses { Pose, follow_plan, have_room, is_layout, lay_out }
+import ./poses { Pose, follow_plan, is_layout, lay_out, stand_clear }
 import ./roofs { Roof }
 import ./wind { Wind, gales }
 
@@ -32,10 +32,6 @@ pub type Tree {
   claim @bent.size == gales.size and every i, gale in gales { is_layout(@bent[i], @plan, gale) }
   // No house is in the ground or in another, in still air or in any of the gales.
   claim stand_clear(@still.frames) and every frames in @bent { stand_clear(frames) }
-
-spec fn stand_clear(frames: [Frame]) -> Bool {
-  have_room(frames) and every frame in frames { frame.is_above_ground() }
-}
 
 pub fn Tree.new() -> Tree {
   Tree { plan: Plan(), still: Pose(), bent: bend_in_gales(Plan()) }
@@ -141,7 +137,8 @@ pub fn Tree.grow(edit self, site: Int, roof: Roof) {
   self = Tree { plan, still, bent }
 }
 
-// The gales are only samples, so two corners could still meet between them. The wind then eases.
+// The gales are only samples, so a corner could still meet a house or the ground between them. The
+// wind then eases.
 pub fn Tree.sway(self, wind: Wind) -> Pose {
   claim follow_plan(result.frames, @plan)
 

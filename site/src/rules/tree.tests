@@ -1,3 +1,4 @@
+import ./poses { have_room }
 import ./roofs { Shape }
 import ./samples { pinched_seed, tangled_tree }
 import ./wind { breeze }
@@ -71,8 +72,8 @@ test "a roof is refused just when the whole tree would have that fault with it" 
   for site in tree.open_sites() {
     var plan = copy tree.plan
     plan.add_roof(site, roof)
-    fits = Pose.in_wind(plan, Wind {}) is not none
-    fits_gales = gales.all(gale => Pose.in_wind(plan, gale) is not none)
+    fits = have_room(lay_out(plan, Wind {}))
+    fits_gales = gales.all(gale => have_room(lay_out(plan, gale)))
     digs = is_in_ground(plan, Wind {}) or gales.any(gale => is_in_ground(plan, gale))
     is_cramped = plan.houses.any(house => house.allowance < 60)
     match tree.obstacle(site, roof) {
