@@ -14,6 +14,10 @@ pub Bests is Json
 // This stops at the first move that isn't allowed.
 pub fn Diary.replay(self) -> Game {
   claim result.mode == @mode and result.moves.is_prefix_of(@moves)
+  claim identical(result.deal, Frozen.of(Deal(@town)))
+
+  // No move is left out unless it, or one before it, is refused.
+  claim if @moves.get(result.moves.size) is some(next) { not result.allows(next) }
 
   var game = Game(Deal(@town), @mode)
   for move in @moves {

@@ -127,11 +127,14 @@ pub fn Game.next_shoot(self, favorite: Roof) -> Move? {
   moves.first_where(move => @has_room_for(move))
 }
 
+pub spec fn Game.allows(self, move: Move) -> Bool {
+  @roofs_left() > 0 and @hand.has(move.roof.shape) and @has_room_for(move)
+}
+
 // Fails with a Refusal, or with the tree's Obstacle.
 pub fn Game.play(edit self, move: Move) {
   spec before = old self
-  claim succeeds
-    == (before.roofs_left() > 0 and before.hand.has(move.roof.shape) and before.has_room_for(move))
+  claim succeeds == before.allows(move)
   claim if fails { identical(self, before) }
 
   // The roof that was asked for goes on the house that was asked for.
