@@ -82,6 +82,11 @@ test "a save that can't be read gives a fresh town" {
   tab.store(:local, save_key, each("nonsense", `{"town":0}`))
   tab.reload()
   expect houses_built(tab) == 1
+
+  // It can then be played and saved.
+  tab.press_in(site(0), "enter")
+  tab.reload()
+  expect houses_built(tab) == 3
 }
 
 test "the game goes on when the storage is full" {
