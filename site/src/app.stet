@@ -16,7 +16,8 @@ import ./rules/poses
 import ./rules/tree
 import ./session
 
-// The page can't lay the houses out for itself, and so go round the check for overlaps.
+// The page can't use a layout that hasn't been checked for overlaps. It can still make frames of
+// its own, as it does for the cards and for the sketch of a refused roof.
 claim never uses poses.lay_out except [poses.Pose.in_wind, tree.bend_in_gales]
 
 // A town is only ever replaced from the dialog that warns of that.
