@@ -44,8 +44,8 @@ view Page() {
     if event.key == "Escape" { session.aim_at(none) }
     command = @listener.press(event, keys.commands) else return
 
-    // There's no Redo, so a key that's held mustn't run on through the whole town.
-    if event.repeat { return }
+    // There's no Redo, so a key that's held may only go on looking from house to house.
+    if event.repeat and command is not :visit(_) { return }
     match command {
       :choose(place) => session.choose_card(place)
       :flip => session.flip()

@@ -1,4 +1,4 @@
-import test_tabs { css, role, wait }
+import test_tabs { BrowserTab, css, role, wait }
 import ./playing { add_roof, choose, houses_built, open_free_town, open_town, sample_moves, site }
 
 with test_tabs
@@ -104,17 +104,22 @@ test "Ctrl+Z undoes one roof even if it's held" {
   expect houses_built(tab) == 19
 }
 
+fn screen_without_tooltip(tab: BrowserTab) -> List<Text> {
+  tips = tab.texts(role(:tooltip))
+  tab.screen().lines().map(line => "{line}").filter(line => not tips.has(line))
+}
+
 // This tries keys that have no shortcut too, so that it covers one that's added later.
-test "no key does any more for being held" {
+test "no key changes any more for being held" {
   set_time_limit(120s)
   tab = open_town(roofs: 4)
   if each(false, true) { tab.key_down("ctrl") }
   for letter in "1234567890abcdefghijklmnopqrstuvwxyz".chars {
     key = "{letter}"
     tab.key_down(key)
-    pressed = tab.screen()
+    pressed = screen_without_tooltip(tab)
     tab.key_repeat(key)
-    expect tab.screen() == pressed
+    expect screen_without_tooltip(tab) == pressed
     tab.key_up(key)
   }
 }
@@ -124,6 +129,14 @@ test "the keyboard can find out who lives in a house, as the pointer can" {
   if each(true, false) { tab.hover(css(".house:first-child")) } else { tab.press("n") }
   wait(1s)
   expect tab.texts(role(:tooltip)) == ["10,000 tiles at 0°, for Bruno the bear"]
+}
+
+test "holding N goes on from house to house" {
+  tab = open_town(roofs: 1)
+  tab.key_down("n")
+  for _ in 0..2 { tab.key_repeat("n") }
+  wait(1s)
+  expect tab.texts(role(:tooltip)) == ["3,290 tiles at 55°, for Ada"]
 }
 
 test "every tooltip on the page can be reached by Tab, or by going from house to house" {
