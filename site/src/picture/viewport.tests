@@ -1,5 +1,6 @@
+import random
 import test_tabs { BoundingBox, BrowserTab, css, wait }
-import ../playing { open_town }
+import ../playing { choose, houses_built, open_free_town, open_town }
 
 with test_tabs
 
@@ -45,4 +46,84 @@ test "zoomed in, Tab and N bring each house into the picture, and after Show all
     wait(250ms)
     expect view_of(tab) == whole
   }
+}
+
+fn focused_house(tab: BrowserTab) -> Text? {
+  house = css(".site:focus, .house:focus")
+  if tab.count(house) == 0 { none } else { tab.attribute(house, "id") }
+}
+
+test "a key pans just when it moves the focus to a house that's out of view, and then shows it" {
+  set_time_limit(120s)
+  (width, height, times) = each((1366, 800, 1), (390, 760, 2), (844, 390, 3))
+  tab = open_town(roofs: 4)
+  tab.resize(width, height)
+  tab.click("Wind")
+  zoom_in(tab, times)
+  keys = ["tab", "shift+tab", "n", "p", "enter", "space", "f", "ctrl+z"]
+  var rng = random.new(width), pans = 0, stays = 0
+  for key in rng.sample(List.filled_by(32, i => keys[i % keys.size]), 32) {
+    if focused_house(tab) is none { tab.focus(css(".zoomable-frame")) }
+    (from, before) = (focused_house(tab), view_of(tab))
+    tab.press(key)
+    wait(500ms)
+    after = view_of(tab)
+    expect after.width.is_near(before.width, 0.01)
+    if focused_house(tab) is none or focused_house(tab) == from {
+      expect after == before
+      continue
+    }
+
+    square = focused_square(tab)
+    unpanned = BoundingBox {
+      ..square,
+      x: square.x - after.x + before.x,
+      y: square.y - after.y + before.y,
+    }
+
+    expect is_in_picture(tab, square) and (after == before) == is_in_picture(tab, unpanned)
+    if after == before { stays += 1 } else { pans += 1 }
+  }
+
+  expect pans > 0 and stays > 0
+}
+
+// The camera glides to take in each new roof, which moves the house after the focus has reached it.
+test "each house that Enter goes on to is in the picture once the camera has settled" {
+  set_time_limit(120s)
+  tab = open_free_town()
+  choose(tab, "Lean-to")
+  zoom_in(tab, each(1, 3))
+  tab.press("tab")
+  for roofs in 1..=8 {
+    tab.press("f")
+    tab.press("enter")
+    wait(1500ms)
+    expect houses_built(tab) == 1 + 2 * roofs and is_in_picture(tab, focused_square(tab))
+  }
+}
+
+// At this zoom, only the top of the first house shows, and its middle is below the picture.
+test "pointing at a house, or clicking or tapping it, doesn't pan" {
+  tab = open_town()
+  tab.click("Wind")
+  zoom_in(tab, 1)
+  (before, square) = (view_of(tab), tab.bounding_box(css("#site-0 .ring")))
+  expect not is_in_picture(tab, square)
+  (x, y) = (square.x + square.width / 2.0, square.y + 5.0)
+  match each("point", "click", "tap") {
+    "point" => tab.point_at(css(".stage"), x, y)
+    "click" => {
+      tab.point_at(css(".stage"), x, y)
+      tab.pointer_down()
+      tab.pointer_up()
+    }
+    else => {
+      tab.finger_down(css(".stage"), x, y)
+      tab.finger_up()
+    }
+  }
+
+  wait(1s)
+  expect view_of(tab) == before and tab.count(css(".house")) == 3
 }
