@@ -51,6 +51,9 @@
 
 .night .stage::before { opacity: 1; }
 
+/* A house that a key has slid under a resting mouse would take the tooltip from the focused one. */
+.stage.panned .house { pointer-events: none; }
+
 .tray {
   grid-area: tray;
   display: flex;

@@ -1,5 +1,4 @@
 // The Tree of Square Houses: a game of growing a town in the shape of a Pythagoras tree.
-import extra/zoomable { Zoom, Zoomable }
 import widgets/shortcuts
 import widgets/tooltips
 import ./keys
@@ -11,6 +10,7 @@ import ./panels/masthead { Masthead }
 import ./panels/new_town { NewTown }
 import ./panels/register { Register }
 import ./picture/scene { Scene, visit_house }
+import ./picture/viewport { Viewport }
 import ./rules/deal { TownNumber, last_town }
 import ./rules/poses
 import ./rules/tree
@@ -28,20 +28,12 @@ view Page() {
   var planting: TownNumber? = none
   var shows_help = false
   var listener = shortcuts.Listener()
-  var zoom = Zoom.new()
-
-  // A new town's one house could be out of sight if the picture stayed zoomed in.
-  task show_all {
-    run while session.town.moves.is_empty()
-    restart on session.number, session.town.mode
-
-    @zoom = Zoom.new()
-  }
 
   fn plant_another() { @planting = Random.below(last_town) + 1 }
 
   fn press_key(event: KeyEvent) {
     if event.key == "Escape" { session.aim_at(none) }
+    if event.key == "Tab" { viewport.follow_focus() }
     command = @listener.press(event, keys.commands) else return
 
     // There's no Redo, so a key that's held may only go on looking from house to house.
@@ -56,9 +48,7 @@ view Page() {
   }
 
   <main class="game light" class.night={session.is_over} on.keydown={press_key(event)}>
-    <div class="stage">
-      <Zoomable label="Town view" fills wheel_zooms most={6.0} zoom={edit @zoom}><Scene/></Zoomable>
-    </div>
+    <Viewport><Scene/></Viewport>
     <Masthead on.new_town={plant_another()} on.help={@shows_help = true}/>
     <div class="tray">
       if session.is_over {

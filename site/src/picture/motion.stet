@@ -15,6 +15,7 @@ pub live pose = session.shown.tree.sway(if @is_windy { breeze(@seconds) } else {
 
 live framing = Camera.framing(session.town)
 pub var view = Camera.framing(session.town)
+pub live is_gliding = @view != @framing
 
 pub fn toggle_wind() { @is_windy = not @is_windy }
 

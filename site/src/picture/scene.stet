@@ -7,6 +7,7 @@ import ./houses { House }
 import ./motion
 import ./scenery { Backdrop, Gradients, SunPool }
 import ./sites { Clash, Gain, Site, keep_from_zooming }
+import ./viewport
 
 live frames = motion.pose.frames
 live bridges = find_bridges(session.shown.tree)
@@ -21,6 +22,7 @@ pub fn visit_house(step: Int) {
   session.aim_at(none)
   @visited = house
   Window.focus("house-{house}")
+  viewport.follow_focus()
 }
 
 pub view Scene() {

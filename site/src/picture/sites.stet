@@ -6,6 +6,7 @@ import ../rules/tree { Obstacle }
 import ../session
 import ../words
 import ./units { Spot, placement }
+import ./viewport
 
 const double_click_milliseconds = 300.0
 
@@ -57,6 +58,7 @@ pub view Site(house: Int, frame: Frame) {
     next = session.town.lodging.rooms.size
     if not session.build(house) { return }
     Window.focus(if session.is_over { "ending" } else { "site-{next}" })
+    viewport.follow_focus()
   }
 
   <g
@@ -69,8 +71,8 @@ pub view Site(house: Int, frame: Frame) {
     tabindex="0"
     aria-label="Roof house {house + 1}, {@size}{if @is_blocked { ", blocked" } else { "" }}"
     transform={placement(frame)}
-    on.pointerenter={if not event.touch { session.aim_at(house) }}
-    on.pointerleave={if not event.touch and session.aim == house { session.aim_at(none) }}
+    on.pointerenter={if viewport.is_hovering(event) { session.aim_at(house) }}
+    on.pointerleave={if viewport.is_hovering(event) and session.aim == house { session.aim_at(none) }}
     on.focus={session.aim_at(house)}
     on.pointerdown={@is_first_tap = event.touch and session.aim != house}
     on.click={click(event)}

@@ -1,28 +1,34 @@
 import random
-import test_tabs { BoundingBox, BrowserTab, css, wait }
+import test_tabs { BoundingBox, BrowserTab, css, role, wait }
 import ../playing { choose, houses_built, open_free_town, open_town }
 
 with test_tabs
 
 // The focus is left on the picture's frame, which comes just before the open houses.
 fn zoom_in(tab: BrowserTab, times: Int) {
-  tab.set_frame_rate(8)
+  tab.set_frame_rate(4)
   for _ in 0..times { tab.click("Zoom in") }
   tab.focus(css(".zoomable-frame"))
   wait(500ms)
 }
 
+// This is measured from the picture's corner, since a phone's page can scroll.
+fn box_of(tab: BrowserTab, selector: Str) -> BoundingBox {
+  (box, stage) = (tab.bounding_box(css(selector)), tab.bounding_box(css(".stage")))
+  BoundingBox { ..box, x: box.x - stage.x, y: box.y - stage.y }
+}
+
 // Where the whole scene is drawn, which tells both the pan and the zoom.
-fn view_of(tab: BrowserTab) -> BoundingBox { tab.bounding_box(css(".scene")) }
+fn view_of(tab: BrowserTab) -> BoundingBox { box_of(tab, ".scene") }
 
 fn is_in_picture(tab: BrowserTab, square: BoundingBox) -> Bool {
   stage = tab.bounding_box(css(".stage"))
-  0.0 <= square.x + square.width / 2.0 - stage.x <= stage.width
-    and 0.0 <= square.y + square.height / 2.0 - stage.y <= stage.height
+  0.0 <= square.x + square.width / 2.0 <= stage.width
+    and 0.0 <= square.y + square.height / 2.0 <= stage.height
 }
 
 fn focused_square(tab: BrowserTab) -> BoundingBox {
-  tab.bounding_box(css(".site:focus .ring, .house:focus .wall"))
+  box_of(tab, ".site:focus .ring, .house:focus .wall")
 }
 
 test "zoomed in, Tab and N bring each house into the picture, and after Show all they move nothing" {
@@ -56,7 +62,7 @@ fn focused_house(tab: BrowserTab) -> Text? {
 test "a key pans just when it moves the focus to a house that's out of view, and then shows it" {
   set_time_limit(120s)
   (width, height, times) = each((1366, 800, 1), (390, 760, 2), (844, 390, 3))
-  tab = open_town(roofs: 4)
+  tab = open_town(roofs: 8)
   tab.resize(width, height)
   tab.click("Wind")
   zoom_in(tab, times)
@@ -105,6 +111,7 @@ test "each house that Enter goes on to is in the picture once the camera has set
 
 // At this zoom, only the top of the first house shows, and its middle is below the picture.
 test "pointing at a house, or clicking or tapping it, doesn't pan" {
+  set_time_limit(120s)
   tab = open_town()
   tab.click("Wind")
   zoom_in(tab, 1)
@@ -126,4 +133,72 @@ test "pointing at a house, or clicking or tapping it, doesn't pan" {
 
   wait(1s)
   expect view_of(tab) == before and tab.count(css(".house")) == 3
+}
+
+test "a pan that slides houses under a resting mouse leaves the roof on the focused house" {
+  set_time_limit(120s)
+  tab = open_town(roofs: 12)
+  tab.resize(1366, 800)
+  tab.click("Wind")
+  zoom_in(tab, 2)
+  tab.point_at(css(".stage"), 535.0, 320.0)
+  for _ in 0..13 {
+    tab.press("tab")
+    wait(500ms)
+    expect tab.count(css(".site.aimed:focus")) == 1
+  }
+
+  // Once the mouse moves, it aims again.
+  tab.press("escape")
+  square = focused_square(tab)
+  tab.point_at(css(".stage"), 5.0, 320.0)
+  tab.point_at(css(".stage"), square.x + square.width / 2.0, square.y + square.height / 2.0)
+  expect tab.count(css(".site.aimed:focus")) == 1
+}
+
+test "a pan that slides houses under a resting mouse leaves the tooltip on the focused house" {
+  set_time_limit(120s)
+  tab = open_town(roofs: 12)
+  tab.resize(1366, 800)
+  tab.click("Wind")
+  zoom_in(tab, 2)
+  tab.point_at(css(".stage"), 350.0, 400.0)
+  for _ in 0..8 {
+    tab.press("n")
+    wait(1s)
+    expect tab.texts(role(:tooltip)) == [tab.name_of(css(".house:focus"))]
+  }
+
+  for x in [310.0, 300.0] { tab.point_at(css(".stage"), x, 400.0) }
+  wait(1s)
+  expect tab.texts(role(:tooltip)) == ["3,290 tiles at 55°, for Ada"]
+}
+
+test "a drag just after Enter isn't undone as the camera glides" {
+  set_time_limit(120s)
+  tab = open_town(roofs: 1)
+  zoom_in(tab, 2)
+  tab.press("tab")
+  tab.press("enter")
+  wait(250ms)
+  tab.point_at(css(".stage"), 900.0, 100.0)
+  tab.pointer_down()
+  tab.point_at(css(".stage"), 100.0, 100.0)
+  dragged = view_of(tab)
+  wait(1s)
+  expect view_of(tab) == dragged
+}
+
+test "in a window that scrolls, the house that's panned to is on the screen" {
+  set_time_limit(120s)
+  tab = open_town(roofs: 12)
+  tab.resize(320, 480)
+  tab.click("Wind")
+  zoom_in(tab, 2)
+  for key in List.filled(8, "tab") + ["n"] {
+    tab.press(key)
+    wait(500ms)
+    square = tab.bounding_box(css(".site:focus .ring, .house:focus .wall"))
+    expect 0.0 <= square.y + square.height / 2.0 <= 480.0
+  }
 }
