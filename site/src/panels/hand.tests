@@ -1,5 +1,7 @@
-import test_tabs { BrowserTab, css }
+import random
+import test_tabs { BrowserTab, css, open_tab }
 import ../playing { houses_built, open_town, save_key, site }
+import ../rules/deal { Deal }
 
 with test_tabs
 
@@ -36,4 +38,36 @@ test "a save that names no cards spends the first equal one" {
   expect houses_built(tab) == 11 and hand(tab) == ["Catslide", "Catslide", "Lean-to"]
   tab.click("Undo")
   expect hand(tab) == ["Lean-to", "Catslide", "Lean-to"] and is_chosen(tab, 0)
+}
+
+test "all through a game, the chosen card alone is replaced, in each tab and after Undo or a reload" {
+  set_time_limit(120s)
+  town = each(3, 7, 500)
+  tab = open_town()
+  tab.store(:local, save_key, "\{\"town\":{town}}")
+  for button in ["Sound", "Wind"] { tab.click(button) }
+  other = open_tab("/")
+  deck = Deal(town).deck.map(shape => "{shape.label}")
+  var rng = random.new(town), held: List<Text> = copy deck[..3], ties = 0
+  for turn in 0..10 {
+    twin = [2, 1].first_where(later => held[..later].has(held[later]))
+    if twin is not none { ties += 1 }
+    place = twin else rng.below(3)
+    tab.press("{place + 1}")
+    house = List
+        .filled_by(1 + 2 * turn, i => i)
+        .first_where(i => tab.count(css("#site-{i}:not(.blocked)")) == 1)
+      else panic("the card fits nowhere")
+    tab.press_in(site(house), "enter")
+    tab.click("Undo")
+    expect hand(tab) == held and hand(other) == held and is_chosen(tab, place)
+
+    tab.press_in(site(house), "enter")
+    held[place] = deck[3 + turn]
+    expect hand(tab) == held and hand(other) == held
+    tab.reload()
+    expect hand(tab) == held
+  }
+
+  expect ties > 0
 }
