@@ -36,9 +36,11 @@ pub live is_over = @town.is_over()
 
 // While there's an aim, it has either an obstacle or a preview.
 pub live obstacle = if @aim is some(site) { @town.tree.obstacle(site, @roof) } else { none }
-pub live preview = if @aim is some(site) { @town.after(Move { site, roof: @roof }) } else { none }
+pub live preview = if @aim is some(site) { @town.after(move_at(site)) } else { none }
 pub live shown = @preview else @town
 pub live gain = @preview.map(next => score(next).total() - @points.total())
+
+fn move_at(site: Int) -> Move { Move { site, roof: @roof, card: @card } }
 
 pub fn todays_town() -> TownNumber {
   now = Clock.now()
@@ -55,7 +57,7 @@ pub fn aim_at(site: Int?) { @aim = site }
 
 // Returns whether it was built. A roof that's refused leaves the aim on that house, to show why.
 pub fn build(site: Int) -> ignorable Bool {
-  next = @town.after(Move { site, roof: @roof }) else {
+  next = @town.after(move_at(site)) else {
     @aim = site
     return false
   }
@@ -98,7 +100,7 @@ pub fn undo() {
   open(earlier)
 
   // The roof goes back to the hand just as it was held.
-  @card = @town.hand.find(last.roof.shape) else panic("a roof was played that wasn't in the hand")
+  @card = @town.card_for(last) else panic("a roof was played that wasn't in the hand")
   @is_flipped = last.roof.is_flipped
 }
 

@@ -14,8 +14,10 @@ const hand_size = 3
 
 // In free building, every shape is always in the hand, and there are many more roofs.
 pub type Mode = dealt | free
-pub data Move { site: Int, roof: Roof }
 pub Mode is Json
+
+// `card` is the roof's place in the hand. Older saves have none, and nor do the moves of Grow.
+pub data Move { site: Int, roof: Roof, card: Int? = none }
 pub Move is Json
 
 pub type Refusal = out_of_roofs | not_in_hand
@@ -127,8 +129,17 @@ pub fn Game.next_shoot(self, favorite: Roof) -> Move? {
   moves.first_where(move => @has_room_for(move))
 }
 
+// The place of the card that this move would spend, or none if that isn't in the hand. A move that
+// names no card spends the first of its shape.
+pub fn Game.card_for(self, move: Move) -> Int? {
+  claim if result is some(place) { @hand.get(place) == move.roof.shape }
+
+  chosen = move.card else return @hand.find(move.roof.shape)
+  if @hand.get(chosen) == move.roof.shape { chosen } else { none }
+}
+
 pub spec fn Game.allows(self, move: Move) -> Bool {
-  @roofs_left() > 0 and @hand.has(move.roof.shape) and @has_room_for(move)
+  @roofs_left() > 0 and @card_for(move) is not none and @has_room_for(move)
 }
 
 // Fails with a Refusal, or with the tree's Obstacle.
@@ -144,6 +155,20 @@ pub fn Game.play(edit self, move: Move) {
   }
 
   claim @mode == before.mode and identical(@deal, before.deal)
+
+  // The card that was chosen is replaced by the next one dealt, and the others stay where they are.
+  claim @hand.size == before.hand.size
+  claim if succeeds {
+    spent = move.card else before.hand.find(move.roof.shape)
+    every place, shape in before.hand {
+      @hand[place]
+        == if @mode == :dealt and place == spent {
+          @deal.deck[hand_size + before.moves.size]
+        } else {
+          shape
+        }
+    }
+  }
 
   // The larger room is offered to the line just as the player saw it, and then the smaller room is
   // offered to those who are left. The rest keep their order, ahead of any newcomers, except that
@@ -171,7 +196,7 @@ pub fn Game.play(edit self, move: Move) {
   claim every i, room in old @lodging.rooms { @lodging.rooms[i].carries_on(room) }
 
   if @roofs_left() <= 0 { fail Refusal.out_of_roofs }
-  card = @hand.find(move.roof.shape) else fail Refusal.not_in_hand
+  card = @card_for(move) else fail Refusal.not_in_hand
   next_card = hand_size + @moves.size
   first_new = @tree.plan.houses.size
   @tree.grow(move.site, move.roof)

@@ -47,6 +47,7 @@ test "if nobody moves in, the first in line gives up, and a newcomer can take an
 test "a roof has to be in the hand, and to have somewhere to go" {
   var game = stacked_game([])
   expect game.play(Move { site: 0, roof: Roof { shape: :lean_to } }) fails Refusal.not_in_hand
+  expect game.play(Move { ..saltbox, card: each(-1, 0, 3) }) fails Refusal.not_in_hand
   expect game.play(Move { ..saltbox, site: 1 }) fails Obstacle.no_site
 }
 
