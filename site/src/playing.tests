@@ -4,6 +4,7 @@ import test_tabs { BrowserTab, css, open_blank_tab }
 import ./rules/diary { Diary }
 import ./rules/game { Move }
 import ./rules/roofs { Roof, Shape }
+import ./rules/tree { Tree }
 
 pub const save_key = "square-houses.town"
 
@@ -49,6 +50,16 @@ pub fn open_town(roofs: Int = 0) -> BrowserTab {
 
 pub fn open_free_town(take moves: List<Move> = []) -> BrowserTab {
   open_saved(Diary { town: 7, mode: :free, moves })
+}
+
+pub fn open_tree(tree: Tree) -> BrowserTab {
+  houses = tree.plan.houses
+  moves = List.filled_by(houses.size / 2, i => {
+    parent = houses[1 + 2 * i].parent else panic("only the first house has no parent")
+    Move { site: parent, roof: houses[parent].attic?.roof else panic("a parent has a roof") }
+  })
+
+  open_free_town(moves: moves)
 }
 
 fn open_saved(diary: Diary) -> BrowserTab {

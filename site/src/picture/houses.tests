@@ -1,6 +1,6 @@
 // These read back each square and each attic, and judge them without the rules' own geometry.
 import test_tabs { BrowserTab, css, wait }
-import ../playing { open_free_town, open_town, site }
+import ../playing { open_free_town, open_town, open_tree, site }
 import ../rules/deal { Deal }
 import ../rules/game { Game, Move }
 import ../rules/roofs { Roof, Shape }
@@ -123,18 +123,13 @@ test "no square or attic overlaps another, through a whole swing of a finished t
 
 test "nothing overlaps in a gust that the town has no room for" {
   set_time_limit(120s)
-  houses = tangled_tree(pinched_seed).plan.houses
-  moves = List.filled_by(houses.size / 2, i => {
-    parent = houses[1 + 2 * i].parent else panic("only the first house has no parent")
-    Move { site: parent, roof: houses[parent].attic?.roof else panic("a parent has a roof") }
-  })
-
-  tab = open_free_town(moves: moves)
+  tree = tangled_tree(pinched_seed)
+  tab = open_tree(tree)
   tab.set_frame_rate(20)
   wait(3900ms)
   for _ in 0..8 {
     wait(50ms)
-    expect_sound_town(tab, houses.size / 2)
+    expect_sound_town(tab, tree.plan.houses.size / 2)
   }
 }
 

@@ -18,3 +18,20 @@ pub fn tangled_tree(seed: Int) -> Tree {
 // About one tangled tree in 300 has two corners that meet between the gales. With this seed they do
 // just over four seconds into the breeze.
 pub const pinched_seed = 295
+
+// This branch's tip hangs lowest in a light wind, and each gale lifts it clear of the ground.
+pub fn grazing_tree() -> Tree {
+  var tree = Tree()
+  steps: List<(Int, Shape, Bool)> = [
+    (0, :gable, false),
+    (1, :cottage, true),
+    (4, :barn, false),
+    (5, :saltbox, false),
+    (7, :lean_to, false),
+    (9, :lean_to, true),
+    (11, :saltbox, true),
+  ]
+
+  for (site, shape, is_flipped) in steps { tree.grow(site, Roof { shape, is_flipped }) }
+  tree
+}

@@ -1,6 +1,6 @@
 import ./poses { have_room }
 import ./roofs { Shape }
-import ./samples { pinched_seed, tangled_tree }
+import ./samples { grazing_tree, pinched_seed, tangled_tree }
 import ./wind { breeze }
 
 const gable = Roof { shape: :gable }
@@ -44,20 +44,8 @@ fn is_in_ground(plan: Plan, wind: Wind) -> Bool {
   lay_out(plan, wind).any(frame => frame.outline.corners.any(corner => corner.y > 0))
 }
 
-// This branch's tip hangs lowest in a light wind, and each gale lifts it clear of the ground.
 test "no breeze pushes a house into the ground" {
-  var tree = Tree()
-  steps: List<(Int, Shape, Bool)> = [
-    (0, :gable, false),
-    (1, :cottage, true),
-    (4, :barn, false),
-    (5, :saltbox, false),
-    (7, :lean_to, false),
-    (9, :lean_to, true),
-    (11, :saltbox, true),
-  ]
-
-  for (site, shape, is_flipped) in steps { tree.grow(site, Roof { shape, is_flipped }) }
+  tree = grazing_tree()
   gusts = List.filled_by(400, step => breeze(F64(step) * 0.05))
   expect gusts.any(gust => is_in_ground(tree.plan, gust))
   for gust in gusts {

@@ -1,0 +1,31 @@
+import test_tabs { BrowserTab, wait }
+import ../playing { open_tree }
+import ../rules/samples { grazing_tree }
+import ./drawing { Square, squares }
+
+with test_tabs
+
+// The first house is 100 wide, so this is in hundredths of its width.
+fn farthest_move(from: [Square], to: [Square]) -> F64 {
+  var farthest = 0.0
+  for i, square in from {
+    farthest = max(farthest, (to[i].x - square.x).hypot(to[i].y - square.y))
+  }
+
+  farthest
+}
+
+fn film(tab: BrowserTab, frames: Int) -> List<List<Square>> {
+  tab.set_frame_rate(30)
+  List.filled_by(frames, _ => {
+    wait(33ms)
+    squares(tab)
+  })
+}
+
+test "a tight town is drawn swaying, and no house jumps" {
+  set_time_limit(120s)
+  frames = film(open_tree(grazing_tree()), 300)
+  for i in 1..frames.size { expect farthest_move(frames[i - 1], frames[i]) <= 1.5 }
+  expect frames.any(frame => farthest_move(frames[0], frame) >= 2.0)
+}
