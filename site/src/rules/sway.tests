@@ -1,0 +1,65 @@
+import ./frames { trunk_width }
+import ./poses { Pose }
+import ./samples { grazing_tree, pinched_seed, tangled_tree }
+import ./tree { Tree }
+import ./wind { breeze }
+
+const frames_a_second = 30
+const frame_time = 1.0 / F64(frames_a_second)
+
+// The tree's poses, one for each frame, from when it's first shown.
+fn film(tree: Tree, start: F64, seconds: Int) -> List<Pose> {
+  List.filled_by(seconds * frames_a_second, i => tree.sway(breeze(start + F64(i) * frame_time)))
+}
+
+// This is in hundredths of the first house's width.
+fn farthest_move(from: Pose, to: Pose) -> F64 {
+  var farthest = 0.0
+  for i, frame in from.frames {
+    farthest = max(farthest, frame.middle().distance_to(to.frames[i].middle()))
+  }
+
+  farthest * 100.0 / F64(trunk_width)
+}
+
+fn expect_smooth_and_lively(tree: Tree, start: F64, seconds: Int) {
+  poses = film(tree, start, seconds)
+  for i in 1..poses.size { expect farthest_move(poses[i - 1], poses[i]) <= 1.5 }
+
+  // Any ten seconds take in one of these stretches of nine.
+  for first in 0..=poses.size - 9 * frames_a_second by frames_a_second {
+    stretch = poses[first..first + 9 * frames_a_second]
+    expect any i in 0..stretch.size {
+      stretch[..i].any(earlier => farthest_move(earlier, stretch[i]) >= 2.0)
+    }
+  }
+}
+
+fn is_tight(tree: Tree) -> Bool {
+  any i in 0..600 { Pose.in_wind(tree.plan, breeze(F64(i) * frame_time)) is none }
+}
+
+test "for a whole minute, a tight town neither jumps nor stands still" {
+  set_time_limit(120s)
+  tree = if each(true, false) { grazing_tree() } else { tangled_tree(pinched_seed) }
+  expect is_tight(tree)
+  expect_smooth_and_lively(tree, 0.0, 60)
+}
+
+// About one tangled tree in 500 is tight. In some of these, the winds that have no room cut the
+// others in two, so it matters which side the town starts on.
+test "no tight town jumps or stands still, at whichever moment of a swing it's built" {
+  set_time_limit(120s)
+  tree = tangled_tree(each(72, 576, 920, 3708, 5459, 14_220, 15_391))
+  expect is_tight(tree)
+  expect_smooth_and_lively(tree, each(0.0, 2.6, 4.1), 15)
+}
+
+test "a town that has room is drawn in just the breeze that's blowing" (start: u16) {
+  tree = tangled_tree(1)
+  var seconds = F64(start) / 7.0
+  for pose in film(tree, seconds, 1) {
+    expect pose == Pose.in_wind(tree.plan, breeze(seconds))
+    seconds += frame_time
+  }
+}
