@@ -1,5 +1,5 @@
 // What moves from frame to frame: the wind and the camera.
-import ../rules/wind { Wind, breeze }
+import ../rules/sway { Sway }
 import ../session
 import ./camera { Camera }
 
@@ -9,9 +9,10 @@ const glide_milliseconds = 900.0
 const sway_milliseconds = 30.0
 
 pub var is_windy = not Window.matches_media("(prefers-reduced-motion: reduce)")
-var seconds = 0.0
+var last_sway = Sway(session.town.tree, 0.0)
 
-pub live pose = session.shown.tree.sway(if @is_windy { breeze(@seconds) } else { Wind {} })
+live shown_sway = @last_sway.of(session.shown.tree)
+pub live pose = if @is_windy { @shown_sway.pose } else { session.shown.tree.still }
 
 live framing = Camera.framing(session.town)
 pub var view = Camera.framing(session.town)
@@ -28,7 +29,7 @@ task blow {
     if now - last_frame < sway_milliseconds { continue }
 
     // A hidden tab gets no frames, so a long gap counts as a short one.
-    @seconds += min(now - last_frame, 250.0) / 1000.0
+    @last_sway = @shown_sway.after(min(now - last_frame, 250.0) / 1000.0)
     last_frame = now
   }
 }

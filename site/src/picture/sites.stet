@@ -72,7 +72,9 @@ pub view Site(house: Int, frame: Frame) {
     aria-label="Roof house {house + 1}, {@size}{if @is_blocked { ", blocked" } else { "" }}"
     transform={placement(frame)}
     on.pointerenter={if viewport.is_hovering(event) { session.aim_at(house) }}
-    on.pointerleave={if viewport.is_hovering(event) and session.aim == house { session.aim_at(none) }}
+    on.pointerleave={
+      if viewport.is_hovering(event) and session.aim == house { session.aim_at(none) }
+    }
     on.focus={session.aim_at(house)}
     on.pointerdown={@is_first_tap = event.touch and session.aim != house}
     on.click={click(event)}

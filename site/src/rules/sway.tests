@@ -1,15 +1,19 @@
 import ./frames { trunk_width }
-import ./poses { Pose }
+import ./poses { lay_out }
 import ./samples { grazing_tree, pinched_seed, tangled_tree }
-import ./tree { Tree }
-import ./wind { breeze }
 
 const frames_a_second = 30
 const frame_time = 1.0 / F64(frames_a_second)
 
 // The tree's poses, one for each frame, from when it's first shown.
 fn film(tree: Tree, start: F64, seconds: Int) -> List<Pose> {
-  List.filled_by(seconds * frames_a_second, i => tree.sway(breeze(start + F64(i) * frame_time)))
+  var sway = Sway(tree, start), filmed = List<Pose>()
+  for _ in 0..seconds * frames_a_second {
+    filmed.push(sway.pose)
+    sway = sway.of(tree).after(frame_time)
+  }
+
+  filmed
 }
 
 // This is in hundredths of the first house's width.
@@ -61,5 +65,29 @@ test "a town that has room is drawn in just the breeze that's blowing" (start: u
   for pose in film(tree, seconds, 1) {
     expect pose == Pose.in_wind(tree.plan, breeze(seconds))
     seconds += frame_time
+  }
+}
+
+test "a town that has room has the breeze at once, even after one that had to wait" {
+  var sway = Sway(grazing_tree(), 0.0)
+  for _ in 0..150 { sway = sway.after(frame_time) }
+  expect sway.wind != breeze(sway.seconds)
+  tree = tangled_tree(1)
+  expect sway.of(tree).pose == Pose.in_wind(tree.plan, breeze(sway.seconds))
+}
+
+test "a town that has had to wait falls back in with the breeze, once it has room" {
+  tree = tangled_tree(1)
+  var sway = Sway { plan: tree.plan, seconds: 0.0, wind: Wind {}, pose: tree.still }
+  for _ in 0..10 * frames_a_second { sway = sway.after(frame_time) }
+  expect sway.wind == breeze(sway.seconds)
+}
+
+test "no breeze pushes a house into the ground" {
+  tree = grazing_tree()
+  gusts = List.filled_by(400, step => breeze(F64(step) * 0.05))
+  expect gusts.any(gust => lay_out(tree.plan, gust).any(frame => not frame.is_above_ground()))
+  for pose in film(tree, 0.0, 20) + List.filled_by(400, step => Sway(tree, F64(step) * 0.05).pose) {
+    expect pose.frames.all(frame => frame.outline.corners.all(corner => corner.y <= 0))
   }
 }

@@ -2,16 +2,13 @@
 import ./frames { Frame, is_raised }
 import ./outlines { are_apart }
 import ./plan { Plan }
-import ./poses { Pose, follow_plan, is_layout, lay_out, stand_clear }
+import ./poses { Pose, is_layout, lay_out, stand_clear }
 import ./roofs { Roof }
 import ./wind { Wind, gales }
 
 part lemmas/tree
 
 pub const smallest_allowance = 60
-
-// These shares of a gust are tried in turn, if the tree has no room for all of it.
-const easings = [0.9, 0.75, 0.5]
 
 // Why a roof can't go somewhere.
 pub type Obstacle =
@@ -135,26 +132,4 @@ pub fn Tree.grow(edit self, site: Int, roof: Roof) {
 
   still = pose else never
   self = Tree { plan, still, bent }
-}
-
-// The gales are only samples, so a corner could still meet a house or the ground between them. The
-// wind then eases.
-pub fn Tree.sway(self, wind: Wind) -> Pose {
-  claim follow_plan(result.frames, @plan)
-
-  // The wind is eased only if it has to be, and drops altogether only if no easing makes room.
-  claim if Pose.in_wind(@plan, wind) is some(full) {
-    result == full
-  } else if every share in easings { Pose.in_wind(@plan, wind.eased(share)) is none } {
-    result == @still
-  } else {
-    any share in easings { Pose.in_wind(@plan, wind.eased(share)) == result }
-  }
-
-  if Pose.in_wind(@plan, wind) is some(pose) { return pose }
-  for share in easings {
-    if Pose.in_wind(@plan, wind.eased(share)) is some(pose) { return pose }
-  }
-
-  @still
 }

@@ -1,6 +1,6 @@
 import ./poses { have_room }
 import ./roofs { Shape }
-import ./samples { grazing_tree, pinched_seed, tangled_tree }
+import ./samples { tangled_tree }
 import ./wind { breeze }
 
 const gable = Roof { shape: :gable }
@@ -44,15 +44,6 @@ fn is_in_ground(plan: Plan, wind: Wind) -> Bool {
   lay_out(plan, wind).any(frame => frame.outline.corners.any(corner => corner.y > 0))
 }
 
-test "no breeze pushes a house into the ground" {
-  tree = grazing_tree()
-  gusts = List.filled_by(400, step => breeze(F64(step) * 0.05))
-  expect gusts.any(gust => is_in_ground(tree.plan, gust))
-  for gust in gusts {
-    expect tree.sway(gust).frames.all(frame => frame.outline.corners.all(corner => corner.y <= 0))
-  }
-}
-
 test "a roof is refused just when the whole tree would have that fault with it" {
   seed = each(0..=4)
   tree = if seed < 4 { tangled_tree(seed) } else { drooping_tree() }
@@ -80,32 +71,6 @@ test "crowded trees have room for the full breeze" {
   for step in 0..100 {
     expect Pose.in_wind(tree.plan, breeze(F64(step) * 0.23)) is not none
   }
-}
-
-test "a wind that the tree has no room for is eased, and no further than it has to be" {
-  tree = tangled_tree(pinched_seed)
-  (seconds, share) = each((3.9, 1.0), (4.0, 0.9), (4.05, 0.75), (4.1, 0.5))
-  gust = breeze(seconds)
-  pose = tree.sway(gust)
-  expect pose.frames == lay_out(tree.plan, Wind { ..gust, strength: gust.strength * share })
-  expect pose != tree.still
-  for stronger in [1.0, 0.9, 0.75].filter(other => other > share) {
-    expect Pose.in_wind(tree.plan, Wind { ..gust, strength: gust.strength * stronger }) is none
-  }
-}
-
-test "a tree stands still in a storm that no easing makes room for" {
-  tree = tangled_tree(1)
-  storm = Wind { strength: 400.0, phase: 2.0 }
-  expect Pose.in_wind(tree.plan, storm) is none
-  expect tree.sway(storm) == tree.still
-}
-
-test "a storm that's a little too strong still bends the tree" {
-  tree = tangled_tree(1)
-  storm = Wind { strength: 40.0, phase: 2.0 }
-  expect Pose.in_wind(tree.plan, storm) is none
-  expect tree.sway(storm).frames == lay_out(tree.plan, Wind { ..storm, strength: 36.0 })
 }
 
 test "a branch of the most lopsided roofs stays on the grid" {

@@ -6,11 +6,15 @@ import ./roofs { Roof, Tiles, whole_allowance }
 // `phase` is how far the tree is through one swing, in radians.
 pub data Wind { strength: F64 = 0.0, phase: F64 = 0.0 }
 
-pub fn Wind.eased(self, share: F64) -> Wind { Wind { ..self, strength: @strength * share } }
+pub const gale_strength = 1.2
+
+// This is in strength a second. It's well under the breeze's own pace, which is at least 0.5, so it
+// can't keep a tree pressed against whatever is in its way.
+const catch_up_rate = 0.1
 
 // A new roof is tried at sixteen moments of a swing that's wider than any breeze makes.
 pub const gales: List<Wind> =
-  List.filled_by(16, i => Wind { strength: 1.2, phase: F64(i) * tau / 16.0 })
+  List.filled_by(16, i => Wind { strength: gale_strength, phase: F64(i) * tau / 16.0 })
 
 // The wind after this many seconds. It comes in gusts, whose strength is at most 1.
 pub fn breeze(seconds: F64) -> Wind {
@@ -19,6 +23,25 @@ pub fn breeze(seconds: F64) -> Wind {
 }
 
 fn swing(seconds: F64, period: F64) -> F64 { seconds.floor_mod(period) / period * tau }
+
+// A wind as a point, which goes round still air once in each swing. Two winds that are close here
+// bend a tree nearly alike.
+data Drift { x: F64, y: F64 }
+Drift is vector
+
+fn Wind.drift(self) -> Drift { Drift { x: @phase.cos(), y: @phase.sin() } * @strength }
+
+// This wind, once it has changed as the breeze does from `seconds` on, and has come a little closer
+// to it. So one that's the breeze stays the breeze.
+pub fn Wind.carried_on(self, seconds: F64, elapsed: F64) -> Wind {
+  gust = breeze(seconds + elapsed)
+  lag = @drift() - breeze(seconds).drift()
+  (gap, closed) = (lag.x.hypot(lag.y), catch_up_rate * elapsed)
+  if gap <= closed { return gust }
+
+  next = gust.drift() + lag * (1.0 - closed / gap)
+  Wind { strength: next.x.hypot(next.y), phase: next.y.atan2(next.x) }
+}
 
 // The angle at the left corner of a roof in this wind, in degrees.
 pub fn Wind.bend(self, roof: Roof, allowance: Tiles) -> F64 {
