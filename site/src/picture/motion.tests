@@ -1,5 +1,5 @@
 import test_tabs { BrowserTab, wait }
-import ../playing { open_tree }
+import ../playing { open_town, open_tree }
 import ../rules/samples { grazing_tree }
 import ./drawing { Square, squares }
 
@@ -28,4 +28,18 @@ test "a tight town is drawn swaying, and no house jumps" {
   frames = film(open_tree(grazing_tree()), 300)
   for i in 1..frames.size { expect farthest_move(frames[i - 1], frames[i]) <= 1.5 }
   expect frames.any(frame => farthest_move(frames[0], frame) >= 2.0)
+}
+
+fn is_swaying(tab: BrowserTab) -> Bool {
+  before = squares(tab)
+  wait(1s)
+  squares(tab) != before
+}
+
+test "the wind stays off once it's been turned off" {
+  tab = open_town(roofs: 2)
+  expect is_swaying(tab)
+  tab.click("Wind")
+  tab.reload()
+  expect tab.attribute("Wind", "aria-pressed") == "false" and not is_swaying(tab)
 }
