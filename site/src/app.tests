@@ -1,4 +1,4 @@
-import test_tabs { BrowserTab, css, role, wait }
+import test_tabs { BrowserTab, css, open_tab, role, wait }
 import ./playing { add_roof, choose, houses_built, open_free_town, open_town, sample_moves, site }
 
 with test_tabs
@@ -185,6 +185,24 @@ test "the sound stays off once it's been turned off" {
   tab.click("Sound")
   tab.reload()
   expect tab.attribute("Sound", "aria-pressed") == "false"
+}
+
+// This finds the switches for itself, so that it covers one that's added later.
+test "each switch over the picture is the same after a reload, and in another tab" {
+  tab = open_town()
+  other = open_tab("/")
+  var switches = 0
+  for place in 1..=tab.count(css(".tools button")) {
+    switch = css(".tools button:nth-child({place})")
+    before = tab.attribute(switch, "aria-pressed") else continue
+    switches += 1
+    tab.click(switch)
+    tab.reload()
+    expect tab.attribute(switch, "aria-pressed") != before
+    expect other.attribute(switch, "aria-pressed") != before
+  }
+
+  expect switches >= 2
 }
 
 test "random clicks and keys never break the page" {

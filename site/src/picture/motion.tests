@@ -43,3 +43,22 @@ test "the wind stays off once it's been turned off" {
   tab.reload()
   expect tab.attribute("Wind", "aria-pressed") == "false" and not is_swaying(tab)
 }
+
+test "the browser's wish for less motion decides until the switch is used, and then the switch does" {
+  set_time_limit(120s)
+  (wished_first, wished_later, clicks) = (each(false, true), each(false, true), each(0, 1, 2))
+  tab = open_town(roofs: 2)
+  tab.set_frame_rate(4)
+  tab.set_reduced_motion(wished_first)
+  tab.reload()
+  for _ in 0..clicks { tab.click("Wind") }
+  tab.set_reduced_motion(wished_later)
+  tab.reload()
+  is_on = match clicks {
+    0 => not wished_later
+    1 => wished_first
+    else => not wished_first
+  }
+
+  expect tab.attribute("Wind", "aria-pressed") == "{is_on}" and is_swaying(tab) == is_on
+}
