@@ -1,4 +1,5 @@
 // What moves from frame to frame: the wind and the camera.
+import storage
 import ../rules/sway { Sway }
 import ../session
 import ./camera { Camera }
@@ -8,7 +9,11 @@ const glide_milliseconds = 900.0
 // The sway is slow, so about 30 frames a second is smooth, and spares a phone's battery.
 const sway_milliseconds = 30.0
 
-pub var is_windy = not Window.matches_media("(prefers-reduced-motion: reduce)")
+// The browser's wish decides only until the switch has been used.
+var wants_less_motion = Window.matches_media("(prefers-reduced-motion: reduce)")
+live setting = storage.slot("square-houses.wind", not @wants_less_motion)
+pub live is_windy = @setting.value
+
 var last_sway = Sway(session.town.tree, 0.0)
 
 live shown_sway = @last_sway.of(session.shown.tree)
@@ -18,7 +23,7 @@ live framing = Camera.framing(session.town)
 pub var view = Camera.framing(session.town)
 pub live is_gliding = @view != @framing
 
-pub fn toggle_wind() { @is_windy = not @is_windy }
+pub fn toggle_wind() { @setting.set(not @is_windy) }
 
 task blow {
   run while @is_windy
