@@ -2,7 +2,7 @@
 // Bruno 2,200 25°, Ada 900 55°, Miso 620 115°, Dot 240, Theo 1,400 45°, Imani 900 40°,
 // Ursula 3,400 35°, Bjorn 3,600 15°, Honey 3,200 20°, Hugo 800 40°, Pickle 700 115°.
 import test_tabs { BrowserTab, css }
-import ../playing { add_roof, choose, open_town, sample, site }
+import ../playing { add_roof, choose, open_free_town, open_town, sample, site }
 
 with test_tabs
 
@@ -123,4 +123,20 @@ test "a roof that would collide marks the house that's in its way, and isn't dra
   tab.press_in(site(11), "enter")
   expect tab.has_text(css(".advice"), "would run into another house")
   expect tab.count(css(".struck")) == 1 and tab.count(css(".house")) == 41
+}
+
+test "a roof that takes one footbridge's place and sprouts another tells of both" {
+  tab = open_free_town()
+  add_roof(tab, 0, "Cottage", is_flipped: true)
+  add_roof(tab, 2, "Lean-to")
+  for house in [4, 5] { add_roof(tab, house, "Gable", is_flipped: true) }
+  choose(tab, "Gable")
+  tab.focus(site(7))
+  expect tab.has_text(
+    css(".extras"),
+    "It sprouts 1 footbridge. It takes the place of 1 footbridge.",
+  )
+  expect tab.texts(css(".gain")) == ["+0"] and tab.texts(css("#score")) == ["26"]
+  tab.press("enter")
+  expect tab.texts(css("#score")) == ["26"] and tab.count(css(".footbridge")) == 1
 }
