@@ -1,0 +1,40 @@
+import random
+import ./rules/deal { Deal }
+import ./rules/game { Move }
+import ./rules/outlines { Point }
+import ./rules/roofs { Roof, Shape }
+
+// No roof moves an older wall, so a bridge that stays has its ends just where they were.
+fn spans(town: Game) -> List<(Point, Point)> {
+  frames = town.tree.still.frames
+  find_bridges(town.tree).map(bridge => (bridge.from.position(frames), bridge.to.position(frames)))
+}
+
+fn footbridges_told(forecast: Str, opening: Str) -> Int {
+  rest = forecast.cut_text(opening).1 else return 0
+  rest.cut_text(" footbridge").0.to_int() else panic("it doesn't say how many")
+}
+
+test "the forecast tells of each footbridge that would come, and each that would go" {
+  set_time_limit(120s)
+  var swaps = 0
+  for seed in 1..=12 {
+    var town = Game(Deal(seed), :free), rng = random.new(seed)
+    for _ in 0..20 {
+      roof = Roof { shape: Shape.all[rng.below(Shape.all.size)], is_flipped: rng.chance(0.5) }
+      before = spans(town)
+      nexts = town.tree.open_sites().filter_map(site => town.after(Move { site, roof }))
+      for next in nexts {
+        (after, forecast) = (spans(next), side_effects(town, next))
+        stayed = before.count(span => after.has(span))
+        expect footbridges_told(forecast, "It sprouts ") == after.size - stayed
+        expect footbridges_told(forecast, "It takes the place of ") == before.size - stayed
+        if stayed < min(before.size, after.size) { swaps += 1 }
+      }
+
+      town = rng.choice(nexts) else continue
+    }
+  }
+
+  expect swaps > 0
+}
