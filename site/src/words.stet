@@ -30,16 +30,19 @@ pub fn letting(town: Game, house: Int) -> Text {
   "{room_size(room)}, {who}{sun}"
 }
 
+fn footbridges(count: Int) -> Text { count.with_noun("footbridge", "footbridges") }
+
 // What a roof would do, apart from letting its own two rooms.
 pub fn side_effects(town: Game, next: Game) -> Text {
   var sentences = List<Text>()
   earned = next.roofs_left() - (town.roofs_left() - 1)
   if earned > 0 { sentences.push("The sunlight earns {earned} more roofs.") }
 
-  bridges = Int(find_bridges(next.tree).size) - find_bridges(town.tree).size
-  counted = bridges.abs().with_noun("footbridge", "footbridges")
-  if bridges > 0 { sentences.push("It sprouts {counted}.") }
-  if bridges < 0 { sentences.push("It takes the place of {counted}.") }
+  (before, after) = (find_bridges(town.tree), find_bridges(next.tree))
+  gained = after.count(bridge => not before.has(bridge))
+  lost = before.count(bridge => not after.has(bridge))
+  if gained > 0 { sentences.push("It sprouts {footbridges(gained)}.") }
+  if lost > 0 { sentences.push("It takes the place of {footbridges(lost)}.") }
 
   for house, room in town.lodging.rooms {
     if room.tenant is none and next.lodging.rooms[house].tenant is some(newcomer) {
