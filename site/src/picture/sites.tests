@@ -1,0 +1,28 @@
+import test_tabs { BrowserTab, css }
+import ../playing { choose, open_free_town }
+import ../rules/game { Move }
+import ./drawing { numbers_in }
+
+with test_tabs
+
+// A "+" is 18 wide on a house that's 100 wide, and a "×" is 12. Either has a wider box if it's
+// turned, by 1% at about half a degree.
+fn sign_of(tab: BrowserTab, house: Int) -> Text {
+  [cos, sin, ..] = numbers_in(tab, "#site-{house}", "transform") else panic("it has a matrix")
+  square = tab.bounding_box(css("#site-{house} .ring"))
+  side = square.width * cos.hypot(sin) / (cos.abs() + sin.abs())
+  width = 100.0 * tab.bounding_box(css("#site-{house} .sign")).width / side
+  match tab.attribute(css("#site-{house} .sign"), "d") else "" {
+    "M-9-70h18M0-79v18" if width.is_near(18.0, 0.18) => "+"
+    "M-6-76l12 12m0-12l-12 12" if width.is_near(12.0, 0.12) => "×"
+    else => "askew"
+  }
+}
+
+test "at 45°, an open house still wears a + and a blocked one a ×" {
+  moves = [0, 1, 4, 5, 8, 9, 12].map(house => Move { site: house, roof: Roof { shape: :gable } })
+  tab = open_free_town(moves: moves)
+  tab.click("Wind")
+  choose(tab, "Gable")
+  expect [2, 3, 13, 14].map(house => sign_of(tab, house)) == ["+", "+", "×", "×"]
+}
