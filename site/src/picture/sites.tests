@@ -1,5 +1,5 @@
-import test_tabs { BrowserTab, css }
-import ../playing { choose, open_free_town }
+import test_tabs { BrowserTab, css, wait }
+import ../playing { choose, open_free_town, open_town, site }
 import ../rules/game { Move }
 import ./drawing { numbers_in }
 
@@ -25,4 +25,20 @@ test "at 45°, an open house still wears a + and a blocked one a ×" {
   tab.click("Wind")
   choose(tab, "Gable")
   expect [2, 3, 13, 14].map(house => sign_of(tab, house)) == ["+", "+", "×", "×"]
+}
+
+test "each sign agrees with its house's label, at every tilt and as the town sways" {
+  set_time_limit(120s)
+  tab = open_town(roofs: 20)
+  tab.set_frame_rate(4)
+  var seen = Set<Text>()
+  for house in 0..41 {
+    if tab.count(site(house)) == 0 { continue }
+    wait(250ms)
+    sign = sign_of(tab, house)
+    expect sign == if tab.name_of(site(house)).ends_with("blocked") { "×" } else { "+" }
+    seen.add(sign)
+  }
+
+  expect seen.size == 2
 }
