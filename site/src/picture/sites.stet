@@ -5,7 +5,7 @@ import ../rules/roofs { Roof }
 import ../rules/tree { Obstacle }
 import ../session
 import ../words
-import ./units { Spot, placement }
+import ./units { Spot, placement, upright }
 import ./viewport
 
 const double_click_milliseconds = 300.0
@@ -89,6 +89,7 @@ pub view Site(house: Int, frame: Frame) {
     <path class="rafters" d="M-44-54l44-42 44 42z"/>
     <path
       class="sign"
+      transform={upright(frame, Spot { x: 0.0, y: -70.0 })}
       d={if @is_blocked { "M-6-76l12 12m0-12l-12 12" } else { "M-9-70h18M0-79v18" }}
     />
   </g>

@@ -19,6 +19,12 @@ pub fn placement(frame: Frame) -> Text {
   "matrix({cos} {sin} {0.0 - sin} {cos} {Spot(frame.middle()).pair()})"
 }
 
+// This transform turns part of a house's drawing back about `pivot`, so that it's always upright.
+pub fn upright(frame: Frame, pivot: Spot) -> Text {
+  floor = Spot(frame.right_foot()) - Spot(frame.left_foot())
+  "rotate({0.0 - floor.y.atan2(floor.x).to_degrees()} {pivot.pair()})"
+}
+
 // Where a point of the grid is in a house's own drawing.
 pub fn within(frame: Frame, point: Point) -> Spot {
   floor = Spot(frame.right_foot()) - Spot(frame.left_foot())
