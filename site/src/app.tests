@@ -162,6 +162,12 @@ test "the town's keys do nothing while the help is open" {
   expect houses_built(tab) == 3 and tab.count(css("dialog")) == 0
 }
 
+test "the help says that rooms are judged in still air" {
+  tab = open_town()
+  tab.press("?")
+  expect tab.has_text(css("dialog"), "Size and tilt are judged in still air.")
+}
+
 test "a phone shows the picture, the hand and the whole line at once" {
   tab = open_town(roofs: 8)
   (width, height) = each((390, 760), (844, 390))

@@ -21,6 +21,7 @@ pub view Help(on.close) {
       <dt>"Rooms"</dt>
       <dd>
         "Each goes to the largest waiting creature that fits and can stand its tilt, and the larger room is let first. "
+        "Size and tilt are judged in still air. "
         "Empty rooms are offered to newcomers. If nobody in the line moves in, the first of them gives up."
       </dd>
       <dt>"Sunlight"</dt>
