@@ -134,6 +134,11 @@ pub fn Game.next_shoot(self, favorite: Roof) -> Move? {
 pub fn Game.card_for(self, move: Move) -> Int? {
   claim if result is some(place) { @hand.get(place) == move.roof.shape }
 
+  // A shape that's in the hand is refused only if the move names another card for it.
+  claim if result is none and @hand.has(move.roof.shape) {
+    move.card is some(named) and @hand.get(named) != move.roof.shape
+  }
+
   chosen = move.card else return @hand.find(move.roof.shape)
   if @hand.get(chosen) == move.roof.shape { chosen } else { none }
 }
