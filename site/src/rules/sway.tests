@@ -78,9 +78,16 @@ test "a town that has room has the breeze at once, even after one that had to wa
 
 test "a town that has had to wait falls back in with the breeze, once it has room" {
   tree = tangled_tree(1)
-  var sway = Sway { plan: tree.plan, seconds: 0.0, wind: Wind {}, pose: tree.still }
+  var sway = Sway {
+    plan: tree.plan,
+    seconds: 0.0,
+    wind: Wind {},
+    is_in_step: false,
+    pose: tree.still,
+  }
+
   for _ in 0..10 * frames_a_second { sway = sway.after(frame_time) }
-  expect sway.wind == breeze(sway.seconds)
+  expect sway.wind == breeze(sway.seconds) and sway.is_in_step
 }
 
 test "no breeze pushes a house into the ground" {

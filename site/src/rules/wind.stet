@@ -32,14 +32,13 @@ Drift is vector
 fn Wind.drift(self) -> Drift { Drift { x: @phase.cos(), y: @phase.sin() } * @strength }
 
 // This wind, once it has changed as the breeze does from `seconds` on, and has come a little closer
-// to it. So one that's the breeze stays the breeze.
-pub fn Wind.carried_on(self, seconds: F64, elapsed: F64) -> Wind {
-  gust = breeze(seconds + elapsed)
+// to it. It's none once it has caught up.
+pub fn Wind.carried_on(self, seconds: F64, elapsed: F64) -> Wind? {
   lag = @drift() - breeze(seconds).drift()
   (gap, closed) = (lag.x.hypot(lag.y), catch_up_rate * elapsed)
-  if gap <= closed { return gust }
+  if gap <= closed { return none }
 
-  next = gust.drift() + lag * (1.0 - closed / gap)
+  next = breeze(seconds + elapsed).drift() + lag * (1.0 - closed / gap)
   Wind { strength: next.x.hypot(next.y), phase: next.y.atan2(next.x) }
 }
 
