@@ -1,10 +1,12 @@
 // Where one house stands: its square, and the peak of its roof if it has one.
 import ./outlines { Outline, Point, are_apart, side }
+import ./plots { Plot }
 
 part lemmas/frames
 
 // The first house is this wide, so a tile is 1,000 by 1,000.
 pub const trunk_width = 100_000
+const sapling_width = 70_000
 
 // The corners start at the right eave, so that a peak can be added at the end.
 pub type Frame { pub readonly outline: Outline } where 4 <= outline.corners.size <= 5
@@ -35,6 +37,11 @@ pub fn Frame.new(left: Point, right: Point) -> Frame {
 // The first house stands in the middle of the ground, where y is 0.
 pub fn Frame.trunk() -> Frame {
   Frame(Point { x: -trunk_width / 2, y: 0 }, Point { x: trunk_width / 2, y: 0 })
+}
+
+pub fn Frame.sapling(plot: Plot) -> Frame {
+  middle = plot.offset * trunk_width / 100
+  Frame(Point { x: middle - sapling_width / 2, y: 0 }, Point { x: middle + sapling_width / 2, y: 0 })
 }
 
 pub fn Frame.right_eave(self) -> Point { @outline.corners[0] }

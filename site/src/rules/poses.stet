@@ -38,10 +38,22 @@ spec fn is_joined(frames: [Frame], plan: Plan, site: Int) -> Bool {
   frame.carries(left, right)
 }
 
+// The frame that this house's tree begins with.
+fn root_of(house: House) -> Frame {
+  if house.plot is some(plot) { Frame.sapling(plot) } else { Frame.trunk() }
+}
+
+// Whether a house that has no parent is in its place on the ground.
+spec fn is_rooted(frame: Frame, house: House) -> Bool {
+  if house.parent is none {
+    frame.stands_on(root_of(house).left_foot(), root_of(house).right_foot())
+  }
+}
+
 // Whether there's one frame for each house, and they're joined up from the ground as the plan says.
 pub spec fn follow_plan(frames: [Frame], plan: Plan) -> Bool {
   frames.size == plan.houses.size
-    and frames[0].stands_on(Frame.trunk().left_foot(), Frame.trunk().right_foot())
+    and (every i, house in plan.houses { is_rooted(frames[i], house) })
     and every site in 0..frames.size { is_joined(frames, plan, site) }
 }
 
@@ -100,13 +112,13 @@ fn are_all_apart(frames: [Frame]) -> Bool {
 pub fn lay_out(plan: Plan, wind: Wind) -> List<Frame> {
   claim is_layout(result, plan, wind)
 
-  var frames = List.filled(plan.houses.size, Frame.trunk())
+  var frames = plan.houses.map(root_of)
 
   // A house comes after the one that it stands on, so its frame is ready by its turn.
   for i, house in plan.houses {
     invariant every site in 0..i { is_joined(frames, plan, site) }
     invariant every site in 0..i { is_bent(frames[site], plan.houses[site], wind) }
-    invariant frames[0].stands_on(Frame.trunk().left_foot(), Frame.trunk().right_foot())
+    invariant every site in 0..frames.size { is_rooted(frames[site], plan.houses[site]) }
     invariant every later in i..frames.size { frames[later].peak() is none }
 
     attic = house.attic else continue

@@ -1,4 +1,5 @@
 import ./outlines { Point }
+import ./plots { Plot }
 import ./roofs { Roof }
 import ./wind { breeze, gales }
 
@@ -78,5 +79,18 @@ test "the sixteen gales are stronger than any breeze, and go evenly through a sw
   expect gales.size == 16
   for i, gale in gales {
     expect gale.strength > 1.0 and gale.phase.to_degrees().is_near(22.5 * F64(i), 0.001)
+  }
+}
+
+test "each sapling stands level on its plot, 0.7 as wide as the first house, in any wind" (
+  seconds: u16,
+) {
+  var plan = Plan()
+  for plot in Plot.all { plan.add_sapling(plot) }
+  plan.add_roof(2, Roof { shape: :gable })
+  frames = lay_out(plan, breeze(F64(seconds) / 7.0))
+  for i, middle in [-350_000, -200_000, 200_000, 350_000] {
+    expect frames[i + 1].left_foot() == Point { x: middle - 35_000, y: 0 }
+    expect frames[i + 1].right_eave() == Point { x: middle + 35_000, y: -70_000 }
   }
 }

@@ -1,5 +1,6 @@
 // Trees that several files' tests use.
 import random
+import ./plots { Plot }
 import ./roofs { Roof, Shape }
 import ./tree { Tree }
 
@@ -7,6 +8,22 @@ import ./tree { Tree }
 pub fn tangled_tree(seed: Int) -> Tree {
   var rng = random.new(seed), tree = Tree()
   for _ in 0..60 {
+    site = rng.choice(tree.open_sites()) else panic("a tree always has tips")
+    roof = Roof { shape: Shape.all[rng.below(Shape.all.size)], is_flipped: rng.chance(0.5) }
+    _ = tree.grow(site, roof) catch _ { continue }
+  }
+
+  tree
+}
+
+// The same, with saplings tried now and then.
+pub fn tangled_grove(seed: Int) -> Tree {
+  var rng = random.new(seed), tree = Tree()
+  for _ in 0..60 {
+    if rng.chance(0.15) {
+      _ = tree.plant(Plot.all[rng.below(Plot.all.size)]) catch _ { continue }
+    }
+
     site = rng.choice(tree.open_sites()) else panic("a tree always has tips")
     roof = Roof { shape: Shape.all[rng.below(Shape.all.size)], is_flipped: rng.chance(0.5) }
     _ = tree.grow(site, roof) catch _ { continue }

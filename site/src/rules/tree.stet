@@ -1,7 +1,9 @@
-// The growing tree, and where a roof may go on it.
+// The growing tree and its saplings, and where a roof or a sapling may go. They all sway in one
+// wind and block each other, so a Tree holds the whole town's houses.
 import ./frames { Frame, is_raised }
 import ./outlines { are_apart }
 import ./plan { Plan }
+import ./plots { Plot }
 import ./poses { Pose, is_layout, lay_out, stand_clear }
 import ./roofs { Roof }
 import ./wind { Wind, gales }
@@ -10,7 +12,7 @@ part lemmas/tree
 
 pub const smallest_allowance = 60
 
-// Why a roof can't go somewhere.
+// Why a roof or a sapling can't go somewhere.
 pub type Obstacle =
   | no_site
   | too_small
@@ -131,5 +133,48 @@ pub fn Tree.grow(edit self, site: Int, roof: Roof) {
   }
 
   still = pose else never
+  self = Tree { plan, still, bent }
+}
+
+pub fn Tree.open_plots(self) -> List<Plot> { Plot.all.filter(plot => not @plan.is_planted(plot)) }
+
+spec fn is_clear_of(added: Frame, frames: [Frame]) -> Bool {
+  every frame in frames { are_apart(added.outline, frame.outline) }
+}
+
+fn house_in_way(added: Frame, frames: [Frame]) -> Int? {
+  claim (result is none) == is_clear_of(added, frames)
+
+  frames.find_where(frame => not are_apart(added.outline, frame.outline))
+}
+
+pub fn Tree.obstacle_at(self, plot: Plot) -> Obstacle? {
+  claim (result is none)
+    == (not @plan.is_planted(plot)
+      and is_clear_of(Frame.sapling(plot), @still.frames)
+      and every frames in @bent { is_clear_of(Frame.sapling(plot), frames) })
+
+  if @plan.is_planted(plot) { return :no_site }
+  sapling = Frame.sapling(plot)
+  if house_in_way(sapling, @still.frames) is some(house) { return :collision(house) }
+  for frames in @bent {
+    if house_in_way(sapling, frames) is some(house) { return :collision_in_wind(house) }
+  }
+
+  none
+}
+
+// Fails with the Obstacle, if there is one.
+pub fn Tree.plant(edit self, plot: Plot) {
+  claim succeeds == ((old self).obstacle_at(plot) is none)
+  claim if fails { identical(self, old self) }
+  claim if succeeds { @plan.has_sprouted_from(old @plan, plot) }
+
+  if @obstacle_at(plot) is some(found) { fail found }
+  var plan = @plan
+  plan.add_sapling(plot)
+  bent = bend_in_gales(plan)
+  pose = Pose.in_wind(plan, Wind {})
+  still = pose else panic("a sapling that had no obstacle has no room")
   self = Tree { plan, still, bent }
 }

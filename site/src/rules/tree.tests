@@ -1,6 +1,6 @@
 import ./poses { have_room }
 import ./roofs { Shape }
-import ./samples { tangled_tree }
+import ./samples { tangled_grove, tangled_tree }
 import ./wind { breeze }
 
 const gable = Roof { shape: :gable }
@@ -45,8 +45,14 @@ fn is_in_ground(plan: Plan, wind: Wind) -> Bool {
 }
 
 test "a roof is refused just when the whole tree would have that fault with it" {
-  seed = each(0..=4)
-  tree = if seed < 4 { tangled_tree(seed) } else { drooping_tree() }
+  set_time_limit(120s)
+  seed = each(0..=5)
+  tree = match seed {
+    4 => drooping_tree()
+    5 => tangled_grove(seed)
+    else => tangled_tree(seed)
+  }
+
   roof = Roof { shape: Shape.all[each(0..6)], is_flipped: each(false, true) }
   for site in tree.open_sites() {
     var plan = copy tree.plan
@@ -64,6 +70,57 @@ test "a roof is refused just when the whole tree would have that fault with it" 
       some(:no_site) => panic("an open site was refused as no site")
     }
   }
+}
+
+test "a plot takes only one sapling" {
+  var tree = Tree()
+  tree.plant(:near_right)
+  expect tree.plant(:near_right) fails Obstacle.no_site
+  expect tree.open_plots() == [:far_left, :near_left, :far_right] and tree.open_sites() == [0, 1]
+}
+
+// Each step has the house's number on the page, which counts from 1.
+fn grow_all(edit tree: Tree, steps: [(Int, Shape, Bool)]) {
+  for (house, shape, is_flipped) in steps { tree.grow(house - 1, Roof { shape, is_flipped }) }
+}
+
+test "a branch and a sapling that would meet in the wind block each other, whichever is first" {
+  var grown = Tree(), planted = Tree()
+  grow_all(edit grown, [
+    (1, :barn, true), (3, :saltbox, true), (5, :cottage, false), (6, :catslide, false),
+    (8, :cottage, true),
+  ])
+  expect grown.obstacle_at(:near_left) is some(:collision_in_wind(_))
+
+  planted.plant(:near_left)
+  grow_all(edit planted, [
+    (1, :barn, true), (4, :saltbox, true), (6, :cottage, false), (7, :catslide, false),
+  ])
+  expect planted.obstacle(8, Roof { shape: :cottage, is_flipped: true }) == :collision_in_wind(1)
+}
+
+test "a sapling is refused just when the whole town would have that fault with it" {
+  set_time_limit(120s)
+  var refused = 0
+  for seed in 0..40 {
+    tree = tangled_tree(seed)
+    for plot in Plot.all {
+      var plan = copy tree.plan
+      plan.add_sapling(plot)
+      fits = have_room(lay_out(plan, Wind {}))
+      fits_gales = gales.all(gale => have_room(lay_out(plan, gale)))
+      match tree.obstacle_at(plot) {
+        none => expect fits and fits_gales
+        some(:collision(_)) => expect not fits
+        some(:collision_in_wind(_)) => expect fits and not fits_gales
+        else => panic("an open plot was refused with no house in the way")
+      }
+
+      if not fits { refused += 1 }
+    }
+  }
+
+  expect refused > 0
 }
 
 test "crowded trees have room for the full breeze" {
