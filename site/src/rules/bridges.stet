@@ -33,6 +33,10 @@ fn Door.faces(self, other: Door, frames: [Frame]) -> Bool {
   side(start, end, other.position(frames)) < 0
 }
 
+pub fn Bridge.joins_trees(self, plan: Plan) -> Bool {
+  plan.houses[@from.house].plot != plan.houses[@to.house].plot
+}
+
 fn Bridge.deck(self, frames: [Frame]) -> Outline {
   Outline { corners: [@from.position(frames), @to.position(frames)] }
 }
@@ -58,6 +62,9 @@ fn Bridge.is_clear(self, frames: [Frame], others: [Bridge]) -> Bool {
 // Two houses are on one branch if one has grown from the other, or if they've only just forked.
 // Those are always close, so a bridge between them would be no feat.
 fn are_on_one_branch(plan: Plan, older: Int, newer: Int) -> Bool {
+  claim if result { plan.houses[older].plot == plan.houses[newer].plot }
+
+  if plan.houses[older].plot != plan.houses[newer].plot { return false }
   parent = plan.houses[newer].parent else return true
   fork = plan.houses[older].parent
   if fork == parent or fork == plan.houses[parent].parent { return true }

@@ -1,5 +1,6 @@
+import ./plots { Plot }
 import ./roofs { Roof, Shape }
-import ./samples { tangled_tree }
+import ./samples { tangled_grove, tangled_tree }
 
 test "a young tree has no bridges" {
   var tree = Tree()
@@ -25,8 +26,35 @@ test "the tips of an arch are joined if they're close enough" {
   expect find_bridges(arch(:saltbox)).is_empty()
 }
 
+test "neighboring trees are joined, even by the houses that they began as" {
+  var tree = Tree()
+  for plot in Plot.all { tree.plant(plot) }
+  bridges = find_bridges(tree)
+  expect bridges.map(bridge => (bridge.from.house, bridge.to.house))
+    == [(0, 2), (1, 2), (0, 3), (3, 4)]
+  expect bridges.all(bridge => bridge.joins_trees(tree.plan))
+}
+
+test "a sapling's own houses are on one branch just as the first tree's are" {
+  var first = Tree(), second = Tree()
+  second.plant(:far_left)
+  for site in 0..5 {
+    first.grow(site, Roof { shape: :gable })
+    second.grow(site + 1, Roof { shape: :gable })
+  }
+
+  for newer in 0..11 {
+    expect not are_on_one_branch(second.plan, 0, newer + 1)
+    for older in 0..newer {
+      expect are_on_one_branch(second.plan, older + 1, newer + 1)
+        == are_on_one_branch(first.plan, older, newer)
+    }
+  }
+}
+
 test "no part of a bridge is inside a house, and no door has two bridges" {
-  tree = tangled_tree(each(0..12))
+  seed = each(0..12)
+  tree = if each(false, true) { tangled_grove(seed) } else { tangled_tree(seed) }
   frames = tree.still.frames
   bridges = find_bridges(tree)
   for bridge in bridges {
