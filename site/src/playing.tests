@@ -2,7 +2,7 @@
 import json
 import test_tabs { BrowserTab, css, open_blank_tab }
 import ./rules/diary { Diary }
-import ./rules/game { Move }
+import ./rules/game { Move, Roofing }
 import ./rules/roofs { Roof, Shape }
 import ./rules/tree { Tree }
 
@@ -36,11 +36,12 @@ pub const sample: List<(Int, Shape, Bool)> = [
   (32, :cottage, false),
 ]
 
+pub fn roof_on(house: Int, shape: Shape, is_flipped: Bool = false) -> Move {
+  :roof(Roofing { site: house, roof: Roof { shape, is_flipped } })
+}
+
 pub fn sample_moves(roofs: Int) -> List<Move> {
-  sample[..roofs].map(((house, shape, is_flipped)) => Move {
-    site: house,
-    roof: Roof { shape, is_flipped },
-  })
+  sample[..roofs].map(((house, shape, is_flipped)) => roof_on(house, shape, is_flipped: is_flipped))
 }
 
 // Opens town 7, with this many of the sample's roofs already built.
@@ -56,7 +57,10 @@ pub fn open_tree(tree: Tree) -> BrowserTab {
   houses = tree.plan.houses
   moves = List.filled_by(houses.size / 2, i => {
     parent = houses[1 + 2 * i].parent else panic("only the first house has no parent")
-    Move { site: parent, roof: houses[parent].attic?.roof else panic("a parent has a roof") }
+    Move.roof(Roofing {
+      site: parent,
+      roof: houses[parent].attic?.roof else panic("a parent has a roof"),
+    })
   })
 
   open_free_town(moves: moves)

@@ -5,7 +5,7 @@ import time
 import ./chimes
 import ./rules/deal { TownNumber }
 import ./rules/diary { Bests, Diary, town_of_the_day }
-import ./rules/game { Game, Mode, Move }
+import ./rules/game { Game, Mode, Move, Roofing }
 import ./rules/roofs { Roof }
 import ./rules/score { score }
 
@@ -40,7 +40,7 @@ pub live preview = if @aim is some(site) { @town.after(move_at(site)) } else { n
 pub live shown = @preview else @town
 pub live gain = @preview.map(next => score(next).total() - @points.total())
 
-fn move_at(site: Int) -> Move { Move { site, roof: @roof, card: @card } }
+fn move_at(site: Int) -> Move { :roof(Roofing { site, roof: @roof, card: @card }) }
 
 pub fn todays_town() -> TownNumber {
   now = Clock.now()
@@ -100,8 +100,9 @@ pub fn undo() {
   open(earlier)
 
   // The roof goes back to the hand just as it was held.
-  @card = @town.card_for(last) else panic("a roof was played that wasn't in the hand")
-  @is_flipped = last.roof.is_flipped
+  :roof(roofing) = last else return
+  @card = @town.card_for(roofing) else panic("a roof was played that wasn't in the hand")
+  @is_flipped = roofing.roof.is_flipped
 }
 
 // Returns whether it was planted.

@@ -1,6 +1,6 @@
 import random
 import ./rules/deal { Deal }
-import ./rules/game { Move }
+import ./rules/game { Roofing }
 import ./rules/outlines { Point }
 import ./rules/roofs { Roof, Shape }
 
@@ -23,7 +23,7 @@ test "the forecast tells of each footbridge that would come, and each that would
     for _ in 0..20 {
       roof = Roof { shape: Shape.all[rng.below(Shape.all.size)], is_flipped: rng.chance(0.5) }
       before = spans(town)
-      nexts = town.tree.open_sites().filter_map(site => town.after(Move { site, roof }))
+      nexts = town.tree.open_sites().filter_map(site => town.after(:roof(Roofing { site, roof })))
       for next in nexts {
         (after, forecast) = (spans(next), side_effects(town, next))
         stayed = before.count(span => after.has(span))

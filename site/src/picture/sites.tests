@@ -1,6 +1,5 @@
 import test_tabs { BrowserTab, css, wait }
-import ../playing { choose, open_free_town, open_town, site }
-import ../rules/game { Move }
+import ../playing { choose, open_free_town, open_town, roof_on, site }
 import ./drawing { numbers_in }
 
 with test_tabs
@@ -20,7 +19,7 @@ fn sign_of(tab: BrowserTab, house: Int) -> Text {
 }
 
 test "at 45°, an open house still wears a + and a blocked one a ×" {
-  moves = [0, 1, 4, 5, 8, 9, 12].map(house => Move { site: house, roof: Roof { shape: :gable } })
+  moves = [0, 1, 4, 5, 8, 9, 12].map(house => roof_on(house, :gable))
   tab = open_free_town(moves: moves)
   tab.click("Wind")
   choose(tab, "Gable")

@@ -3,10 +3,22 @@
 import json { Json }
 import time
 import ./deal { Deal, TownNumber, last_town }
-import ./game { Game, Mode, Move }
+import ./game { Game, Mode, Move, Roofing }
 
 pub data Diary { town: TownNumber, mode: Mode = :dealt, moves: List<Move> = [] }
-pub Diary is Json
+
+pub Diary is Json {
+  is_saved = true
+  version = 2
+
+  fn upgrade(take old: DiaryV1) -> Diary {
+    Diary { town: old.town, mode: old.mode, moves: old.moves.map(roofing => Move.roof(roofing)) }
+  }
+}
+
+// This is what was saved before there were saplings.
+data DiaryV1 { town: TownNumber, mode: Mode = :dealt, moves: List<Roofing> = [] }
+pub DiaryV1 is Json
 
 pub data Bests { by_town: Map<Int, Int> = Map() }
 pub Bests is Json

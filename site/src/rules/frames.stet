@@ -41,7 +41,10 @@ pub fn Frame.trunk() -> Frame {
 
 pub fn Frame.sapling(plot: Plot) -> Frame {
   middle = plot.offset * trunk_width / 100
-  Frame(Point { x: middle - sapling_width / 2, y: 0 }, Point { x: middle + sapling_width / 2, y: 0 })
+  Frame(
+    Point { x: middle - sapling_width / 2, y: 0 },
+    Point { x: middle + sapling_width / 2, y: 0 },
+  )
 }
 
 pub fn Frame.right_eave(self) -> Point { @outline.corners[0] }

@@ -2,14 +2,19 @@
 import json { Json }
 import ./creatures { Creature }
 import ./deal { Deal, most_roofs }
+import ./frames { Frame }
 import ./lodging { Lodging }
+import ./plan { House }
+import ./plots { Plot }
 import ./roofs { Roof, Shape, whole_allowance }
 import ./sunlight { Pool }
-import ./tree { Tree }
+import ./tree { Obstacle, Tree }
 
 pub const line_length = 6
 pub const starting_roofs = 16
 pub const roofs_per_pool = 2
+pub const roofs_for_seed = 10
+pub const free_seeds = 4
 const hand_size = 3
 
 // In free building, every shape is always in the hand, and there are many more roofs.
@@ -17,10 +22,38 @@ pub type Mode = dealt | free
 pub Mode is Json
 
 // `card` is the roof's place in the hand. Older saves have none, and nor do the moves of Grow.
-pub data Move { site: Int, roof: Roof, card: Int? = none }
-pub Move is Json
+pub data Roofing { site: Int, roof: Roof, card: Int? = none }
+pub Roofing is Json
 
-pub type Refusal = out_of_roofs | not_in_hand
+// In a save, a roof is an object and a sapling is the name of its plot.
+pub type Move = roof(Roofing) | sapling(Plot)
+pub Move is Json { tag = :untagged }
+
+pub type Refusal = out_of_roofs | not_in_hand | no_seed
+
+fn count_roofs(moves: [Move]) -> Int { moves.count(move => move is :roof(_)) }
+
+// Whether this move was made, and the houses that it added begin at `first`.
+spec fn was_made(move: Move, houses: [House], first: Int) -> Bool {
+  match move {
+    :roof(roofing) => houses.get(roofing.site)?.attic is some(attic)
+      and attic.roof == roofing.roof
+      and attic.larger == first
+    :sapling(plot) =>
+      houses.get(first) is some(house) and house.parent is none and house.plot == plot
+  }
+}
+
+fn reach_all(frames: [Frame], pools: [Pool]) -> Bool {
+  pools.all(pool => frames.any(frame => pool.shines_on(frame)))
+}
+
+fn seeds_for(mode: Mode, roofs: Int, has_all_pools: Bool) -> Int {
+  match mode {
+    :dealt => Int(roofs >= roofs_for_seed) + Int(has_all_pools)
+    :free => free_seeds
+  }
+}
 
 pub type Game {
   pub readonly mode: Mode,
@@ -29,7 +62,7 @@ pub type Game {
   pub readonly lodging: Lodging,
   pub readonly hand: List<Shape>,
   pub readonly moves: List<Move> = [],
-  pub readonly gave_up: Creature? = none,  // This is whoever left the line after the latest roof.
+  pub readonly gave_up: Creature? = none,  // This is whoever left the line after the latest move.
   arrivals: Int,
   departed: ProofOnly<List<Creature>> = proof_only([]),  // These are all who have given up.
 }
@@ -38,13 +71,16 @@ pub type Game {
   claim every i, house in @tree.plan.houses {
     @lodging.rooms[i].allowance == house.allowance and @lodging.rooms[i].tilt == house.tilt()
   }
-  // The moves are what's saved, and they're just the tree's roofs, in the order they were built.
-  claim @tree.plan.houses.size == 1 + 2 * @moves.size
+  // The moves are what's saved, and they're just the town's roofs and saplings, in their order.
+  // Each adds a house, and a roof adds a second.
+  claim @tree.plan.houses.size == 1 + @moves.size + count_roofs(@moves)
   claim every i, move in @moves {
-    @tree.plan.houses.get(move.site)?.attic is some(attic)
-      and attic.roof == move.roof
-      and attic.larger == 1 + 2 * i
+    was_made(move, @tree.plan.houses, 1 + i + count_roofs(@moves[..i]))
   }
+  // There are never more saplings than seeds earned.
+  claim @tree.plan.saplings() == @moves.size - count_roofs(@moves)
+  claim @tree.plan.saplings()
+    <= seeds_for(@mode, count_roofs(@moves), reach_all(@tree.still.frames, @deal.pools))
   // The line is full for as long as there's anyone left to come.
   claim 0 <= @arrivals <= @deal.crowd.size and @lodging.waiting.size <= line_length
   claim @lodging.waiting.size == line_length or @arrivals == @deal.crowd.size
@@ -98,6 +134,16 @@ pub fn Game.is_sunny(self, house: Int) -> Bool {
   @deal.pools.any(pool => pool.shines_on(@tree.still.frames[house]))
 }
 
+pub fn Game.has_reached_all(self) -> Bool { reach_all(@tree.still.frames, @deal.pools) }
+
+pub fn Game.roofs_built(self) -> Int { count_roofs(@moves) }
+
+pub fn Game.seeds_earned(self) -> Int { seeds_for(@mode, @roofs_built(), @has_reached_all()) }
+
+// The seeds that are in hand.
+pub fn Game.seeds(self) -> Int { @seeds_earned() - @tree.plan.saplings() }
+
+// A sapling spends one of these too.
 pub fn Game.roofs_left(self) -> Int {
   supply = match @mode {
     :dealt => starting_roofs + roofs_per_pool * @pools_reached()
@@ -112,26 +158,38 @@ fn Game.roofs_in_hand(self) -> List<Roof> {
   @hand.flat_map(shape => [Roof { shape }, Roof { shape, is_flipped: true }])
 }
 
-fn Game.moves_to_try(self) -> List<Move> {
+fn Game.roofings_to_try(self) -> List<Roofing> {
   if @roofs_left() <= 0 { return [] }
-  @tree.open_sites().flat_map(site => @roofs_in_hand().map(roof => Move { site, roof }))
+  @tree.open_sites().flat_map(site => @roofs_in_hand().map(roof => Roofing { site, roof }))
 }
 
-fn Game.has_room_for(self, move: Move) -> Bool { @tree.obstacle(move.site, move.roof) is none }
+fn Game.moves_to_try(self) -> List<Move> {
+  plots: List<Plot> = if @roofs_left() > 0 and @seeds() > 0 { @tree.open_plots() } else { [] }
+  @roofings_to_try().map(roofing => Move.roof(roofing)) + plots.map(plot => Move.sapling(plot))
+}
+
+pub fn Game.obstacle(self, move: Move) -> Obstacle? {
+  match move {
+    :roof(roofing) => @tree.obstacle(roofing.site, roofing.roof)
+    :sapling(plot) => @tree.obstacle_at(plot)
+  }
+}
+
+fn Game.has_room_for(self, move: Move) -> Bool { @obstacle(move) is none }
 
 pub fn Game.is_over(self) -> Bool { not @moves_to_try().any(move => @has_room_for(move)) }
 
 // The move that a town makes when it's left to grow. It roofs the largest house that it can, with
-// the favorite roof if that fits there.
+// the favorite roof if that fits there, and never plants.
 pub fn Game.next_shoot(self, favorite: Roof) -> Move? {
-  var moves = @moves_to_try()
-  moves.sort_by(move => (-@tree.plan.houses[move.site].allowance, move.site, move.roof != favorite))
-  moves.first_where(move => @has_room_for(move))
+  var roofings = @roofings_to_try()
+  roofings.sort_by(it => (-@tree.plan.houses[it.site].allowance, it.site, it.roof != favorite))
+  roofings.map(roofing => Move.roof(roofing)).first_where(move => @has_room_for(move))
 }
 
 // The place of the card that this move would spend, or none if that isn't in the hand. A move that
 // names no card spends the first of its shape.
-pub fn Game.card_for(self, move: Move) -> Int? {
+pub fn Game.card_for(self, move: Roofing) -> Int? {
   claim if result is some(place) { @hand.get(place) == move.roof.shape }
 
   // A shape that's in the hand is refused only if the move names another card for it.
@@ -144,7 +202,12 @@ pub fn Game.card_for(self, move: Move) -> Int? {
 }
 
 pub spec fn Game.allows(self, move: Move) -> Bool {
-  @roofs_left() > 0 and @card_for(move) is not none and @has_room_for(move)
+  is_in_hand = match move {
+    :roof(roofing) => @card_for(roofing) is not none
+    :sapling(_) => @seeds() > 0
+  }
+
+  @roofs_left() > 0 and is_in_hand and @has_room_for(move)
 }
 
 // Fails with a Refusal, or with the tree's Obstacle.
@@ -153,32 +216,40 @@ pub fn Game.play(edit self, move: Move) {
   claim succeeds == before.allows(move)
   claim if fails { identical(self, before) }
 
-  // The roof that was asked for goes on the house that was asked for.
+  // The roof that was asked for goes on the house that was asked for, or the sapling on the plot.
+  claim if succeeds { @moves == before.moves + [move] }
   claim if succeeds {
-    @tree.plan.has_grown_from(before.tree.plan, move.site, move.roof)
-      and @moves == before.moves + [move]
+    match move {
+      :roof(roofing) => @tree.plan.has_grown_from(before.tree.plan, roofing.site, roofing.roof)
+      :sapling(plot) => @tree.plan.has_sprouted_from(before.tree.plan, plot)
+    }
   }
 
   claim @mode == before.mode and identical(@deal, before.deal)
 
   // The card that was chosen is replaced by the next one dealt, and the others stay where they are.
   claim @hand.size == before.hand.size
-  claim if succeeds {
-    spent = move.card else before.hand.find(move.roof.shape)
+  claim if succeeds and move is :roof(roofing) {
+    spent = roofing.card else before.hand.find(roofing.roof.shape)
     every place, shape in before.hand {
       @hand[place]
         == if @mode == :dealt and place == spent {
-          @deal.deck[hand_size + before.moves.size]
+          @deal.deck[hand_size + before.roofs_built()]
         } else {
           shape
         }
     }
   }
 
+  // A sapling spends no card, and changes none of those to come.
+  claim if move is :sapling(_) {
+    @hand == before.hand and @roofs_built() == before.roofs_built()
+  }
+
   // The larger room is offered to the line just as the player saw it, and then the smaller room is
   // offered to those who are left. The rest keep their order, ahead of any newcomers, except that
   // the first gives up if a full line was passed over.
-  claim if succeeds {
+  claim if succeeds and move is :roof(_) {
     line = before.lodging.waiting
     first = @lodging.rooms[before.lodging.rooms.size]
     second = @lodging.rooms[before.lodging.rooms.size + 1]
@@ -192,6 +263,14 @@ pub fn Game.play(edit self, move: Move) {
       }
   }
 
+  // A sapling's room is offered to the line in the same way, and nobody gives up.
+  claim if succeeds and move is :sapling(_) {
+    room = @lodging.rooms[before.lodging.rooms.size]
+    room.went_to_largest(before.lodging.waiting)
+      and room.leaves_waiting(before.lodging.waiting).is_prefix_of(@lodging.waiting)
+      and @gave_up is none
+  }
+
   // Nobody leaves but the one who's said to have given up.
   claim if succeeds {
     @departed == before.departed + if @gave_up is some(leaver) { [leaver] } else { [] }
@@ -201,20 +280,32 @@ pub fn Game.play(edit self, move: Move) {
   claim every i, room in old @lodging.rooms { @lodging.rooms[i].carries_on(room) }
 
   if @roofs_left() <= 0 { fail Refusal.out_of_roofs }
-  card = @card_for(move) else fail Refusal.not_in_hand
-  next_card = hand_size + @moves.size
   first_new = @tree.plan.houses.size
-  @tree.grow(move.site, move.roof)
+  match move {
+    :roof(roofing) => {
+      card = @card_for(roofing) else fail Refusal.not_in_hand
+      next_card = hand_size + @roofs_built()
+      @tree.grow(roofing.site, roofing.roof)
+      if @mode == :dealt { @hand[card] = @deal.deck[next_card] }
+
+      (larger, smaller) = (@tree.plan.houses[first_new], @tree.plan.houses[first_new + 1])
+      @lodging.open_room(larger.allowance, larger.tilt())
+      @lodging.open_room(smaller.allowance, smaller.tilt())
+
+      // Otherwise a line of bears could block the town for good once the large rooms had run out.
+      @gave_up = if @lodging.waiting.size == line_length { @lodging.give_up() } else { none }
+      if @gave_up is some(leaver) { @departed = proof_only(@departed + [leaver]) }
+    }
+    :sapling(plot) => {
+      if @seeds() <= 0 { fail Refusal.no_seed }
+      @tree.plant(plot)
+      sapling = @tree.plan.houses[first_new]
+      @lodging.open_room(sapling.allowance, sapling.tilt())
+      @gave_up = none
+    }
+  }
+
   @moves.push(move)
-  if @mode == :dealt { @hand[card] = @deal.deck[next_card] }
-
-  (larger, smaller) = (@tree.plan.houses[first_new], @tree.plan.houses[first_new + 1])
-  @lodging.open_room(larger.allowance, larger.tilt())
-  @lodging.open_room(smaller.allowance, smaller.tilt())
-
-  // Otherwise a line of bears could block the town for good once the large rooms had run out.
-  @gave_up = if @lodging.waiting.size == line_length { @lodging.give_up() } else { none }
-  if @gave_up is some(leaver) { @departed = proof_only(@departed + [leaver]) }
   fill_line(edit @lodging, @deal.crowd, edit @arrivals)
 }
 

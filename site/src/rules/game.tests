@@ -2,11 +2,9 @@ import random
 import ./creatures { Species }
 import ./lodging { Room }
 import ./outlines { Point }
-import ./plan { House }
 import ./score { Score, score }
-import ./tree { Obstacle }
 
-const saltbox = Move { site: 0, roof: Roof { shape: :saltbox } }
+const saltbox = Roofing { site: 0, roof: Roof { shape: :saltbox } }
 
 fn creature(species: Species, size: Int, tolerance: Int) -> Creature {
   Creature { name: "{species.name} {size}", species, size, tolerance }
@@ -23,7 +21,7 @@ fn tenants(game: Game) -> List<Text> { game.lodging.rooms.map(room => room.tenan
 test "a roof lets two rooms, draws a card, and earns more roofs if it reaches the sun" {
   bears = [creature(:bear, 4000, 0), creature(:bear, 2400, 30), creature(:bear, 2000, 30)]
   var game = stacked_game(bears + [creature(:cat, 300, 90), creature(:person, 900, 60)])
-  game.play(saltbox)
+  game.play(:roof(saltbox))
   expect tenants(game) == ["bear 4000", "bear 2400", "person 900"]
   expect game.hand == [:gable, :lean_to, :barn]
   expect game.roofs_left() == 16 - 1 + 2
@@ -32,23 +30,31 @@ test "a roof lets two rooms, draws a card, and earns more roofs if it reaches th
 
 test "the larger room is let first, whichever side it's on" {
   var game = stacked_game([4000, 300, 700].map(size => creature(:cat, size, 90)))
-  game.play(Move { site: 0, roof: Roof { shape: :saltbox, is_flipped: each(false, true) } })
+  game.play(:roof(Roofing {
+    site: 0,
+    roof: Roof { shape: :saltbox, is_flipped: each(false, true) },
+  }))
+
   expect tenants(game) == ["cat 4000", "cat 700", "cat 300"]
 }
 
 test "if nobody moves in, the first in line gives up, and a newcomer can take an empty room" {
   bears = List.filled_by(7, i => creature(:bear, 4000 - i, 0))
   var game = stacked_game(bears + [creature(:beetle, 60, 180)])
-  game.play(saltbox)
+  game.play(:roof(saltbox))
   expect game.gave_up?.name == "bear 3999"
   expect tenants(game) == ["bear 4000", "beetle 60", ""]
 }
 
 test "a roof has to be in the hand, and to have somewhere to go" {
   var game = stacked_game([])
-  expect game.play(Move { site: 0, roof: Roof { shape: :lean_to } }) fails Refusal.not_in_hand
-  expect game.play(Move { ..saltbox, card: each(-1, 0, 3) }) fails Refusal.not_in_hand
-  expect game.play(Move { ..saltbox, site: 1 }) fails Obstacle.no_site
+  expect game.play(:roof(Roofing {
+    site: 0,
+    roof: Roof { shape: :lean_to },
+  })) fails Refusal.not_in_hand
+
+  expect game.play(:roof(Roofing { ..saltbox, card: each(-1, 0, 3) })) fails Refusal.not_in_hand
+  expect game.play(:roof(Roofing { ..saltbox, site: 1 })) fails Obstacle.no_site
 }
 
 test "a game ends, and the line is full all the way" {
@@ -61,8 +67,10 @@ test "a game ends, and the line is full all the way" {
 
   expect game.is_over() and game.roofs_left() >= 0
   for site in game.tree.open_sites() {
-    for roof in game.roofs_in_hand() { expect game.after(Move { site, roof }) is none }
+    for roof in game.roofs_in_hand() { expect game.after(:roof(Roofing { site, roof })) is none }
   }
+
+  expect Plot.all.all(plot => game.after(:sapling(plot)) is none)
 }
 
 // The rules of letting as README.md gives them, written without the help of a Lodging.
@@ -100,9 +108,93 @@ test "all through a game, the rooms and the line agree with a plain ledger" {
     move = rng.choice(game.moves_to_try()) else panic("a game that isn't over has a move")
     game.play(move) catch _ { continue }
     for house in game.tree.plan.houses[ledger.rooms.size..] { ledger.let_house(house) }
-    leaver = if ledger.line.size == 6 { some(ledger.line.remove(0)) } else { none }
+    leaver = if move is :roof(_) and ledger.line.size == 6 {
+      some(ledger.line.remove(0))
+    } else {
+      none
+    }
+
     ledger.refill()
     expect game.gave_up == leaver
     expect game.lodging.rooms == ledger.rooms and game.lodging.waiting == ledger.line
   }
+}
+
+// This plays at random, and keeps its own count of the seeds, the roofs left and the cards.
+test "all through a game, the seeds and the cards agree with a plain count" {
+  set_time_limit(120s)
+  (town, mode) = (each(2, 7, 500), each(Mode.dealt, Mode.free))
+  var game = Game(Deal(town), mode), rng = random.new(town), hand = copy game.hand
+  var roofs = 0, saplings = 0
+  while rng.choice(game.moves_to_try()) is some(move) and not game.is_over() {
+    game.play(move) catch _ { continue }
+    match move {
+      :roof(roofing) => {
+        spent = hand.find(roofing.roof.shape) else panic("it was in the hand")
+        if mode == :dealt { hand[spent] = game.deal.deck[3 + roofs] }
+        roofs += 1
+      }
+      :sapling(_) => saplings += 1
+    }
+
+    pools = game.pools_reached()
+    (earned, supply) = match mode {
+      :dealt => (Int(roofs >= 10) + Int(pools == 4), 16 + 2 * pools)
+      :free => (4, 60)
+    }
+
+    expect game.seeds() == earned - saplings and game.seeds() >= 0
+    expect game.roofs_left() == supply - roofs - saplings and game.hand == hand
+  }
+
+  expect saplings > 0
+}
+
+// Every card is this shape, and the one pool is over the far left plot's first branches.
+fn game_of(shape: Shape) -> Game {
+  pools: List<Pool> = [Pool { center: Point { x: -350_000, y: -150_000 } }]
+  Game(Deal { deck: List.filled(30, shape), crowd: [], pools }, :dealt)
+}
+
+fn grow_roofs(edit game: Game, count: Int) {
+  for _ in 0..count {
+    game.play(game.next_shoot(Roof { shape: :gable }) else panic("no roof fits"))
+  }
+}
+
+test "a sapling needs a seed, and its branches can reach the last pool and earn another" {
+  var game = game_of(:gable)
+  grow_roofs(edit game, 9)
+  expect game.play(:sapling(:far_left)) fails Refusal.no_seed
+  grow_roofs(edit game, 1)
+  game.play(:sapling(:far_left))
+  expect (game.seeds(), game.roofs_left()) == (0, 5)
+
+  // The sapling is now the largest house that has no roof.
+  grow_roofs(edit game, 1)
+  expect game.is_sunny(22) and (game.seeds(), game.roofs_left()) == (1, 6)
+  expect game.play(:sapling(:far_left)) fails Obstacle.no_site
+}
+
+test "a sapling doesn't count toward the tenth roof" {
+  pools: List<Pool> = [Pool { center: Point { x: 0, y: -150_000 } }]
+  var game = Game(Deal { deck: List.filled(30, Shape.gable), crowd: [], pools }, :dealt)
+  grow_roofs(edit game, 1)
+  game.play(:sapling(:far_right))
+  grow_roofs(edit game, 8)
+  expect game.moves.size == 10 and game.seeds() == 0
+  grow_roofs(edit game, 1)
+  expect game.seeds() == 1
+}
+
+test "a seed can't be planted once the roofs have run out" {
+  var game = game_of(:gable)
+  grow_roofs(edit game, 16)
+  expect game.seeds() == 1 and game.is_over()
+  expect game.play(:sapling(:far_right)) fails Refusal.out_of_roofs
+}
+
+// So somebody always moves in, and the rule that the first gives up can't arise.
+test "a sapling's room suits everyone who may come" (town: deal.TownNumber) {
+  expect Deal(town).crowd.all(comer => Room { allowance: 4900, tilt: 0 }.suits(comer))
 }

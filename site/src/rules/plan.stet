@@ -98,6 +98,8 @@ pub fn Plan.is_open(self, site: Int) -> Bool {
 
 pub fn Plan.is_planted(self, plot: Plot) -> Bool { @houses.any(house => house.plot == plot) }
 
+pub fn Plan.saplings(self) -> Int { @houses.count(house => house.parent is none) - 1 }
+
 // Whether this is `before` with that roof on that house, and no other change to an older house.
 pub spec fn Plan.has_grown_from(self, before: Plan, site: Int, roof: Roof) -> Bool {
   before.is_open(site)
