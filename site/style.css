@@ -13,6 +13,7 @@
   --person: #f3cd84;
   --cat: #6dbcb2;
   --beetle: #9bcb5c;
+  --crossing: #2f5fb3;
   --lit-glass: #fff5d6;
   --dark-glass: #b4c3c9;
 

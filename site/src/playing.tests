@@ -66,7 +66,7 @@ pub fn open_tree(tree: Tree) -> BrowserTab {
   open_free_town(moves: moves)
 }
 
-fn open_saved(diary: Diary) -> BrowserTab {
+pub fn open_saved(diary: Diary) -> BrowserTab {
   tab = open_blank_tab()
   tab.store(:local, save_key, json.encode(diary))
   tab.visit("/")

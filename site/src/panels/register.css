@@ -24,6 +24,7 @@ dl, dd, h2, p, ol { margin: 0; padding: 0; }
 .beetle { --color: var(--beetle); }
 .sun { --color: #ffd23e; }
 .bridges { --color: #6e4327; }
+.crossings { --color: var(--crossing); }
 
 h2 { font-size: 1.2rem; }
 .line p { margin: 0.1rem 0 0.6rem; font-size: 0.82rem; color: var(--muted-foreground); }
@@ -62,7 +63,7 @@ li.leaving { border: 2px dashed #8a7b68; opacity: 0.55; }
 .census div { display: flex; gap: 0.5rem; align-items: center; }
 .census div::before { content: ""; width: 0.7rem; height: 0.7rem; background: var(--color); }
 .census .sun::before { border-radius: 50%; }
-.census .bridges::before { height: 0.2rem; }
+.census .bridges::before, .census .crossings::before { height: 0.2rem; }
 .census dt { flex: 1; color: inherit; font: inherit; }
 .census dd { font-weight: 700; }
 
@@ -91,5 +92,5 @@ li.leaving { border: 2px dashed #8a7b68; opacity: 0.55; }
 @media (max-width: 900px) and (orientation: portrait) {
   .register { width: auto; border: 0; border-top: 1px solid var(--edge); }
   ol { grid-template-columns: repeat(3, minmax(0, 1fr)); }
-  .census { grid-template: repeat(3, auto) / 2fr 3fr; grid-auto-flow: column; }
+  .census { grid-template: repeat(4, auto) / 1fr 2fr; grid-auto-flow: column; }
 }

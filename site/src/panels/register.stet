@@ -1,7 +1,7 @@
 // The town's register: its score, and the line of creatures who are waiting for a room.
 import ../picture/portraits { Badge }
 import ../rules/creatures { Creature, Species }
-import ../rules/score { points_per_bridge }
+import ../rules/score { points_per_bridge, points_per_crossing }
 import ../session
 
 pub view Register() {
@@ -55,6 +55,10 @@ view Census() {
     <div class="sun"><dt>"Sunlit rooms count twice"</dt><dd>{session.points.sunshine}</dd></div>
     <div class="bridges">
       <dt>"Footbridges, {points_per_bridge} each"</dt><dd>{session.points.bridges}</dd>
+    </div>
+    <div class="crossings">
+      <dt>"Bridges between trees, {points_per_crossing} each"</dt>
+      <dd>{session.points.crossings}</dd>
     </div>
   </dl>
 }

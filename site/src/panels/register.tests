@@ -2,7 +2,11 @@
 // Bruno 2,200 25°, Ada 900 55°, Miso 620 115°, Dot 240, Theo 1,400 45°, Imani 900 40°,
 // Ursula 3,400 35°, Bjorn 3,600 15°, Honey 3,200 20°, Hugo 800 40°, Pickle 700 115°.
 import test_tabs { BrowserTab, css }
-import ../playing { add_roof, choose, open_free_town, open_town, sample, site }
+import ../playing {
+  add_roof, choose, open_free_town, open_saved, open_town, roof_on, sample, sample_moves, site,
+}
+import ../rules/diary { Diary }
+import ../rules/game { Move }
 
 with test_tabs
 
@@ -59,6 +63,7 @@ test "sunlight doubles the residents in it, and earns two roofs" {
     "0 beetles 0",
     "Sunlit rooms count twice 8",
     "Footbridges, 4 each 0",
+    "Bridges between trees, 6 each 0",
   ]
 }
 
@@ -139,4 +144,14 @@ test "a roof that takes one footbridge's place and sprouts another tells of both
   expect tab.texts(css(".gain")) == ["+0"] and tab.texts(css("#score")) == ["26"]
   tab.press("enter")
   expect tab.texts(css("#score")) == ["26"] and tab.count(css(".footbridge")) == 1
+}
+
+test "bridges between trees have their own line, and their own look" {
+  later = [Move.sapling(:near_left), roof_on(25, :cottage, is_flipped: true)]
+  tab = open_saved(Diary { town: 7, moves: sample_moves(12) + later })
+  expect tab.texts(css("#score")) == ["167"]
+  expect tab.texts(css(".bridges, .crossings"))
+    == ["Footbridges, 4 each 4", "Bridges between trees, 6 each 24"]
+  expect tab.count(css(".footbridge")) == 5 and tab.count(css(".footbridge.crossing")) == 4
+  expect tab.count(css(".pennants")) == 4
 }

@@ -47,7 +47,7 @@ pub view Scene() {
     </g>
     <g>
       for bridge in @bridges key (bridge.from.house, bridge.to.house) {
-        <Footbridge bridge={bridge} frames={@frames}/>
+        <Footbridge bridge={bridge} frames={@frames} is_crossing={bridge.joins_trees(session.shown.tree.plan)}/>
       }
     </g>
     <g>

@@ -4,14 +4,25 @@ import ./game { Game }
 
 pub const points_per_bridge = 4
 
-// These are all in points.
-pub data Score { residents: Int = 0, sunshine: Int = 0, bridges: Int = 0 }
+// A crossing is a footbridge between two trees.
+pub const points_per_crossing = 6
 
-pub fn Score.total(self) -> Int { @residents + @sunshine + @bridges }
+// These are all in points.
+pub data Score { residents: Int = 0, sunshine: Int = 0, bridges: Int = 0, crossings: Int = 0 }
+
+pub fn Score.total(self) -> Int { @residents + @sunshine + @bridges + @crossings }
 
 // A resident in the sun counts twice.
 pub fn score(game: Game) -> Score {
-  var tally = Score { bridges: points_per_bridge * find_bridges(game.tree).size }
+  var tally = Score {}
+  for bridge in find_bridges(game.tree) {
+    if bridge.joins_trees(game.tree.plan) {
+      tally.crossings += points_per_crossing
+    } else {
+      tally.bridges += points_per_bridge
+    }
+  }
+
   for house, room in game.lodging.rooms {
     tenant = room.tenant else continue
     tally.residents += tenant.species.points
