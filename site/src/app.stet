@@ -40,6 +40,7 @@ view Page() {
     if event.repeat and command is not :visit(_) { return }
     match command {
       :choose(place) => session.choose_card(place)
+      :seed => session.choose_seed()
       :flip => session.flip()
       :undo => session.undo()
       :visit(step) => visit_house(step)

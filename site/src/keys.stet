@@ -2,9 +2,10 @@
 import widgets/shortcuts { Command }
 import ./session
 
-pub type Action = choose(Int) | flip | undo | visit(step: Int) | help
+pub type Action = choose(Int) | seed | flip | undo | visit(step: Int) | help
 
 pub live commands = card_commands() + [
+  Command { id: Action.seed, label: "Choose a seed", keys: "s" },
   Command { id: Action.flip, label: "Flip the roof", keys: "f" },
   Command { id: Action.undo, label: "Undo", keys: "mod+z" },
   Command { id: Action.visit(1), label: "See who lives in the next house", keys: "n" },

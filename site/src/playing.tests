@@ -3,6 +3,7 @@ import json
 import test_tabs { BrowserTab, css, open_blank_tab }
 import ./rules/diary { Diary }
 import ./rules/game { Move, Roofing }
+import ./rules/plots { Plot }
 import ./rules/roofs { Roof, Shape }
 import ./rules/tree { Tree }
 
@@ -75,6 +76,8 @@ pub fn open_saved(diary: Diary) -> BrowserTab {
 
 pub fn site(house: Int) -> Text { css("#site-{house}") }
 
+pub fn plot(place: Plot) -> Text { css("#plot-{place.name}") }
+
 pub fn choose(tab: BrowserTab, shape: Str, is_flipped: Bool = false) {
   place = tab.texts(css(".roof-card b")).find(shape) else panic("there's no {shape} in the hand")
   tab.click(css(".roof-card:nth-child({place + 1})"))
@@ -85,6 +88,12 @@ pub fn choose(tab: BrowserTab, shape: Str, is_flipped: Bool = false) {
 pub fn add_roof(tab: BrowserTab, house: Int, shape: Str, is_flipped: Bool = false) {
   choose(tab, shape, is_flipped: is_flipped)
   tab.press_in(site(house), "enter")
+  tab.press("escape")
+}
+
+pub fn plant(tab: BrowserTab, place: Plot) {
+  tab.press("s")
+  tab.press_in(plot(place), "enter")
   tab.press("escape")
 }
 

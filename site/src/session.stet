@@ -6,8 +6,13 @@ import ./chimes
 import ./rules/deal { TownNumber }
 import ./rules/diary { Bests, Diary, town_of_the_day }
 import ./rules/game { Game, Mode, Move, Roofing }
+import ./rules/plots { Plot }
 import ./rules/roofs { Roof }
 import ./rules/score { score }
+import ./rules/tree { Obstacle }
+
+// Where a move is made: a roof goes on a house, and a sapling on a plot.
+pub type Target = house(Int) | plot(Plot)
 
 var first_town = todays_town()
 
@@ -23,8 +28,11 @@ pub var number = @saved.value.town
 pub var card = 0
 pub var is_flipped = false
 
-// The house that the chosen roof is being tried on.
-pub var aim: Int? = none
+// While a seed is chosen in place of the card, the targets are the plots and not the houses.
+pub var holds_seed = false
+
+// Where the chosen roof or seed is being tried.
+pub var aim: Target? = none
 
 // In free building, the town can be left to grow by itself.
 pub var is_growing = false
@@ -35,12 +43,19 @@ pub live best = @bests.value.by_town.get(@number) else 0
 pub live is_over = @town.is_over()
 
 // While there's an aim, it has either an obstacle or a preview.
-pub live obstacle = if @aim is some(site) { @town.tree.obstacle(site, @roof) } else { none }
-pub live preview = if @aim is some(site) { @town.after(move_at(site)) } else { none }
+pub live obstacle = if @aim is some(target) { obstacle_at(target) } else { none }
+pub live preview = if @aim is some(target) { @town.after(move_at(target)) } else { none }
 pub live shown = @preview else @town
 pub live gain = @preview.map(next => score(next).total() - @points.total())
 
-fn move_at(site: Int) -> Move { :roof(Roofing { site, roof: @roof, card: @card }) }
+fn move_at(target: Target) -> Move {
+  match target {
+    :house(site) => :roof(Roofing { site, roof: @roof, card: @card })
+    :plot(plot) => :sapling(plot)
+  }
+}
+
+pub fn obstacle_at(target: Target) -> Obstacle? { @town.obstacle(move_at(target)) }
 
 pub fn todays_town() -> TownNumber {
   now = Clock.now()
@@ -49,16 +64,26 @@ pub fn todays_town() -> TownNumber {
 
 // Choosing the chosen card again turns it round.
 pub fn choose_card(place: Int) {
-  if place == @card { flip() } else { @card = place }
+  if place == @card and not @holds_seed { flip() } else { @card = place }
+  hold_seed(false)
+}
+
+pub fn choose_seed() {
+  if @town.seeds() > 0 and not @is_over { hold_seed(true) }
+}
+
+fn hold_seed(is_held: Bool) {
+  if is_held != @holds_seed { @aim = none }
+  @holds_seed = is_held
 }
 
 pub fn flip() { @is_flipped = not @is_flipped }
-pub fn aim_at(site: Int?) { @aim = site }
+pub fn aim_at(target: Target?) { @aim = target }
 
-// Returns whether it was built. A roof that's refused leaves the aim on that house, to show why.
-pub fn build(site: Int) -> ignorable Bool {
-  next = @town.after(move_at(site)) else {
-    @aim = site
+// Returns whether it was built. A move that's refused leaves the aim there, to show why.
+pub fn build(target: Target) -> ignorable Bool {
+  next = @town.after(move_at(target)) else {
+    @aim = target
     return false
   }
 
@@ -68,9 +93,9 @@ pub fn build(site: Int) -> ignorable Bool {
 fn move_on_to(take next: Game) -> Bool {
   if not save(diary_of(next)) { return false }
   @town = next
-  rooms = @town.lodging.rooms
-  chimes.ring(rooms[rooms.size - 2..].map(room => room.allowance))
+  chimes.ring(@town.newest_houses().map(house => @town.lodging.rooms[house].allowance))
   @aim = none
+  if @town.has_just_planted() or @is_over { @holds_seed = false }
   if @is_over and @town.mode == :dealt { record_score(@number, @points.total()) }
   true
 }
@@ -99,8 +124,8 @@ pub fn undo() {
   if not save(earlier) { return }
   open(earlier)
 
-  // The roof goes back to the hand just as it was held.
-  :roof(roofing) = last else return
+  // The roof or the seed goes back to the hand just as it was held.
+  :roof(roofing) = last else return choose_seed()
   @card = @town.card_for(roofing) else panic("a roof was played that wasn't in the hand")
   @is_flipped = roofing.roof.is_flipped
 }
@@ -132,6 +157,7 @@ fn open(entry: Diary) {
   @town = entry.replay()
   @number = entry.town
   @card = 0
+  @holds_seed = false
   @aim = none
   @is_growing = false
 }

@@ -1,7 +1,7 @@
 import json
 import test_tabs { BrowserTab, css, open_tab, wait }
 import ./playing {
-  add_roof, choose, houses_built, open_free_town, open_town, sample_moves, save_key, site,
+  add_roof, choose, houses_built, open_free_town, open_town, plant, sample_moves, save_key, site,
 }
 
 with test_tabs
@@ -55,8 +55,9 @@ test "whatever is done in a tab that has slept, it catches up and replaces nothi
   tab = open_free_town(moves: sample_moves(seen))
   miss_a_save(tab, missed)
   newer = tab.stored(:local, save_key)
-  match each("build", "undo", "grow", "plant") {
+  match each("build", "sapling", "undo", "grow", "plant") {
     "build" => tab.press_in(site(3), "enter")
+    "sapling" => plant(tab, :far_left)
     "undo" => tab.click("Undo")
     "grow" => tab.click("Grow")
     else => for button in ["New town", "Plant it"] { tab.click(button) }

@@ -1,7 +1,7 @@
 // The sentences that describe a town.
 import ./rules/bridges { find_bridges }
 import ./rules/creatures { Creature }
-import ./rules/game { Game }
+import ./rules/game { Game, roofs_for_seed }
 import ./rules/lodging { Room }
 import ./rules/tree { Obstacle, smallest_allowance }
 
@@ -18,6 +18,24 @@ pub fn refusal(obstacle: Obstacle) -> Text {
   }
 }
 
+pub fn planting_refusal(obstacle: Obstacle) -> Text {
+  match obstacle {
+    :no_site => "That plot has a sapling already."
+    :collision(_) => "The sapling would run into a house."
+    else => refusal(obstacle)
+  }
+}
+
+pub fn seeds(count: Int) -> Text { count.with_noun("seed", "seeds") }
+
+pub fn next_seed(town: Game) -> Text {
+  var ways = List<Text>()
+  if town.roofs_built() < roofs_for_seed { ways.push("{roofs_for_seed}th roof") }
+  if not town.has_reached_all() { ways.push("all {town.deal.pools.size} pools") }
+  if town.mode == :free or ways.is_empty() { return "No more to earn" }
+  "Next: {ways.join(" or ")}"
+}
+
 fn full_name(creature: Creature) -> Text {
   if creature.species == :person { return creature.name }
   "{creature.name} the {creature.species.name}"
@@ -32,11 +50,15 @@ pub fn letting(town: Game, house: Int) -> Text {
 
 fn footbridges(count: Int) -> Text { count.with_noun("footbridge", "footbridges") }
 
-// What a roof would do, apart from letting its own two rooms.
+// What a move would do, apart from letting its own rooms.
 pub fn side_effects(town: Game, next: Game) -> Text {
   var sentences = List<Text>()
   earned = next.roofs_left() - (town.roofs_left() - 1)
   if earned > 0 { sentences.push("The sunlight earns {earned} more roofs.") }
+  new_seeds = next.seeds_earned() - town.seeds_earned()
+  if new_seeds > 0 {
+    sentences.push("It earns {if new_seeds == 1 { "a seed" } else { seeds(new_seeds) }}.")
+  }
 
   (before, after) = (find_bridges(town.tree), find_bridges(next.tree))
   gained = after.count(bridge => not before.has(bridge))
@@ -54,10 +76,12 @@ pub fn side_effects(town: Game, next: Game) -> Text {
   sentences.join(" ")
 }
 
-// What came of the latest roof.
+// What came of the latest move.
 pub fn news(town: Game) -> Text {
-  rooms = town.lodging.rooms
-  names = rooms[rooms.size - 2..].filter_map(room => room.tenant.map(tenant => full_name(tenant)))
+  tenants = town.newest_houses().filter_map(house => town.lodging.rooms[house].tenant)
+  names = tenants.map(full_name)
+
+  // A sapling suits everyone, so only a roof's rooms can be left empty.
   moved = if names.is_empty() {
     "Both new rooms are empty."
   } else {

@@ -1,15 +1,27 @@
-// The words beside the hand, which say what to do, or what a roof would do.
+// The words beside the hand, which say what to do, or what a move would do.
 import ../rules/game { Game }
-import ../session
+import ../session { Target }
 import ../words
 
 pub view Advice() {
   <div class="advice" role="status">
     if session.obstacle is some(obstacle) {
       <h2 class="refused">"No room for that"</h2>
-      <p>"{words.refusal(obstacle)} Try another roof, or another house."</p>
-    } else if session.preview is some(next) and session.aim is some(site) {
-      <Forecast next={next} site={site}/>
+      if session.holds_seed {
+        <p>"{words.planting_refusal(obstacle)} Try another plot, or choose a roof."</p>
+      } else {
+        <p>"{words.refusal(obstacle)} Try another roof, or another house."</p>
+      }
+    } else if session.preview is some(next) and session.aim is some(target) {
+      <Forecast next={next} target={target}/>
+    } else if session.holds_seed {
+      <h2>"Where will the sapling go?"</h2>
+      <p>
+        "Pick a plot on the ground. It spends the seed and one of your roofs left, but no card."
+      </p>
+    } else if session.town.seeds() > 0 and session.town.next_shoot(session.roof) is none {
+      <h2>"None of your roofs fits anywhere"</h2>
+      <p>"Choose a seed, and plant a sapling."</p>
     } else if session.town.moves.is_empty() {
       <h2>"Pick a roof, and put it on the house"</h2>
       <p>"Each slope sprouts a smaller house. Steer your branches into the sunlight."</p>
@@ -20,13 +32,20 @@ pub view Advice() {
   </div>
 }
 
-view Forecast(next: Game, site: Int) {
-  live larger = next.lodging.rooms.size - 2
-  live tiles = [site, @larger, @larger + 1].map(i => next.lodging.rooms[i].allowance.with_commas())
+view Forecast(next: Game, target: Target) {
+  live tiles = next.newest_houses().map(house => tiles_of(next, house)).join(" + ")
 
-  <h2>"{@tiles[0]} tiles = {@tiles[1]} + {@tiles[2]}"</h2>
-  <p>{words.letting(next, @larger)}</p>
-  <p>{words.letting(next, @larger + 1)}</p>
+  <h2>
+    match target {
+      :house(site) => "{tiles_of(next, site)} tiles = {@tiles}"
+      :plot(plot) => "A sapling, {plot.label}"
+    }
+  </h2>
+  for house in next.newest_houses() { <p>{words.letting(next, house)}</p> }
   <p class="extras">{words.side_effects(session.town, next)}</p>
-  <button class="primary" on.click={session.build(site)}>"Build"</button>
+  <button class="primary" on.click={session.build(target)}>
+    if target is :plot(_) { "Plant" } else { "Build" }
+  </button>
 }
+
+fn tiles_of(town: Game, house: Int) -> Text { town.lodging.rooms[house].allowance.with_commas() }

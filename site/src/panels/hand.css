@@ -1,6 +1,6 @@
 .hand { display: flex; gap: 0.6rem; align-items: center; justify-content: center; min-width: 0; }
 
-.roof-card {
+.roof-card, .seeds {
   display: grid;
   grid-template-columns: minmax(0, 1fr);
   justify-items: center;
@@ -15,8 +15,8 @@
   transition: translate 0.15s, border-color 0.15s, box-shadow 0.15s;
   animation: deal 0.35s ease-out;
 }
-.roof-card:hover { border-color: #cdb283; }
-.roof-card[aria-pressed="true"] {
+.roof-card:hover, .seeds:enabled:hover { border-color: #cdb283; }
+.roof-card[aria-pressed="true"], .seeds:enabled[aria-pressed="true"] {
   border-color: var(--primary);
   translate: 0 -4px;
   box-shadow: 0 6px 14px #6e432733;
@@ -34,6 +34,14 @@ b { font-family: var(--font-heading); font-size: 1rem; }
 .full .roof-card { width: 5.4rem; }
 .tool { flex: none; flex-direction: column; gap: 0.15rem; height: auto; padding: 0.6rem 0.75rem; }
 
+/* With no seed in hand, this still has to say how the next is earned. */
+.seeds { flex: none; width: 5.6rem; padding-inline: 0.2rem; background: #eef6df; white-space: normal; }
+.seeds:disabled { border-style: dashed; background: none; color: var(--muted-foreground); opacity: 1; }
+.seeds > :global(svg) { width: 1.6rem; height: 1.6rem; }
+.seeds:enabled > :global(svg) { color: #3f7d34; fill: var(--beetle); }
+.seeds small { font-size: 0.72rem; line-height: 1.2; text-align: center; }
+.full .seeds { width: 4.4rem; }
+
 @keyframes deal { from { opacity: 0; translate: 0 1rem; } }
 
 @media (max-width: 900px) and (orientation: portrait), (max-height: 520px) {
@@ -41,14 +49,17 @@ b { font-family: var(--font-heading); font-size: 1rem; }
   .roof-card { padding: 0.2rem 0.1rem; }
   .roof-card svg { height: 2.3rem; }
   .tool { padding: 0.5rem; }
+  .seeds { width: 4.6rem; padding: 0.2rem 0.1rem; }
+  .seeds > :global(svg) { width: 1.2rem; height: 1.2rem; }
   b { font-size: 0.85rem; line-height: 1.2; }
 }
 
 @media (max-width: 560px) {
-  .full { display: grid; grid-template-columns: repeat(3, minmax(0, 1fr)) auto; }
+  .full { display: grid; grid-template-columns: repeat(3, minmax(0, 1fr)) auto auto; }
   .full .roof-card { width: auto; }
   .full .tool { grid-area: 1 / 4; }
-  .full .tool:last-child { grid-row: 2; }
+  .full .tool + .tool { grid-row: 2; }
+  .full .seeds { grid-area: 1 / 5 / 3; }
 }
 
 @media (max-height: 520px) {

@@ -1,9 +1,10 @@
-// The roofs that the player has been dealt.
+// The roofs that the player has been dealt, and the seeds.
 import icons { Icon }
 import ../picture/units { Spot, placement }
 import ../rules/frames { Frame }
 import ../rules/roofs { Roof, Shape }
 import ../session
+import ../words
 
 pub view Hand() {
   <div class="hand" class.full={session.town.mode == :free} role="group" aria-label="Your roofs">
@@ -31,7 +32,26 @@ pub view Hand() {
         <Icon name={if session.is_growing { icons.pause } else { icons.play }}/>"Grow"
       </button>
     }
+    <Seeds/>
   </div>
+}
+
+view Seeds() {
+  live count = session.town.seeds()
+
+  <button
+    class="plain seeds"
+    disabled={@count == 0}
+    data-tip={if @count > 0 { some("Plant a sapling") } else { none }}
+    data-tip-keys="S"
+    data-tip-side="top"
+    aria-pressed={session.holds_seed}
+    on.click={session.choose_seed()}
+  >
+    <Icon name={icons.bean}/>
+    <b>{words.seeds(@count)}</b>
+    <small>{words.next_seed(session.town)}</small>
+  </button>
 }
 
 view Card(place: Int, shape: Shape) {
@@ -41,7 +61,7 @@ view Card(place: Int, shape: Shape) {
 
   <button
     class="plain roof-card"
-    aria-pressed={session.card == place}
+    aria-pressed={session.card == place and not session.holds_seed}
     on.click={session.choose_card(place)}
   >
     <Diagram roof={@roof}/>

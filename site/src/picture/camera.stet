@@ -1,4 +1,5 @@
 // The part of the world that's in view, which widens as the tree grows.
+import ../rules/frames { Frame }
 import ../rules/game { Game }
 import ../rules/sunlight { pool_radius }
 import ./units { Spot, grid_per_unit }
@@ -8,14 +9,21 @@ const ground_depth = 26.0
 pub data Camera { left: F64 = 0.0, top: F64 = 0.0, right: F64 = 0.0 }
 pub Camera is vector
 
-// This shows each pool and each house, with room for the next roof wherever that may go.
-pub fn Camera.framing(town: Game) -> Camera {
+// This shows each pool and each house, with room for the next roof wherever that may go. For
+// someone who holds a seed, it shows the unplanted plots too.
+pub fn Camera.framing(town: Game, holds_seed: Bool) -> Camera {
   var camera = Camera {}
   for pool in town.deal.pools { camera.take_in(Spot(pool.center), pool_radius * 1.3) }
   for house, frame in town.tree.still.frames {
     camera.take_in(Spot(frame.middle()), frame.width())
     if town.tree.plan.is_open(house) {
       camera.take_in(Spot(frame.left_eave().halfway_to(frame.right_eave())), frame.width() * 1.4)
+    }
+  }
+
+  if holds_seed {
+    for frame in town.tree.open_plots().map(Frame.sapling) {
+      camera.take_in(Spot(frame.middle()), frame.width() * 0.6)
     }
   }
 

@@ -19,8 +19,8 @@ var last_sway = Sway(session.town.tree, 0.0)
 live shown_sway = @last_sway.of(session.shown.tree)
 pub live pose = if @is_windy { @shown_sway.pose } else { session.shown.tree.still }
 
-live framing = Camera.framing(session.town)
-pub var view = Camera.framing(session.town)
+live framing = Camera.framing(session.town, session.holds_seed)
+pub var view = Camera.framing(session.town, session.holds_seed)
 pub live is_gliding = @view != @framing
 
 pub fn toggle_wind() { @setting.set(not @is_windy) }

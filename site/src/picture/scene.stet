@@ -1,4 +1,4 @@
-// The whole picture of the town. While a roof is being tried on, this shows how it would turn out.
+// The whole picture of the town. While a move is being tried, this shows how it would turn out.
 import ../rules/bridges { find_bridges }
 import ../session
 import ../words
@@ -6,7 +6,7 @@ import ./footbridge { Footbridge }
 import ./houses { House }
 import ./motion
 import ./scenery { Backdrop, Gradients, SunPool }
-import ./sites { Clash, Gain, Site, keep_from_zooming }
+import ./sites { Clash, Gain, PlotSite, Site, keep_from_zooming }
 import ./viewport
 
 live frames = motion.pose.frames
@@ -47,7 +47,11 @@ pub view Scene() {
     </g>
     <g>
       for bridge in @bridges key (bridge.from.house, bridge.to.house) {
-        <Footbridge bridge={bridge} frames={@frames} is_crossing={bridge.joins_trees(session.shown.tree.plan)}/>
+        <Footbridge
+          bridge={bridge}
+          frames={@frames}
+          is_crossing={bridge.joins_trees(session.shown.tree.plan)}
+        />
       }
     </g>
     <g>
@@ -63,14 +67,16 @@ pub view Scene() {
         />
       }
     </g>
-    if not session.is_over {
+    if session.holds_seed {
+      for plot in session.town.tree.open_plots() { <PlotSite plot={plot}/> }
+    } else if not session.is_over {
       for house in session.town.tree.open_sites() { <Site house={house} frame={@frames[house]}/> }
     }
-    if session.aim is some(site) and session.obstacle is some(obstacle) {
-      <Clash frames={@frames} site={site} roof={session.roof} obstacle={obstacle}/>
+    if session.aim is some(target) and session.obstacle is some(obstacle) {
+      <Clash frames={@frames} target={target} roof={session.roof} obstacle={obstacle}/>
     }
-    if session.aim is some(site) and session.gain is some(points) {
-      <Gain frame={@frames[site]} points={points}/>
+    if session.aim is some(target) and session.gain is some(points) {
+      <Gain frames={@frames} target={target} points={points}/>
     }
   </svg>
 }

@@ -6,12 +6,14 @@
 .aimed .ring { stroke: #fff; }
 .site:focus-visible .ring { stroke: #17344a; }
 
-.rafters { fill: #ffffffa6; stroke: #b8452f; stroke-width: 2.5; stroke-dasharray: 7 5; }
+.rafters, .stakes { fill: #ffffffa6; stroke: #b8452f; stroke-width: 2.5; stroke-dasharray: 7 5; }
 .sign { stroke: #b8452f; stroke-width: 5; stroke-linecap: round; }
 .first .rafters { fill: #ffe9a3; animation: beckon 1s infinite alternate; }
 .blocked .rafters { display: none; }
 .blocked .sign { stroke: #4d637399; stroke-width: 4; }
-.aimed .rafters, .aimed .sign { opacity: 0; }
+.blocked .stakes { fill: #ffffff73; stroke: #4d6373; }
+.plot.blocked .sign { stroke: #33475a; }
+.aimed .rafters, .aimed .stakes, .aimed .sign { opacity: 0; }
 
 .gain {
   font: 700 20px var(--font-heading);

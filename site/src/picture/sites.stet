@@ -1,9 +1,11 @@
-// The controls in the picture: the houses that can take a roof.
+// The controls in the picture: the houses that can take a roof, and the plots that can take a
+// sapling.
 import ../rules/frames { Frame }
 import ../rules/outlines { Outline }
+import ../rules/plots { Plot }
 import ../rules/roofs { Roof }
 import ../rules/tree { Obstacle }
-import ../session
+import ../session { Target }
 import ../words
 import ./units { Spot, placement, upright }
 import ./viewport
@@ -24,10 +26,52 @@ pub fn keep_from_zooming(press: PointerEvent) {
 }
 
 pub view Site(house: Int, frame: Frame) {
-  // A finger can't hover, so its first tap only tries the roof on.
-  var is_first_tap = false
-  live is_blocked = session.town.tree.obstacle(house, session.roof) is not none
+  live is_blocked = session.obstacle_at(:house(house)) is not none
   live size = session.town.lodging.rooms.get(house).map(room => words.room_size(room)) else ""
+
+  <Control
+    id="site-{house}"
+    class.first={house == 0}
+    target={:house(house)}
+    frame={frame}
+    label="Roof house {house + 1}, {@size}"
+    is_blocked={@is_blocked}
+  >
+    // The air over a blocked house may be another house's, so it doesn't catch the pointer.
+    if not @is_blocked or session.aim == :house(house) {
+      <path class="reach" d="M-50-50v-30a50 50 0 0 1 100 0v30z"/>
+    }
+    <rect class="ring" x="-50" y="-50" width="100" height="100"/>
+    <path class="rafters" d="M-44-54l44-42 44 42z"/>
+    <path class="sign" transform={upright(frame, Spot { x: 0.0, y: -70.0 })} d={sign(@is_blocked)}/>
+  </Control>
+}
+
+pub view PlotSite(plot: Plot) {
+  live is_blocked = session.obstacle_at(:plot(plot)) is not none
+
+  <Control
+    id="plot-{plot.name}"
+    class="plot"
+    target={:plot(plot)}
+    frame={Frame.sapling(plot)}
+    label="Plant the {plot.label} plot"
+    is_blocked={@is_blocked}
+  >
+    <rect class="ring" x="-50" y="-50" width="100" height="100"/>
+    <path class="stakes" d="M-47-47h94v94h-94z"/>
+    <path class="sign" transform="scale(2) translate(0 70)" d={sign(@is_blocked)}/>
+  </Control>
+}
+
+fn sign(is_blocked: Bool) -> Str {
+  if is_blocked { "M-6-76l12 12m0-12l-12 12" } else { "M-9-70h18M0-79v18" }
+}
+
+// What a house and a plot share: trying a move and making it, by pointer, finger or keyboard.
+view Control(target: Target, frame: Frame, label: Str, is_blocked: Bool, children: view(), ...g) {
+  // A finger can't hover, so its first tap only tries the move.
+  var is_first_tap = false
 
   fn click(event: PointerEvent) {
     @last_clicked_at = event.time_stamp
@@ -38,8 +82,8 @@ pub view Site(house: Int, frame: Frame) {
     }
 
     if @is_first_tap {
-      session.aim_at(house)
-    } else if session.build(house) {
+      session.aim_at(target)
+    } else if session.build(target) {
       @last_built_at = event.time_stamp
     }
 
@@ -49,69 +93,71 @@ pub view Site(house: Int, frame: Frame) {
   fn press_key(event: KeyEvent) {
     if event.repeat { return }
 
-    // The pointer may have taken the roof to another house, and then it's first brought back.
-    if session.aim is some(other) and other != house {
-      session.aim_at(house)
+    // The pointer may have taken the aim elsewhere, and then it's first brought back.
+    if session.aim is some(other) and other != target {
+      session.aim_at(target)
       return
     }
 
     next = session.town.lodging.rooms.size
-    if not session.build(house) { return }
+    if not session.build(target) { return }
     Window.focus(if session.is_over { "ending" } else { "site-{next}" })
     viewport.follow_focus()
   }
 
   <g
-    id="site-{house}"
     class="site"
-    class.blocked={@is_blocked}
-    class.aimed={session.aim == house}
-    class.first={house == 0}
+    class.blocked={is_blocked}
+    class.aimed={session.aim == target}
     role="button"
     tabindex="0"
-    aria-label="Roof house {house + 1}, {@size}{if @is_blocked { ", blocked" } else { "" }}"
+    aria-label="{label}{if is_blocked { ", blocked" } else { "" }}"
     transform={placement(frame)}
-    on.pointerenter={if viewport.is_hovering(event) { session.aim_at(house) }}
+    on.pointerenter={if viewport.is_hovering(event) { session.aim_at(target) }}
     on.pointerleave={
-      if viewport.is_hovering(event) and session.aim == house { session.aim_at(none) }
+      if viewport.is_hovering(event) and session.aim == target { session.aim_at(none) }
     }
-    on.focus={session.aim_at(house)}
-    on.pointerdown={@is_first_tap = event.touch and session.aim != house}
+    on.focus={session.aim_at(target)}
+    on.pointerdown={@is_first_tap = event.touch and session.aim != target}
     on.click={click(event)}
     on.keydown.enter={press_key(event)}
     on.keydown.space.prevent={press_key(event)}
+    ...
   >
-    // The air over a blocked house may be another house's, so it doesn't catch the pointer.
-    if not @is_blocked or session.aim == house {
-      <path class="reach" d="M-50-50v-30a50 50 0 0 1 100 0v30z"/>
-    }
-    <rect class="ring" x="-50" y="-50" width="100" height="100"/>
-    <path class="rafters" d="M-44-54l44-42 44 42z"/>
-    <path
-      class="sign"
-      transform={upright(frame, Spot { x: 0.0, y: -70.0 })}
-      d={if @is_blocked { "M-6-76l12 12m0-12l-12 12" } else { "M-9-70h18M0-79v18" }}
-    />
+    children()
   </g>
 }
 
-// What the roof on this frame would add to the score, which is shown just beyond its two houses.
-pub view Gain(frame: Frame, points: Int) {
-  live up = Spot(frame.left_eave()) - Spot(frame.left_foot())
-  live spot = Spot(frame.middle()) + @up * (1.65 + 14.0 / @up.x.hypot(@up.y))
+// What the move would add to the score, which is shown just beyond its new houses.
+pub view Gain(frames: [Frame], target: Target, points: Int) {
+  live spot = match target {
+    :house(site) => above(frames[site], 1.65)
+    :plot(plot) => above(Frame.sapling(plot), 0.5)
+  }
 
   <text class="gain" x={@spot.x} y={@spot.y}>
     if points < 0 { "−{-points}" } else { "+{points}" }
   </text>
 }
 
+// This is a little more than so many of a house's widths from its middle.
+fn above(frame: Frame, widths: F64) -> Spot {
+  up = Spot(frame.left_eave()) - Spot(frame.left_foot())
+  Spot(frame.middle()) + up * (widths + 14.0 / up.x.hypot(up.y))
+}
+
 // A dashed sketch of the houses that can't be built, and of the one that's in their way.
-pub view Clash(frames: [Frame], site: Int, roof: Roof, obstacle: Obstacle) {
+pub view Clash(frames: [Frame], target: Target, roof: Roof, obstacle: Obstacle) {
+  live refused = match target {
+    :house(site) => sketch(frames[site], roof)
+    :plot(plot) => path_round(Frame.sapling(plot).outline)
+  }
+
   <g class="clash">
     if obstacle is :collision(house) | :collision_in_wind(house) {
       <path class="struck" d={path_round(frames[house].outline)}/>
     }
-    <path class="sketch" d={sketch(frames[site], roof)}/>
+    <path class="sketch" d={@refused}/>
   </g>
 }
 

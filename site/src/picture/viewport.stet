@@ -28,6 +28,13 @@ pub view Viewport(children: view()) {
     @zoom = Zoom.new()
   }
 
+  // So could the plots, when a seed is chosen.
+  task show_plots {
+    run while session.holds_seed
+
+    @zoom = Zoom.new()
+  }
+
   fn move_pointer(event: PointerEvent) {
     @pointer_at = (event.client_x, event.client_y)
     @has_panned = false

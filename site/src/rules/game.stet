@@ -143,6 +143,18 @@ pub fn Game.seeds_earned(self) -> Int { seeds_for(@mode, @roofs_built(), @has_re
 // The seeds that are in hand.
 pub fn Game.seeds(self) -> Int { @seeds_earned() - @tree.plan.saplings() }
 
+pub fn Game.has_just_planted(self) -> Bool { @moves.last() is some(:sapling(_)) }
+
+// The houses that the latest move added.
+pub fn Game.newest_houses(self) -> List<Int> {
+  last = @tree.plan.houses.size - 1
+  match @moves.last() {
+    some(:roof(_)) => [last - 1, last]
+    some(:sapling(_)) => [last]
+    none => []
+  }
+}
+
 // A sapling spends one of these too.
 pub fn Game.roofs_left(self) -> Int {
   supply = match @mode {
