@@ -44,6 +44,14 @@ b { font-family: var(--font-heading); font-size: 1rem; }
 
 @keyframes deal { from { opacity: 0; translate: 0 1rem; } }
 
+/* Flip stands over Grow, or the seeds would crowd out the words beside the hand. */
+@media (min-width: 561px) {
+  .full { display: grid; grid: auto-flow / repeat(6, minmax(0, 5.4rem)) auto auto; }
+  .full .roof-card { grid-row: span 2; width: auto; }
+  .full .tool { grid-column: 7; align-self: stretch; padding-block: 0.1rem; }
+  .full .seeds { grid-area: 1 / 8 / 3; }
+}
+
 @media (max-width: 900px) and (orientation: portrait), (max-height: 520px) {
   .hand { gap: 0.35rem; }
   .roof-card { padding: 0.2rem 0.1rem; }
@@ -60,6 +68,13 @@ b { font-family: var(--font-heading); font-size: 1rem; }
   .full .tool { grid-area: 1 / 4; }
   .full .tool + .tool { grid-row: 2; }
   .full .seeds { grid-area: 1 / 5 / 3; }
+}
+
+/* The narrowest phones have no room for the seeds in the cards' row. */
+@media (max-width: 370px) {
+  .hand { display: grid; grid-template-columns: repeat(3, minmax(0, 1fr)) auto; }
+  .hand .roof-card { width: auto; }
+  .hand .seeds { grid-area: auto / 1 / auto / -1; display: flex; gap: 0.4rem; width: auto; }
 }
 
 @media (max-height: 520px) {

@@ -6,7 +6,11 @@ import ./units { Spot, grid_per_unit }
 
 const ground_depth = 26.0
 
-pub data Camera { left: F64 = 0.0, top: F64 = 0.0, right: F64 = 0.0 }
+// The zoom's buttons would cover the plots on the right, so the ground is raised by this many rems
+// once those are in use.
+const buttons_height = 2.25
+
+pub data Camera { left: F64 = 0.0, top: F64 = 0.0, right: F64 = 0.0, lift: F64 = 0.0 }
 pub Camera is vector
 
 // This shows each pool and each house, with room for the next roof wherever that may go. For
@@ -26,6 +30,8 @@ pub fn Camera.framing(town: Game, holds_seed: Bool) -> Camera {
       camera.take_in(Spot(frame.middle()), frame.width() * 0.6)
     }
   }
+
+  if holds_seed or town.tree.plan.saplings() > 0 { camera.lift = buttons_height }
 
   // The tips need room to sway.
   camera + Camera { left: -12.0, top: 0.0, right: 12.0 }

@@ -29,6 +29,7 @@ pub view Scene() {
   <svg
     class="scene"
     viewBox={motion.view.view_box()}
+    style.padding-bottom="{motion.view.lift}rem"
     preserveAspectRatio="xMidYMax meet"
     role="group"
     aria-label="The town"

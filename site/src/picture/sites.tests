@@ -1,5 +1,6 @@
 import test_tabs { BrowserTab, css, wait }
-import ../playing { choose, open_free_town, open_town, roof_on, site }
+import ../playing { choose, houses_built, open_free_town, open_town, plot, roof_on, site }
+import ../rules/plots { Plot }
 import ./drawing { numbers_in }
 
 with test_tabs
@@ -40,4 +41,51 @@ test "each sign agrees with its house's label, at every tilt and as the town swa
   }
 
   expect seen.size == 2
+}
+
+test "choosing a seed brings each plot into the picture, clear of the zoom's buttons" {
+  set_time_limit(120s)
+  (width, height) = each((1366, 800), (600, 760), (390, 760), (320, 568), (844, 390))
+  tab = if each(false, true) { open_free_town() } else { open_town(roofs: 12) }
+  tab.resize(width, height)
+  tab.set_frame_rate(4)
+  tab.click("Zoom in")
+  tab.click(css(".seeds"))
+  wait(2s)
+  expect not tab.overflows_horizontally(css("html"))
+  for box in tab.bounding_boxes(css(".hand button")) {
+    expect 0.0 <= box.x and box.x + box.width <= F64(width)
+  }
+
+  stage = tab.bounding_box(css(".stage"))
+  for place in Plot.all {
+    box = tab.bounding_box(plot(place))
+    expect stage.x <= box.x and box.x + box.width <= stage.x + stage.width
+    expect stage.y <= box.y and box.y + box.height <= stage.y + stage.height
+    expect not ["Zoom in", "Zoom out", "Show all"].any(name => tab.bounding_box(name).overlaps(box))
+  }
+}
+
+test "a pointer tries a sapling and plants it, and a double click doesn't roof it too" {
+  tab = open_free_town()
+  tab.click("Wind")
+  tab.click(css(".seeds"))
+  tab.hover(plot(:near_left))
+  expect tab.count(css(".planned")) == 1 and houses_built(tab) == 1
+  if each(false, true) { tab.double_click(plot(:near_left)) } else { tab.click(plot(:near_left)) }
+  expect houses_built(tab) == 2
+}
+
+test "a finger's first tap only tries a sapling" {
+  tab = test_tabs.open_blank_tab()
+  tab.add_touch_screen()
+  tab.store(:local, playing.save_key, `{"town":7,"mode":"free"}`)
+  tab.visit("/")
+  tab.resize(390, 760)
+  tab.tap("Wind")
+  tab.tap(css(".seeds"))
+  tab.tap(plot(:far_right))
+  expect tab.count(css(".planned")) == 1 and houses_built(tab) == 1
+  tab.tap(each(plot(:far_right), "Plant"))
+  expect houses_built(tab) == 2
 }
