@@ -168,6 +168,15 @@ test "the help says that rooms are judged in still air" {
   expect tab.has_text(css("dialog"), "Size and tilt are judged in still air.")
 }
 
+test "the help explains saplings, and lists their key" {
+  tab = open_town()
+  tab.press("?")
+  expect tab.has_text(css("dialog"), "You earn a seed with your 10th roof")
+  expect tab.has_text(css("dialog"), "One between two trees is worth 6.")
+  tab.click("Keyboard shortcuts")
+  expect tab.is_visible("Choose a seed")
+}
+
 test "a phone shows the picture, the hand and the whole line at once" {
   tab = open_town(roofs: 8)
   (width, height) = each((390, 760), (844, 390))
@@ -213,7 +222,7 @@ test "each switch over the picture is the same after a reload, and in another ta
 
 test "random clicks and keys never break the page" {
   set_time_limit(120s)
-  tab = open_town(roofs: each(0, 22))
+  tab = open_town(roofs: each(0, 13, 22))
   tab.set_frame_rate(4)
   tab.run_random_steps(40)
 }

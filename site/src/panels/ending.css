@@ -11,7 +11,7 @@
 .ending > :first-child { flex: 1 1 18rem; }
 h2 { margin: 0 0 0.25rem; font-size: clamp(1.3rem, 3vw, 1.8rem); outline: none; }
 p { margin: 0; }
-.best { color: var(--muted-foreground); }
+.best, .unused { color: var(--muted-foreground); }
 
 @media (max-width: 900px) and (orientation: portrait) {
   .ending { padding-bottom: 0.7rem; }

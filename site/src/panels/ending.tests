@@ -1,5 +1,7 @@
 import test_tabs { css }
-import ../playing { add_roof, houses_built, open_town }
+import ../playing { add_roof, houses_built, open_town, plot, sample, save_key }
+import ../rules/deal { Deal }
+import ../rules/roofs { Shape }
 
 with test_tabs
 
@@ -7,10 +9,11 @@ test "night falls after the last roof, and Undo brings the day back" {
   tab = open_town(roofs: 23)
   expect tab.texts(css("#roofs-left")) == ["1"] and tab.count(css(".night")) == 0
   add_roof(tab, 32, "Cottage")
-  expect tab.is_focused(css("#ending")) and tab.is_visible("Night falls on a treetop city")
+  expect tab.is_focused(css("#ending")) and tab.is_visible("Night falls on a market town")
   expect tab.count(css(".house .portrait")) == 45 and tab.texts(css("#score")) == ["194"]
   expect tab.texts(css(".ending p")) == [
-    "45 creatures have a home, for 194 points. Another 21 would have made it a wonder of the world.",
+    "45 creatures have a home, for 194 points. Another 36 would have made it a treetop city.",
+    "It leaves 2 seeds unplanted.",
     "Your best in town 7 is 194.",
   ]
   expect tab.count(css(".night")) == 1 and tab.count(css(".site, .roof-card")) == 0
@@ -39,4 +42,49 @@ test "each town keeps its own best score" {
   tab.click("Plant it")
   expect houses_built(tab) == 1 and tab.is_visible("Town 7")
   expect tab.stored(:local, "square-houses.best") == saved_bests(after)
+}
+
+// This is just what the page wrote before there were saplings.
+fn old_save() -> Text {
+  deck = Deal(7).deck
+  var hand: List<Shape> = copy deck[..3], moves = List<Text>()
+  for turn, (house, shape, is_flipped) in sample {
+    card = hand.find(shape) else panic("the sample plays a card that isn't in the hand")
+    hand[card] = deck[3 + turn]
+    roof = "\{\"shape\":\"{shape.name}\",\"is_flipped\":{is_flipped}}"
+    moves.push("\{\"site\":{house},\"roof\":{roof},\"card\":{card}}")
+  }
+
+  `{"town":7,"mode":"dealt","moves":[` + moves.join(",") + "]}"
+}
+
+test "a finished town from before there were saplings keeps its score, and can't plant its seeds" {
+  tab = open_town()
+  best = each(194, 200)
+  tab.store(:local, save_key, old_save())
+  tab.store(:local, "square-houses.best", saved_bests(best))
+  tab.reload()
+  tab.press("s")
+  expect tab.is_visible("Night falls on a market town") and tab.count(css(".site, .seeds")) == 0
+  expect tab.texts(css(".totals dd")) == ["194", "0"] and houses_built(tab) == 49
+  expect tab.texts(css(".ending p")) == [
+    "45 creatures have a home, for 194 points. Another 36 would have made it a treetop city.",
+    "It leaves 2 seeds unplanted.",
+    "Your best in town 7 is {best}.",
+  ]
+
+  tab.click("Another town")
+  expect tab.is_visible("Plant a new town")
+}
+
+test "a sapling can spend the last roof, and sets the best score" {
+  tab = open_town(roofs: 23)
+  tab.press("s")
+  tab.press_in(plot(:far_left), "enter")
+  expect tab.is_focused(css("#ending")) and tab.count(css(".site")) == 0
+  score = tab.texts(css("#score"))[0]
+  expect tab.stored(:local, "square-houses.best") == `{"by_town":` + "[[7,{score}]]}"
+
+  tab.click("Undo")
+  expect tab.count(css(".night")) == 0 and tab.count(css(".plot")) == 4
 }

@@ -2,8 +2,9 @@
 import widgets/dialog
 import widgets/shortcuts
 import ../keys
-import ../rules/game { roofs_per_pool, starting_roofs }
-import ../rules/score { points_per_bridge }
+import ../rules/game { free_seeds, roofs_for_seed, roofs_per_pool, starting_roofs }
+import ../rules/plots { sapling_allowance }
+import ../rules/score { points_per_bridge, points_per_crossing }
 
 pub view Help(on.close) {
   <dialog.Dialog aria-label="The rules" on.close={on.close()}>
@@ -31,7 +32,15 @@ pub view Help(on.close) {
       </dd>
       <dt>"Bridges"</dt>
       <dd>
-        "Curl two branches close together, wall to wall, and they sprout a footbridge for {points_per_bridge} points."
+        "Curl two branches close together, wall to wall, and they sprout a footbridge for {points_per_bridge} points. "
+        "One between two trees is worth {points_per_crossing}."
+      </dd>
+      <dt>"Saplings"</dt>
+      <dd>
+        "You earn a seed with your {roofs_for_seed}th roof, and another by reaching all four pools. A free town starts with {free_seeds}. "
+        "Choose one beside the hand, or with S, and plant it on a plot that’s clear. "
+        "It spends one of your roofs left, but no card, and starts a new tree with a level room of {sapling_allowance.with_commas()} tiles. "
+        "Unused seeds are worth nothing."
       </dd>
     </dl>
     <details>

@@ -198,3 +198,17 @@ test "a seed can't be planted once the roofs have run out" {
 test "a sapling's room suits everyone who may come" (town: deal.TownNumber) {
   expect Deal(town).crowd.all(comer => Room { allowance: 4900, tilt: 0 }.suits(comer))
 }
+
+// Each pool is on the first house, so there are two seeds and more roofs than can be used.
+test "when no roof fits, night waits for as long as a seed can be planted" {
+  pools = List.filled(60, Pool { center: Point { x: 0, y: -50_000 } })
+  var game = Game(Deal { deck: List.filled(150, Shape.lean_to), crowd: [], pools }, :dealt)
+  for place in [Plot.far_right, Plot.near_right] {
+    while game.next_shoot(Roof { shape: :lean_to }) is some(move) { game.play(move) }
+    expect not game.is_over()
+    game.play(:sapling(place))
+  }
+
+  while game.next_shoot(Roof { shape: :lean_to }) is some(move) { game.play(move) }
+  expect game.is_over() and game.roofs_left() > 0 and game.seeds() == 0
+}

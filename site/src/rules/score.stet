@@ -32,17 +32,19 @@ pub fn score(game: Game) -> Score {
   tally
 }
 
-// Roofs that are placed at random make about 110 points, and a greedy player makes about 185.
+// With no saplings, roofs that are placed at random make about 110 points, and a greedy player
+// makes about 185.
 pub table Rank | title: Str              | least: Int {
   hamlet       | "a hamlet"              | 0
-  village      | "a village"             | 100
-  market_town  | "a market town"         | 145
-  city         | "a treetop city"        | 180
-  wonder       | "a wonder of the world" | 215
+  village      | "a village"             | 125
+  market_town  | "a market town"         | 185
+  city         | "a treetop city"        | 230
+  wonder       | "a wonder of the world" | 270
 }
 
 pub fn rank_of(points: Int) -> Rank {
   Rank.all.last_where(rank => rank.least <= points) else :hamlet
 }
 
-expect [8, 99, 100, 214, 215].map(rank_of) == [:hamlet, :hamlet, :village, :city, :wonder]
+expect [8, 124, 184, 229, 269].map(rank_of) == [:hamlet, :hamlet, :village, :market_town, :city]
+expect [125, 185, 230, 270].map(rank_of) == [:village, :market_town, :city, :wonder]
