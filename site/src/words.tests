@@ -2,6 +2,7 @@ import random
 import ./rules/deal { Deal }
 import ./rules/game { Roofing }
 import ./rules/outlines { Point }
+import ./rules/plots { Plot }
 import ./rules/roofs { Roof, Shape }
 
 // No roof moves an older wall, so a bridge that stays has its ends just where they were.
@@ -17,6 +18,7 @@ fn footbridges_told(forecast: Str, opening: Str) -> Int {
 
 test "the forecast tells of each footbridge that would come, and each that would go" {
   set_time_limit(120s)
+  plots: List<Plot> = if each(false, true) { Plot.all } else { [] }
   var swaps = 0
   for seed in 1..=12 {
     var town = Game(Deal(seed), :free), rng = random.new(seed)
@@ -24,6 +26,7 @@ test "the forecast tells of each footbridge that would come, and each that would
       roof = Roof { shape: Shape.all[rng.below(Shape.all.size)], is_flipped: rng.chance(0.5) }
       before = spans(town)
       nexts = town.tree.open_sites().filter_map(site => town.after(:roof(Roofing { site, roof })))
+        + plots.filter_map(plot => town.after(:sapling(plot)))
       for next in nexts {
         (after, forecast) = (spans(next), side_effects(town, next))
         stayed = before.count(span => after.has(span))

@@ -3,6 +3,7 @@ import test_tabs { BrowserTab, css, wait }
 import ../playing { open_free_town, open_town, open_tree, site }
 import ../rules/deal { Deal }
 import ../rules/game { Game, Move }
+import ../rules/plots { Plot }
 import ../rules/roofs { Roof, Shape }
 import ../rules/samples { pinched_seed, tangled_tree }
 import ./drawing { Square, numbers_in, squares }
@@ -74,11 +75,12 @@ fn has_floor(drawn: [DrawnHouse], left: Spot, right: Spot) -> Bool {
   )
 }
 
-fn expect_sound_town(tab: BrowserTab, roofs: Int) {
+fn expect_sound_town(tab: BrowserTab, roofs: Int, saplings: Int = 0) {
   drawn = drawn_houses(tab)
   attics = drawn.filter_map(house => house.attic)
-  expect attics.size == roofs and drawn.size == 1 + 2 * roofs
+  expect attics.size == roofs and drawn.size == 1 + 2 * roofs + saplings
   expect overlaps(drawn) == 0
+  expect drawn.all(house => house.square.corners.all(corner => corner.y <= rounding))
 
   // Each attic is right-angled, and each of its slopes is the floor of a house.
   for attic in attics {
@@ -119,6 +121,41 @@ test "no square or attic overlaps another, through a whole swing of a finished t
     wait(500ms)
     expect_sound_town(tab, roofs)
   }
+}
+
+// The house on the ground that this one has grown from, going by whose attic each floor lies on.
+fn root_under(drawn: [DrawnHouse], house: Int) -> Int {
+  parent = drawn[..house].find_where(older => {
+    [left, peak, right] = older.attic?.corners else return false
+    has_floor([drawn[house]], left, peak) or has_floor([drawn[house]], peak, right)
+  })
+
+  if parent is some(below) { root_under(drawn, below) } else { house }
+}
+
+test "five trees that are left to grow never overlap, and each keeps its own tiles" {
+  set_time_limit(120s)
+  tab = open_free_town(moves: Plot.all.map(plot => Move.sapling(plot)))
+  for button in ["Sound", "Wind", "Grow"] { tab.click(button) }
+  wait(25s)
+  expect tab.is_visible("Night falls on your town")
+  tab.set_frame_rate(4)
+  tab.click("Wind")
+  for _ in 0..10 {
+    wait(500ms)
+    expect_sound_town(tab, 56, saplings: 4)
+  }
+
+  drawn = drawn_houses(tab)
+  var tiles = List.filled(5, 0)
+  for i, house in drawn {
+    if house.attic is not none { continue }
+    label = tab.name_of(css("#house-{i}")).replace(",", "")
+    tiles[root_under(drawn, i)] += label.cut(' ').0.to_int()
+      else panic("a label starts with a size")
+  }
+
+  expect tiles == [10_000, 4900, 4900, 4900, 4900]
 }
 
 test "nothing overlaps in a gust that the town has no room for" {

@@ -1,6 +1,6 @@
 import ./frames { trunk_width }
 import ./poses { lay_out }
-import ./samples { grazing_tree, pinched_seed, tangled_tree }
+import ./samples { grazing_tree, pinched_seed, tangled_grove, tangled_tree }
 
 const frames_a_second = 30
 const frame_time = 1.0 / F64(frames_a_second)
@@ -56,6 +56,13 @@ test "no tight town jumps or stands still, at whichever moment of a swing it's b
   set_time_limit(120s)
   tree = tangled_tree(each(72, 576, 920, 3708, 5459, 14_220, 15_391))
   expect is_tight(tree)
+  expect_smooth_and_lively(tree, each(0.0, 2.6, 4.1), 15)
+}
+
+test "nor does a tight town that has saplings" {
+  set_time_limit(120s)
+  tree = tangled_grove(each(742, 813, 896))
+  expect is_tight(tree) and tree.plan.saplings() > 0
   expect_smooth_and_lively(tree, each(0.0, 2.6, 4.1), 15)
 }
 
