@@ -8,7 +8,7 @@ import ./plan { House }
 import ./plots { Plot }
 import ./roofs { Roof, Shape, whole_allowance }
 import ./sunlight { Pool }
-import ./tree { Obstacle, Tree }
+import ./tree { Obstacle, Tree, stay_put }
 
 pub const line_length = 6
 pub const starting_roofs = 16
@@ -48,7 +48,16 @@ fn reach_all(frames: [Frame], pools: [Pool]) -> Bool {
   pools.all(pool => frames.any(frame => pool.shines_on(frame)))
 }
 
+// So a seed that has been earned is never taken back.
+proof fn pools_stay_reached(before: [Frame], after: [Frame], pools: [Pool]) {
+  require stay_put(before, after)
+  claim if reach_all(before, pools) { reach_all(after, pools) }
+}
+
 fn seeds_for(mode: Mode, roofs: Int, has_all_pools: Bool) -> Int {
+  // The limit on saplings rests on this, so it mustn't give a seed that hasn't been earned.
+  claim result <= if mode == :free { 4 } else { 2 - Int(roofs < 10) - Int(not has_all_pools) }
+
   match mode {
     :dealt => Int(roofs >= roofs_for_seed) + Int(has_all_pools)
     :free => free_seeds
@@ -317,6 +326,7 @@ pub fn Game.play(edit self, move: Move) {
     }
   }
 
+  proof pools_stay_reached(before.tree.still.frames, @tree.still.frames, @deal.pools)
   @moves.push(move)
   fill_line(edit @lodging, @deal.crowd, edit @arrivals)
 }

@@ -117,6 +117,7 @@ pub spec fn Plan.has_grown_from(self, before: Plan, site: Int, roof: Roof) -> Bo
 pub fn Plan.add_roof(edit self, site: Size, roof: Roof) {
   require @is_open(site)
   claim @has_grown_from(old self, site, roof)
+  claim @saplings() == (old self).saplings()
 
   (heading, plot) = (@houses[site].heading, @houses[site].plot)
   (larger, smaller) = roof.split(@houses[site].allowance)
@@ -134,6 +135,7 @@ pub spec fn Plan.has_sprouted_from(self, before: Plan, plot: Plot) -> Bool {
 pub fn Plan.add_sapling(edit self, plot: Plot) {
   require not @is_planted(plot)
   claim @has_sprouted_from(old self, plot)
+  claim @saplings() == (old self).saplings() + 1
 
   @houses.push(House.sapling(plot))
 }

@@ -63,6 +63,7 @@ spec fn is_bent(frame: Frame, house: House, wind: Wind) -> Bool {
 
 // Whether these frames follow the plan, with each roof at the angle that this wind gives it.
 pub spec fn is_layout(frames: [Frame], plan: Plan, wind: Wind) -> Bool {
+  opaque
   follow_plan(frames, plan) and every i, house in plan.houses { is_bent(frames[i], house, wind) }
 }
 
@@ -95,6 +96,7 @@ proof fn share_no_point(a: Frame, b: Frame) {
 }
 
 pub spec fn stand_clear(frames: [Frame]) -> Bool {
+  opaque
   have_room(frames) and every frame in frames { frame.is_above_ground() }
 }
 

@@ -111,11 +111,18 @@ fn obstacle_among(frames: [Frame], site: Int, left_angle: F64) -> Obstacle? {
   none
 }
 
+// Whether each older house is still where it was.
+pub spec fn stay_put(before: [Frame], after: [Frame]) -> Bool {
+  opaque
+  before.size <= after.size and every i, frame in before { after[i].middle() == frame.middle() }
+}
+
 // Fails with the Obstacle, if there is one.
 pub fn Tree.grow(edit self, site: Int, roof: Roof) {
   claim succeeds == ((old self).obstacle(site, roof) is none)
   claim if fails { identical(self, old self) }
   claim if succeeds { @plan.has_grown_from(old @plan, site, roof) }
+  claim @plan.saplings() == (old @plan).saplings() and stay_put(old @still.frames, @still.frames)
 
   if @obstacle(site, roof) is some(found) { fail found }
   var plan = @plan
@@ -124,11 +131,18 @@ pub fn Tree.grow(edit self, site: Int, roof: Roof) {
   pose = Pose.in_wind(plan, Wind {})
 
   // `obstacle` looked only at what the roof adds, but that's enough for the whole tree.
-  prove pose is some(grown) and stand_clear(grown.frames) by {
+  prove pose is some(grown)
+      and stand_clear(grown.frames)
+      and stay_put(@still.frames, grown.frames) by {
     growth_stays_clear(@plan, @still.frames, site, roof, plan, lay_out(plan, Wind {}), Wind {})
   }
 
   prove every i in 0..gales.size { stand_clear(bent[i]) } by {
+    prove can_raise(@bent[i], site, gales[i].bend(roof, @plan.houses[site].allowance))
+    prove plan.has_grown_from(@plan, site, roof)
+    prove stand_clear(@bent[i])
+    prove is_layout(@bent[i], @plan, gales[i])
+    prove is_layout(bent[i], plan, gales[i])
     growth_stays_clear(@plan, @bent[i], site, roof, plan, bent[i], gales[i])
   }
 
@@ -169,12 +183,25 @@ pub fn Tree.plant(edit self, plot: Plot) {
   claim succeeds == ((old self).obstacle_at(plot) is none)
   claim if fails { identical(self, old self) }
   claim if succeeds { @plan.has_sprouted_from(old @plan, plot) }
+  claim if succeeds { @plan.saplings() == (old @plan).saplings() + 1 }
+  claim stay_put(old @still.frames, @still.frames)
 
   if @obstacle_at(plot) is some(found) { fail found }
   var plan = @plan
   plan.add_sapling(plot)
   bent = bend_in_gales(plan)
   pose = Pose.in_wind(plan, Wind {})
-  still = pose else panic("a sapling that had no obstacle has no room")
+
+  prove pose is some(planted)
+      and stand_clear(planted.frames)
+      and stay_put(@still.frames, planted.frames) by {
+    planting_stays_clear(@plan, @still.frames, plot, plan, lay_out(plan, Wind {}), Wind {})
+  }
+
+  prove every i in 0..gales.size { stand_clear(bent[i]) } by {
+    planting_stays_clear(@plan, @bent[i], plot, plan, bent[i], gales[i])
+  }
+
+  still = pose else never
   self = Tree { plan, still, bent }
 }

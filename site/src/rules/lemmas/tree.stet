@@ -1,4 +1,4 @@
-// Why it's enough to test only the parts that a roof adds.
+// Why it's enough to test only the parts that a roof or a sapling adds.
 part of tree
 
 proof fn growth_stays_clear(
@@ -14,7 +14,7 @@ proof fn growth_stays_clear(
   require is_layout(before, plan, wind) and is_layout(after, grown, wind)
   require stand_clear(before)
     and can_raise(before, site, wind.bend(roof, plan.houses[site].allowance))
-  claim stand_clear(after)
+  claim stand_clear(after) and stay_put(before, after)
 
   // The older houses stay just as they were, apart from the one that gets a peak.
   prove every house in 0..before.size {
@@ -74,4 +74,50 @@ proof fn floor_stays_put(
   if plan.houses[house].parent is some(parent) {
     floor_stays_put(plan, before, site, roof, grown, after, wind, parent)
   }
+}
+
+proof fn planting_stays_clear(
+  plan: Plan,
+  before: [Frame],
+  plot: Plot,
+  planted: Plan,
+  after: [Frame],
+  wind: Wind,
+) {
+  require planted.has_sprouted_from(plan, plot)
+  require is_layout(before, plan, wind) and is_layout(after, planted, wind)
+  require stand_clear(before) and is_clear_of(Frame.sapling(plot), before)
+  claim stand_clear(after) and stay_put(before, after)
+
+  prove every house in 0..before.size { after[house] == before[house] } by {
+    sapling_moves_nothing(plan, before, plot, planted, after, wind, house)
+  }
+
+  prove after[before.size] == Frame.sapling(plot)
+  prove Frame.sapling(plot).is_sound() and Frame.sapling(plot).is_above_ground() by { cases plot }
+  prove every later in 0..after.size {
+    every earlier in 0..later { are_apart(after[earlier].outline, after[later].outline) }
+  }
+}
+
+proof fn sapling_moves_nothing(
+  plan: Plan,
+  before: [Frame],
+  plot: Plot,
+  planted: Plan,
+  after: [Frame],
+  wind: Wind,
+  house: Int,
+) {
+  require planted.has_sprouted_from(plan, plot)
+  require is_layout(before, plan, wind) and is_layout(after, planted, wind)
+  require 0 <= house < before.size
+  claim after[house] == before[house]
+  decreases house
+
+  if plan.houses[house].parent is some(parent) {
+    sapling_moves_nothing(plan, before, plot, planted, after, wind, parent)
+  }
+
+  prove after[house].stands_on(before[house].left_foot(), before[house].right_foot())
 }
