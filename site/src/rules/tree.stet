@@ -138,11 +138,7 @@ pub fn Tree.grow(edit self, site: Int, roof: Roof) {
   }
 
   prove every i in 0..gales.size { stand_clear(bent[i]) } by {
-    prove can_raise(@bent[i], site, gales[i].bend(roof, @plan.houses[site].allowance))
     prove plan.has_grown_from(@plan, site, roof)
-    prove stand_clear(@bent[i])
-    prove is_layout(@bent[i], @plan, gales[i])
-    prove is_layout(bent[i], plan, gales[i])
     growth_stays_clear(@plan, @bent[i], site, roof, plan, bent[i], gales[i])
   }
 

@@ -28,6 +28,7 @@ proof fn growth_stays_clear(
   // The rest are the three pieces that were tested.
   left = after[before.size + Int(roof.is_flipped)]
   right = after[before.size + Int(not roof.is_flipped)]
+  prove left.peak() is none and right.peak() is none
   prove is_raised(
     before[site],
     wind.bend(roof, plan.houses[site].allowance),
@@ -51,7 +52,16 @@ proof fn parts_make_whole(before: [Frame], site: Int, after: [Frame]) {
   prove every i in 0..after.size { after[i].is_sound() and after[i].is_above_ground() }
   prove every later in 0..after.size {
     every earlier in 0..later { are_apart(after[earlier].outline, after[later].outline) }
+  } by {
+    apart_both_ways(after[earlier], after[later])
+    if later < before.size {
+      prove are_apart(before[earlier].outline, before[later].outline)
+    }
   }
+}
+
+proof fn apart_both_ways(a: Frame, b: Frame) {
+  claim are_apart(a.outline, b.outline) == are_apart(b.outline, a.outline)
 }
 
 // A new roof moves no older house, since it doesn't move that house's parent.
@@ -97,6 +107,11 @@ proof fn planting_stays_clear(
   prove Frame.sapling(plot).is_sound() and Frame.sapling(plot).is_above_ground() by { cases plot }
   prove every later in 0..after.size {
     every earlier in 0..later { are_apart(after[earlier].outline, after[later].outline) }
+  } by {
+    apart_both_ways(after[earlier], after[later])
+    if later < before.size {
+      prove are_apart(before[earlier].outline, before[later].outline)
+    }
   }
 }
 
