@@ -10,6 +10,8 @@ import ./wind { Wind, breeze, gale_strength }
 // until it catches up.
 pub type Sway { plan: Plan, seconds: F64, wind: Wind, is_in_step: Bool, pub readonly pose: Pose }
   claim is_layout(@pose.frames, @plan, @wind)
+  // No tree is ever bent by a wind that's stronger than the gales.
+  claim @wind.strength <= gale_strength
   // A tree that's in step is bent by just the breeze that's blowing.
   claim if @is_in_step { Pose.in_wind(@plan, breeze(@seconds)) == @pose }
 
@@ -47,21 +49,19 @@ pub fn Sway.after(self, elapsed: F64) -> Sway {
   // A tree stays in step for as long as it has room for the breeze.
   claim if @is_in_step and has_room(@plan, result.seconds) { result.is_in_step }
 
-  // The tree takes the breeze's next step if it has room, and otherwise doesn't move at all.
+  // The tree takes the wind's next step if it has room and that's no stronger than the gales, and
+  // otherwise doesn't move at all.
+  spec gust = breeze(@seconds + elapsed)
+  spec step = if @is_in_step { gust } else { @wind.carried_on(@seconds, elapsed) else gust }
   claim result.pose
-    == if not @is_in_step and @wind.carried_on(@seconds, elapsed) is some(step) {
-      if step.strength <= gale_strength { Pose.in_wind(@plan, step) else @pose } else { @pose }
-    } else {
-      Pose.in_wind(@plan, breeze(@seconds + elapsed)) else @pose
-    }
+    == if step.strength <= gale_strength { Pose.in_wind(@plan, step) else @pose } else { @pose }
 
   seconds = @seconds + elapsed
   lagging = if @is_in_step { none } else { @wind.carried_on(@seconds, elapsed) }
   wind = lagging else breeze(seconds)
 
   // Swaying on from where it waited could otherwise bend a tree further than any gale does.
-  if (lagging is none or wind.strength <= gale_strength)
-      and Pose.in_wind(@plan, wind) is some(pose) {
+  if wind.strength <= gale_strength and Pose.in_wind(@plan, wind) is some(pose) {
     return Sway { plan: @plan, seconds, wind, is_in_step: lagging is none, pose }
   }
 

@@ -105,3 +105,12 @@ test "no breeze pushes a house into the ground" {
     expect pose.frames.all(frame => frame.outline.corners.all(corner => corner.y <= 0))
   }
 }
+
+test "a town that lags waits, and isn't carried past the strength of the gales" {
+  (tree, gale) = (tangled_tree(1), Wind { strength: gale_strength })
+  pose = Pose.in_wind(tree.plan, gale) else panic("every tree has room for the gales")
+  sway = Sway { plan: tree.plan, seconds: 4.0, wind: gale, is_in_step: false, pose }
+  step = gale.carried_on(4.0, frame_time) else panic("it's far behind the breeze")
+  expect step.strength > gale_strength and Pose.in_wind(tree.plan, step) is not none
+  expect sway.after(frame_time).pose == pose
+}

@@ -18,9 +18,16 @@ pub const gales: List<Wind> =
 
 // The wind after this many seconds. It comes in gusts, whose strength is at most 1.
 pub fn breeze(seconds: F64) -> Wind {
-  strength = 0.7 + 0.2 * swing(seconds, 17.0).sin() + 0.1 * swing(seconds, 7.3).sin()
+  claim 0.0 < result.strength < gale_strength
+
+  strength = 0.7 + 0.2 * wave(seconds, 17.0) + 0.1 * wave(seconds, 7.3)
   Wind { strength, phase: swing(seconds, 5.0) }
 }
+
+// The prover can't follow `sin`, so this range is checked on every call.
+type Sine = F64 where -1.0 <= it <= 1.0
+
+fn wave(seconds: F64, period: F64) -> Sine { swing(seconds, period).sin() }
 
 fn swing(seconds: F64, period: F64) -> F64 { seconds.floor_mod(period) / period * tau }
 
