@@ -10,7 +10,25 @@ pub table Species | plural: Str | points: Int | least: Int | most: Int | toleran
 }
 
 // `size` is the number of tiles that it needs, and `tolerance` is the most tilt that it can stand.
-pub data Creature { name: Text, species: Species, size: Int, tolerance: Int }
+pub data Creature {
+  name: Text,
+  species: Species,
+  size: Int,
+  tolerance: Int,
+  has_hammock: Bool = false,
+}
+
+// No floor is steeper than this.
+const upside_down = 180
+
+pub fn Creature.has_tilt_limit(self) -> Bool { @tolerance < upside_down }
+
+pub fn Creature.in_hammock(self) -> Creature {
+  claim result.has_hammock and result.tolerance >= 180
+  claim result.name == @name and result.species == @species and result.size == @size
+
+  Creature { ..self, tolerance: upside_down, has_hammock: true }
+}
 
 fn names(species: Species) -> Text {
   match species {
@@ -26,6 +44,8 @@ fn names(species: Species) -> Text {
 
 // Everyone who may come to a town, in order. The first is a bear, for the first house.
 pub fn gather_crowd(edit rng: Rng, count: Int) -> List<Creature> {
+  claim every creature in result { not creature.has_hammock }
+
   var crowd = List<Creature>()
   for place in 0..count {
     species = Species.all.get(place) else pick_species(edit rng, place)

@@ -12,7 +12,9 @@ const deck_stream = 5
 
 pub type TownNumber = Int where 1 <= it <= last_town, "Towns are numbered from 1 to 99999."
 
+// Nobody brings a hammock of their own.
 pub data Deal { deck: List<Shape>, crowd: List<Creature>, pools: List<Pool> }
+  where crowd.all(creature => not creature.has_hammock)
 
 // There are more cards and creatures than the largest town can use.
 pub fn Deal.new(town: TownNumber) -> Deal {

@@ -25,13 +25,18 @@ pub Mode is Json
 pub data Roofing { site: Int, roof: Roof, card: Int? = none }
 pub Roofing is Json
 
-// In a save, a roof is an object and a sapling is the name of its plot.
-pub type Move = roof(Roofing) | sapling(Plot)
+// In a save, a roof is an object, a sapling is the name of its plot, and the hammock is the place
+// in the line of whoever gets it.
+pub type Move = roof(Roofing) | sapling(Plot) | hammock(place: Int)
 pub Move is Json { tag = :untagged }
 
-pub type Refusal = out_of_roofs | not_in_hand | no_seed
+pub type Refusal = out_of_roofs | not_in_hand | no_seed | no_hammock | needs_no_hammock
 
 fn count_roofs(moves: [Move]) -> Int { moves.count(move => move is :roof(_)) }
+fn count_saplings(moves: [Move]) -> Int { moves.count(move => move is :sapling(_)) }
+
+// The first house, two for each roof and one for each sapling.
+spec fn count_houses(moves: [Move]) -> Int { 1 + 2 * count_roofs(moves) + count_saplings(moves) }
 
 // Whether this move was made, and the houses that it added begin at `first`.
 spec fn was_made(move: Move, houses: [House], first: Int) -> Bool {
@@ -41,6 +46,7 @@ spec fn was_made(move: Move, houses: [House], first: Int) -> Bool {
       and attic.larger == first
     :sapling(plot) =>
       houses.get(first) is some(house) and house.parent is none and house.plot == plot
+    :hammock(_) => true
   }
 }
 
@@ -72,6 +78,8 @@ pub type Game {
   pub readonly hand: List<Shape>,
   pub readonly moves: List<Move> = [],
   pub readonly gave_up: Creature? = none,  // This is whoever left the line after the latest move.
+  // This is whoever got the hammock, as they were before.
+  pub readonly recipient: Creature? = none,
   arrivals: Int,
   departed: ProofOnly<List<Creature>> = proof_only([]),  // These are all who have given up.
 }
@@ -80,28 +88,37 @@ pub type Game {
   claim every i, house in @tree.plan.houses {
     @lodging.rooms[i].allowance == house.allowance and @lodging.rooms[i].tilt == house.tilt()
   }
-  // The moves are what's saved, and they're just the town's roofs and saplings, in their order.
-  // Each adds a house, and a roof adds a second.
-  claim @tree.plan.houses.size == 1 + @moves.size + count_roofs(@moves)
-  claim every i, move in @moves {
-    was_made(move, @tree.plan.houses, 1 + i + count_roofs(@moves[..i]))
-  }
+  // The moves are what's saved, and they're just the town's roofs and saplings, in their order, and
+  // the one gift of its hammock.
+  claim @tree.plan.houses.size == count_houses(@moves)
+  claim every i, move in @moves { was_made(move, @tree.plan.houses, count_houses(@moves[..i])) }
+  claim @moves.size == count_roofs(@moves) + count_saplings(@moves) + Int(@recipient is not none)
   // There are never more saplings than seeds earned.
-  claim @tree.plan.saplings() == @moves.size - count_roofs(@moves)
+  claim @tree.plan.saplings() == count_saplings(@moves)
   claim @tree.plan.saplings()
     <= seeds_for(@mode, count_roofs(@moves), reach_all(@tree.still.frames, @deal.pools))
   // The line is full for as long as there's anyone left to come.
   claim 0 <= @arrivals <= @deal.crowd.size and @lodging.waiting.size <= line_length
   claim @lodging.waiting.size == line_length or @arrivals == @deal.crowd.size
   // Nobody is lost, made up or in two places. Each arrival is housed, is waiting or has given up.
+  // All are just as they were dealt, except that the recipient has the hammock.
   claim every creature: Creature {
-    @lodging.places_of(creature) + @departed.count_of(creature)
+    @lodging.places_of(creature) + @departed.count_of(creature) + Int(@recipient == creature)
       == @deal.crowd[..@arrivals].count_of(creature)
+        + Int(@recipient is some(given) and given.in_hammock() == creature)
+  }
+  // No two creatures ever have a hammock, even counting those who have gone.
+  claim if @recipient is some(given) { not given.has_hammock }
+  claim every creature: Creature {
+    if creature.has_hammock {
+      @lodging.places_of(creature) + @departed.count_of(creature)
+        == Int(@recipient is some(given) and given.in_hammock() == creature)
+    }
   }
 
 pub fn Game.new(take deal: Deal, mode: Mode) -> Game {
   claim result.lodging.rooms[0].went_to_largest(deal.crowd[..min(line_length, deal.crowd.size)])
-  claim result.departed.is_empty()
+  claim result.departed.is_empty() and result.recipient is none
 
   var lodging = Lodging([]), arrivals = 0
   fill_line(edit lodging, deal.crowd, edit arrivals)
@@ -152,6 +169,9 @@ pub fn Game.seeds_earned(self) -> Int { seeds_for(@mode, @roofs_built(), @has_re
 // The seeds that are in hand.
 pub fn Game.seeds(self) -> Int { @seeds_earned() - @tree.plan.saplings() }
 
+// Whether there's nothing but the first house.
+pub fn Game.is_bare(self) -> Bool { @tree.plan.houses.size == 1 }
+
 pub fn Game.has_just_planted(self) -> Bool { @moves.last() is some(:sapling(_)) }
 
 // The houses that the latest move added.
@@ -160,7 +180,7 @@ pub fn Game.newest_houses(self) -> List<Int> {
   match @moves.last() {
     some(:roof(_)) => [last - 1, last]
     some(:sapling(_)) => [last]
-    none => []
+    some(:hammock(_)) | none => []
   }
 }
 
@@ -171,7 +191,7 @@ pub fn Game.roofs_left(self) -> Int {
     :free => most_roofs
   }
 
-  supply - @moves.size
+  supply - @roofs_built() - count_saplings(@moves)
 }
 
 // Each roof in the hand, both ways round.
@@ -193,6 +213,7 @@ pub fn Game.obstacle(self, move: Move) -> Obstacle? {
   match move {
     :roof(roofing) => @tree.obstacle(roofing.site, roofing.roof)
     :sapling(plot) => @tree.obstacle_at(plot)
+    :hammock(_) => none
   }
 }
 
@@ -226,6 +247,10 @@ pub spec fn Game.allows(self, move: Move) -> Bool {
   is_in_hand = match move {
     :roof(roofing) => @card_for(roofing) is not none
     :sapling(_) => @seeds() > 0
+    :hammock(place) => @recipient is none
+      and not @is_over()
+      and @lodging.waiting.get(place) is some(creature)
+      and creature.tolerance < 180
   }
 
   @roofs_left() > 0 and is_in_hand and @has_room_for(move)
@@ -243,6 +268,7 @@ pub fn Game.play(edit self, move: Move) {
     match move {
       :roof(roofing) => @tree.plan.has_grown_from(before.tree.plan, roofing.site, roofing.roof)
       :sapling(plot) => @tree.plan.has_sprouted_from(before.tree.plan, plot)
+      :hammock(place) => @recipient == before.lodging.waiting[place]
     }
   }
 
@@ -265,6 +291,33 @@ pub fn Game.play(edit self, move: Move) {
   // A sapling spends no card, and changes none of those to come.
   claim if move is :sapling(_) {
     @hand == before.hand and @roofs_built() == before.roofs_built()
+  }
+
+  // The hammock is given once, by no other move, and is never taken back or passed on.
+  claim if move is not :hammock(_) or before.recipient is not none {
+    @recipient == before.recipient
+  }
+
+  // Giving it builds nothing and spends nothing, changes no card to come, and nobody gives up.
+  claim if move is :hammock(_) {
+    identical(@tree, before.tree)
+      and @hand == before.hand
+      and @roofs_built() == before.roofs_built()
+      and @roofs_left() == before.roofs_left()
+      and @seeds() == before.seeds()
+      and @departed == before.departed
+  }
+
+  // Whoever gets it takes the oldest empty room that has the tiles, however steep that is. If
+  // there's none, it keeps its place in the line. The others keep their order.
+  claim if succeeds and move is :hammock(place) {
+    (line, rooms) = (before.lodging.waiting, before.lodging.rooms)
+    holder = line[place].in_hammock()
+    match rooms.find_where(room => room.has_space_for(holder)) {
+      some(i) => @lodging.rooms[i].tenant == holder
+        and (line[..place] + line[place + 1..]).is_prefix_of(@lodging.waiting)
+      none => @lodging.waiting == line[..place] + [holder] + line[place + 1..]
+    }
   }
 
   // The larger room is offered to the line just as the player saw it, and then the smaller room is
@@ -322,6 +375,14 @@ pub fn Game.play(edit self, move: Move) {
       @tree.plant(plot)
       sapling = @tree.plan.houses[first_new]
       @lodging.open_room(sapling.allowance, sapling.tilt())
+      @gave_up = none
+    }
+    :hammock(place) => {
+      if @recipient is not none or @is_over() { fail Refusal.no_hammock }
+      waiter = @lodging.waiting.get(place) else fail Refusal.needs_no_hammock
+      if not waiter.has_tilt_limit() { fail Refusal.needs_no_hammock }
+      @recipient = waiter
+      @lodging.give_hammock(place)
       @gave_up = none
     }
   }

@@ -97,16 +97,36 @@ fn Ledger.refill(edit self) {
   }
 }
 
+fn Ledger.give_hammock(edit self, place: Int) {
+  @line[place] = Creature { ..@line[place], tolerance: 180, has_hammock: true }
+  for edit room in @rooms {
+    if room.tenant is none and @line[place].size <= room.allowance {
+      room.tenant = @line.remove(place)
+      return
+    }
+  }
+}
+
 test "all through a game, the rooms and the line agree with a plain ledger" {
+  set_time_limit(120s)
   town = each(1, 7, 500, 99_999)
+
+  // From this move on, the hammock is offered to one in the line, until it's taken.
+  first_offer = each(0, 10, 100)
   var game = Game(Deal(town), each(Mode.dealt, Mode.free)), rng = random.new(town)
   var ledger = Ledger { to_come: Deal(town).crowd }
   ledger.refill()
   ledger.let_house(House { allowance: 10_000 })
   ledger.refill()
   while not game.is_over() {
-    move = rng.choice(game.moves_to_try()) else panic("a game that isn't over has a move")
+    move = if game.moves.size >= first_offer and game.recipient is none and rng.chance(0.5) {
+      Move.hammock(rng.below(6))
+    } else {
+      rng.choice(game.moves_to_try()) else panic("a game that isn't over has a move")
+    }
+
     game.play(move) catch _ { continue }
+    if move is :hammock(place) { ledger.give_hammock(place) }
     for house in game.tree.plan.houses[ledger.rooms.size..] { ledger.let_house(house) }
     leaver = if move is :roof(_) and ledger.line.size == 6 {
       some(ledger.line.remove(0))
@@ -118,6 +138,8 @@ test "all through a game, the rooms and the line agree with a plain ledger" {
     expect game.gave_up == leaver
     expect game.lodging.rooms == ledger.rooms and game.lodging.waiting == ledger.line
   }
+
+  expect (game.recipient is none) == (first_offer == 100)
 }
 
 // This plays at random, and keeps its own count of the seeds, the roofs left and the cards.
@@ -135,6 +157,7 @@ test "all through a game, the seeds and the cards agree with a plain count" {
         roofs += 1
       }
       :sapling(_) => saplings += 1
+      :hammock(_) => {}
     }
 
     pools = game.pools_reached()
@@ -211,4 +234,46 @@ test "when no roof fits, night waits for as long as a seed can be planted" {
 
   while game.next_shoot(Roof { shape: :lean_to }) is some(move) { game.play(move) }
   expect game.is_over() and game.roofs_left() > 0 and game.seeds() == 0
+}
+
+test "the hammock is given once, to someone in the line who has a tilt limit" {
+  crowd = [creature(:bear, 4000, 0), creature(:beetle, 60, 180), creature(:cat, 300, 90)]
+  var game = stacked_game(crowd + [creature(:person, 900, 40)])
+  expect game.play(:hammock(each(-1, 0, 3))) fails Refusal.needs_no_hammock
+  game.play(:hammock(1))
+  expect game.play(:hammock(each(1, 2))) fails Refusal.no_hammock
+  expect game.lodging.waiting.map(waiter => (waiter.size, waiter.tolerance, waiter.has_hammock))
+    == [(60, 180, false), (300, 180, true), (900, 40, false)]
+}
+
+test "the hammock can be given before the last roof, and not after nightfall" {
+  bears = List.filled_by(40, i => creature(:bear, 4000 - i, 0))
+  var game = Game(Deal { deck: List.filled(30, Shape.gable), crowd: bears, pools: [] }, :dealt)
+  grow_roofs(edit game, 15)
+  expect game.after(:hammock(0))?.roofs_left() == 1
+  grow_roofs(edit game, 1)
+  expect game.play(:hammock(0)) fails Refusal.out_of_roofs
+}
+
+test "nor after a night that fell with roofs left" {
+  pools = List.filled(60, Pool { center: Point { x: 0, y: -50_000 } })
+  bears = List.filled_by(200, i => creature(:bear, 4000 - i, 0))
+  var game = Game(Deal { deck: List.filled(150, Shape.lean_to), crowd: bears, pools }, :dealt)
+  while game.moves_to_try().first_where(tried => game.has_room_for(tried)) is some(move) {
+    game.play(move)
+  }
+
+  expect game.roofs_left() > 0 and game.lodging.waiting.size == line_length
+  expect game.play(:hammock(0)) fails Refusal.no_hammock
+}
+
+// The saltbox's rooms have 7,500 tiles at 30° and 2,500 at 60°.
+test "whoever gets the hammock takes the oldest empty room that was only too steep" {
+  bears = List.filled_by(8, i => creature(:bear, 2400 - i, 0))
+  var game = stacked_game(bears + [creature(:cat, 300, 90), creature(:cat, 400, 90)])
+  game.play(:roof(saltbox))
+  expect tenants(game) == ["bear 2400", "", ""] and game.gave_up?.size == 2399
+  game.play(:hammock(2))
+  expect tenants(game) == ["bear 2400", "bear 2396", "cat 300"] and game.gave_up is none
+  expect game.lodging.waiting.map(waiter => waiter.size) == [2398, 2397, 2395, 2394, 2393, 400]
 }

@@ -135,9 +135,49 @@ pub fn Lodging.welcome(edit self, take newcomer: Creature) {
     }
   }
 
-  match @rooms.find_where(room => not is_let(room) and room.suits(newcomer)) {
+  match @oldest_vacancy(newcomer) {
     some(i) => @rooms[i].tenant = newcomer
     none => @waiting.push(newcomer)
+  }
+}
+
+fn Lodging.oldest_vacancy(self, creature: Creature) -> Int? {
+  @rooms.find_where(room => not is_let(room) and room.suits(creature))
+}
+
+// Whether this room is empty and has the tiles that this creature needs, whatever its tilt.
+pub spec fn Room.has_space_for(self, creature: Creature) -> Bool {
+  @tenant is none and creature.size <= @allowance
+}
+
+// The creature at `place` keeps that place, unless an empty room suits it now. It then takes the
+// oldest such room, as a newcomer would.
+pub fn Lodging.give_hammock(edit self, place: Int) {
+  proved require 0 <= place < @waiting.size
+  spec line = old @waiting
+  spec holder = line[place].in_hammock()
+  claim @rooms.size == old @rooms.size
+  claim match (old self).oldest_vacancy(holder) {
+    some(i) => @rooms[i].tenant == holder and @waiting == line[..place] + line[place + 1..]
+    none => @waiting == line[..place] + [holder] + line[place + 1..]
+  }
+
+  claim every i, room in old @rooms {
+    @rooms[i] == room or (room.tenant is none and @rooms[i] == Room { ..room, tenant: holder })
+  }
+
+  claim every creature: Creature {
+    @places_of(creature) + Int(creature == line[place])
+      == (old self).places_of(creature) + Int(creature == holder)
+  }
+
+  given = @waiting[place].in_hammock()
+  match @oldest_vacancy(given) {
+    some(i) => {
+      @rooms[i].tenant = given
+      _ = @waiting.remove(place)
+    }
+    none => @waiting[place] = given
   }
 }
 
