@@ -14,6 +14,7 @@
   --cat: #6dbcb2;
   --beetle: #9bcb5c;
   --crossing: #2f5fb3;
+  --hammock: #e2643f;
   --lit-glass: #fff5d6;
   --dark-glass: #b4c3c9;
 

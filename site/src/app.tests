@@ -145,7 +145,7 @@ test "every tooltip on the page can be reached by Tab, or by going from house to
   tab.set_frame_rate(4)
   step = each("n", "p")
   var tips = Set<Text>()
-  for key in List.filled(25, "tab") + List.filled(5, step) {
+  for key in List.filled(31, "tab") + List.filled(5, step) {
     tab.press(key)
     wait(500ms)
     for tip in tab.texts(role(:tooltip)) { tips.add(tip) }

@@ -1,6 +1,7 @@
 // Steps that the page's tests share.
 import json
 import test_tabs { BrowserTab, css, open_blank_tab }
+import ./rules/deal { Deal }
 import ./rules/diary { Diary }
 import ./rules/game { Move, Roofing }
 import ./rules/plots { Plot }
@@ -43,6 +44,20 @@ pub fn roof_on(house: Int, shape: Shape, is_flipped: Bool = false) -> Move {
 
 pub fn sample_moves(roofs: Int) -> List<Move> {
   sample[..roofs].map(((house, shape, is_flipped)) => roof_on(house, shape, is_flipped: is_flipped))
+}
+
+// This many of the sample's roofs, as the page has written them in its saves.
+pub fn saved_roofs(roofs: Int) -> Text {
+  deck = Deal(7).deck
+  var hand: List<Shape> = copy deck[..3], moves = List<Text>()
+  for turn, (house, shape, is_flipped) in sample[..roofs] {
+    card = hand.find(shape) else panic("the sample plays a card that isn't in the hand")
+    hand[card] = deck[3 + turn]
+    roof = "\{\"shape\":\"{shape.name}\",\"is_flipped\":{is_flipped}}"
+    moves.push("\{\"site\":{house},\"roof\":{roof},\"card\":{card}}")
+  }
+
+  moves.join(",")
 }
 
 // Opens town 7, with this many of the sample's roofs already built.
@@ -96,5 +111,7 @@ pub fn plant(tab: BrowserTab, place: Plot) {
   tab.press_in(plot(place), "enter")
   tab.press("escape")
 }
+
+pub fn give_hammock(tab: BrowserTab, name: Str) { tab.click("Give {name} the hammock") }
 
 pub fn houses_built(tab: BrowserTab) -> Int { tab.count(css(".house:not(.planned)")) }

@@ -3,6 +3,7 @@ import locale
 import storage
 import time
 import ./chimes
+import ./rules/creatures { Creature }
 import ./rules/deal { TownNumber }
 import ./rules/diary { Bests, Diary, town_of_the_day }
 import ./rules/game { Game, Mode, Move, Roofing }
@@ -41,6 +42,7 @@ pub live roof = Roof { shape: @town.hand[@card], is_flipped: @is_flipped }
 pub live points = score(@town)
 pub live best = @bests.value.by_town.get(@number) else 0
 pub live is_over = @town.is_over()
+pub live has_hammock_to_give = @town.recipient is none and not @is_over
 
 // While there's an aim, it has either an obstacle or a preview.
 pub live obstacle = if @aim is some(target) { obstacle_at(target) } else { none }
@@ -90,6 +92,13 @@ pub fn build(target: Target) -> ignorable Bool {
   move_on_to(next)
 }
 
+// The card, the seed and the aim all stay as they are.
+pub fn give_hammock(creature: Creature) {
+  place = @town.lodging.waiting.find(creature) else return
+  next = @town.after(:hammock(place)) else return
+  if save(diary_of(next)) { @town = next }
+}
+
 fn move_on_to(take next: Game) -> Bool {
   if not save(diary_of(next)) { return false }
   @town = next
@@ -122,12 +131,18 @@ pub fn undo() {
   var earlier = diary_of(@town)
   last = earlier.moves.pop() else return
   if not save(earlier) { return }
+  chosen = (@card, @holds_seed)
   open(earlier)
 
-  // The roof or the seed goes back to the hand just as it was held.
-  :roof(roofing) = last else return choose_seed()
-  @card = @town.card_for(roofing) else panic("a roof was played that wasn't in the hand")
-  @is_flipped = roofing.roof.is_flipped
+  // The roof or the seed goes back to the hand just as it was held, and the hammock took neither.
+  match last {
+    :roof(roofing) => {
+      @card = @town.card_for(roofing) else panic("a roof was played that wasn't in the hand")
+      @is_flipped = roofing.roof.is_flipped
+    }
+    :sapling(_) => choose_seed()
+    :hammock(_) => (@card, @holds_seed) = chosen
+  }
 }
 
 // Returns whether it was planted.

@@ -55,9 +55,10 @@ test "whatever is done in a tab that has slept, it catches up and replaces nothi
   tab = open_free_town(moves: sample_moves(seen))
   miss_a_save(tab, missed)
   newer = tab.stored(:local, save_key)
-  match each("build", "sapling", "undo", "grow", "plant") {
+  match each("build", "sapling", "hammock", "undo", "grow", "plant") {
     "build" => tab.press_in(site(3), "enter")
     "sapling" => plant(tab, :far_left)
+    "hammock" => tab.click(css("li:nth-child(2) button"))
     "undo" => tab.click("Undo")
     "grow" => tab.click("Grow")
     else => for button in ["New town", "Plant it"] { tab.click(button) }

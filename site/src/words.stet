@@ -44,8 +44,9 @@ fn full_name(creature: Creature) -> Text {
 pub fn letting(town: Game, house: Int) -> Text {
   room = town.lodging.rooms[house]
   who = if room.tenant is some(tenant) { "for {full_name(tenant)}" } else { "empty for now" }
+  hammock = if room.tenant?.has_hammock == true { ", in a hammock" } else { "" }
   sun = if town.is_sunny(house) { ", in the sun" } else { "" }
-  "{room_size(room)}, {who}{sun}"
+  "{room_size(room)}, {who}{hammock}{sun}"
 }
 
 fn footbridges(count: Int) -> Text { count.with_noun("footbridge", "footbridges") }
@@ -78,6 +79,12 @@ pub fn side_effects(town: Game, next: Game) -> Text {
 
 // What came of the latest move.
 pub fn news(town: Game) -> Text {
+  if town.moves.last() is some(:hammock(_)) and town.recipient is some(given) {
+    has_moved = town.lodging.tenants().has(given.in_hammock())
+    outcome = if has_moved { "moved into an empty room" } else { "can stand any tilt" }
+    return "{full_name(given)} has the hammock, and {outcome}."
+  }
+
   tenants = town.newest_houses().filter_map(house => town.lodging.rooms[house].tenant)
   names = tenants.map(full_name)
 

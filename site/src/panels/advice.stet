@@ -22,7 +22,7 @@ pub view Advice() {
     } else if session.town.seeds() > 0 and session.town.next_shoot(session.roof) is none {
       <h2>"None of your roofs fits anywhere"</h2>
       <p>"Choose a seed, and plant a sapling."</p>
-    } else if session.town.moves.is_empty() {
+    } else if session.town.is_bare() {
       <h2>"Pick a roof, and put it on the house"</h2>
       <p>"Each slope sprouts a smaller house. Steer your branches into the sunlight."</p>
     } else {

@@ -1,7 +1,5 @@
 import test_tabs { css }
-import ../playing { add_roof, houses_built, open_town, plot, sample, save_key }
-import ../rules/deal { Deal }
-import ../rules/roofs { Shape }
+import ../playing { add_roof, houses_built, open_town, plot, save_key, saved_roofs }
 
 with test_tabs
 
@@ -46,16 +44,7 @@ test "each town keeps its own best score" {
 
 // This is just what the page wrote before there were saplings.
 fn old_save() -> Text {
-  deck = Deal(7).deck
-  var hand: List<Shape> = copy deck[..3], moves = List<Text>()
-  for turn, (house, shape, is_flipped) in sample {
-    card = hand.find(shape) else panic("the sample plays a card that isn't in the hand")
-    hand[card] = deck[3 + turn]
-    roof = "\{\"shape\":\"{shape.name}\",\"is_flipped\":{is_flipped}}"
-    moves.push("\{\"site\":{house},\"roof\":{roof},\"card\":{card}}")
-  }
-
-  `{"town":7,"mode":"dealt","moves":[` + moves.join(",") + "]}"
+  `{"town":7,"mode":"dealt","moves":[` + saved_roofs(24) + "]}"
 }
 
 test "a finished town from before there were saplings keeps its score, and can't plant its seeds" {

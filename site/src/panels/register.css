@@ -32,8 +32,8 @@ ol { display: grid; gap: 0.35rem; list-style: none; }
 
 li {
   display: grid;
-  grid-template: "face name worth" "face needs worth" / auto 1fr auto;
-  gap: 0 0.6rem;
+  grid-template: "face name gift worth" "face needs gift worth" / auto 1fr auto auto;
+  gap: 0 0.35rem;
   align-items: center;
   margin: 0;
   padding: 0.25rem 0.6rem 0.25rem 0.35rem;
@@ -47,9 +47,14 @@ li {
 li > :global(svg) { grid-area: face; }
 li.moving { border-color: #3f7d34; background: #fff; }
 li.leaving { border: 2px dashed #8a7b68; opacity: 0.55; }
-.needs { grid-area: needs; display: grid; grid-template-columns: 4.7rem auto; font-size: 0.82rem; }
+.needs { grid-area: needs; display: grid; grid-template-columns: 4.3rem auto; font-size: 0.82rem; }
 .worth { grid-area: worth; font: 700 1.1rem var(--font-heading); }
 .moving .worth { color: #2f6a26; }
+
+.gift { grid-area: gift; display: grid; width: 2.1rem; min-height: 0; padding: 0; color: #6e4327; }
+.gift > :global(svg) { width: 100%; height: 2.1rem; padding: 0 4px; border-radius: 6px; }
+button.gift > :global(svg) { background: #fffdf7; box-shadow: inset 0 0 0 1px #a8926c; }
+.given, button.gift:hover { --sling: var(--hammock); }
 
 .census {
   display: grid;
@@ -78,12 +83,18 @@ li.leaving { border: 2px dashed #8a7b68; opacity: 0.55; }
   .line p { margin: 0 0 0.3rem; font-size: 0.75rem; }
   ol { grid-template-columns: repeat(2, minmax(0, 1fr)); gap: 0.25rem; }
   li {
-    grid-template-areas: "face name worth" "face needs needs";
+    grid-template: "face name worth" "face needs needs" / auto 1fr auto;
     gap: 0 0.2rem;
     padding: 0.1rem 0.2rem;
     font-size: 0.75rem;
   }
   li > :global(svg) { width: 2rem; }
+
+  /* There's no room beside the words, so the hammock hangs under the face, and both take a tap. */
+  li:has(.gift) > :global(svg) { align-self: start; height: 1.75rem; }
+  .gift { grid-area: face; align-self: stretch; align-items: end; width: 2rem; }
+  .gift > :global(svg) { height: 1.1rem; }
+
   .needs { grid-template-columns: 1fr; font-size: 0.72rem; }
   .worth { font-size: 0.8rem; }
   .census { gap: 0 1.2rem; padding-top: 0.4rem; font-size: 0.78rem; }

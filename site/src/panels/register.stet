@@ -1,5 +1,5 @@
 // The town's register: its score, and the line of creatures who are waiting for a room.
-import ../picture/portraits { Badge }
+import ../picture/portraits { Badge, HammockIcon }
 import ../rules/creatures { Creature, Species }
 import ../rules/score { points_per_bridge, points_per_crossing }
 import ../session
@@ -11,9 +11,10 @@ pub view Register() {
       <div><dt>"Roofs left"</dt><dd id="roofs-left">{session.town.roofs_left()}</dd></div>
     </dl>
     <section class="line">
-      <h2>"Waiting for a room"</h2>
+      <h2 id="line-title">"Waiting for a room"</h2>
       <p>"Each room goes to the largest who fits and can stand its tilt."</p>
-      <ol>
+      // The list takes the focus when the hammock's buttons go.
+      <ol tabindex="-1" aria-labelledby="line-title">
         for creature in session.town.lodging.waiting key creature.name {
           <Waiter creature={creature}/>
         }
@@ -33,9 +34,22 @@ view Waiter(creature: Creature) {
     <span class="needs">
       <span>"{creature.size.with_commas()} tiles"</span>
       <span>
-        if creature.tolerance < 180 { "up to {creature.tolerance}°" } else { "any tilt" }
+        if creature.has_tilt_limit() { "up to {creature.tolerance}°" } else { "any tilt" }
       </span>
     </span>
+    if creature.has_hammock {
+      <span class="gift given" role="img" aria-label="Has the hammock"><HammockIcon/></span>
+    } else if session.has_hammock_to_give and creature.has_tilt_limit() {
+      <button
+        class="plain gift"
+        aria-label="Give {creature.name} the hammock"
+        data-tip="A hammock for {creature.name}"
+        data-tip-side="top"
+        on.click={session.give_hammock(creature)}
+      >
+        <HammockIcon/>
+      </button>
+    }
     <span class="worth">"+{creature.species.points}"</span>
   </li>
 }

@@ -1,5 +1,13 @@
 .badge-picture { width: 2.5rem; height: 2.5rem; flex: none; }
 
+.hammock-icon {
+  stroke: currentColor;
+  stroke-width: 1.6;
+  stroke-linecap: round;
+  stroke-linejoin: round;
+}
+.sling { fill: var(--sling, none); }
+
 .coat { fill: var(--coat); }
 .cloth { fill: var(--cloth); }
 .hair { fill: var(--hair); }

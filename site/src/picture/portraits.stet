@@ -23,6 +23,14 @@ pub view Badge(creature: Creature) {
   </svg>
 }
 
+// An empty hammock between two posts, in the color of the text.
+pub view HammockIcon() {
+  <svg class="hammock-icon" viewBox="0 0 28 16" aria-hidden="true">
+    <path d="M2 2v13M26 2v13"/>
+    <path class="sling" d="M2 3q12 19 24 0q-12 9-24 0z"/>
+  </svg>
+}
+
 view Bear() {
   <path class="coat" d="M-27 28c0-16 10-22 27-22s27 6 27 22z"/>
   <circle class="coat" cx="-16" cy="-20" r="8"/>

@@ -22,7 +22,7 @@ pub fn is_hovering(event: PointerEvent) -> Bool {
 pub view Viewport(children: view()) {
   // A new town's one house could be out of sight if the picture stayed zoomed in.
   task show_all {
-    run while session.town.moves.is_empty()
+    run while session.town.is_bare()
     restart on session.number, session.town.mode
 
     @zoom = Zoom.new()

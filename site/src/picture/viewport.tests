@@ -202,3 +202,13 @@ test "in a window that scrolls, the house that's panned to is on the screen" {
     expect 0.0 <= square.y + square.height / 2.0 <= 480.0
   }
 }
+
+test "Undo zooms out once only the first house is left, even if the hammock has been given" {
+  tab = open_free_town(moves: [:hammock(0), playing.roof_on(0, :gable)])
+  whole = view_of(tab)
+  zoom_in(tab, 2)
+  expect view_of(tab).width > whole.width
+  tab.click("Undo")
+  wait(1s)
+  expect view_of(tab) == whole
+}
