@@ -77,6 +77,13 @@ test "forecasts, reloads and other tabs allow for the hammock, and Undo takes it
   expect offered(other) == offered(tab)
 }
 
+test "a label tells of the hammock ahead of the sun" {
+  tab = open_town(roofs: 2)
+  give_hammock(tab, "Theo")
+  add_sample_roof(tab, 3)
+  expect room(tab, 6) == "2,516 tiles at 40°, for Theo, in a hammock, in the sun"
+}
+
 test "whoever has the hammock still needs as many tiles" {
   tab = open_town(roofs: 1)
   give_hammock(tab, "Bjorn")

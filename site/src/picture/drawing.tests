@@ -6,7 +6,10 @@ pub data Square { cos: F64, sin: F64, x: F64, y: F64 }
 
 pub fn numbers_in(tab: BrowserTab, selector: Str, name: Str) -> List<F64> {
   var text = tab.attribute(css(selector), name) else panic("{selector} has no {name}")
-  for mark in ["matrix(", "translate(", ")", "M", "Q", "z"] { text = text.replace(mark, " ") }
+  for mark in ["matrix(", "translate(", "rotate(", ")", "M", "Q", "z"] {
+    text = text.replace(mark, " ")
+  }
+
   text.split(' ').list().filter_map(word => word.to_float())
 }
 

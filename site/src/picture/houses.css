@@ -23,6 +23,10 @@
 .petals { stroke: #ffd23e; stroke-width: 15; }
 .hearts { stroke: #a8501e; stroke-width: 6; }
 
+.ropes, .sling { stroke: #6e4327; stroke-width: 2; stroke-linejoin: round; }
+.sling { fill: var(--hammock); }
+.stripe { fill: none; stroke: #fbeed6; stroke-width: 2.5; stroke-linecap: round; }
+
 .roof { fill: color-mix(in srgb, var(--roof), var(--night) var(--darkness)); }
 .tiles { fill: #5a140c26; }
 .attic .window { stroke: #7d2e22; stroke-width: 2.2; }

@@ -2,7 +2,7 @@
 import ../rules/creatures { Creature, Species }
 import ../rules/frames { Frame }
 import ./portraits { Portrait }
-import ./units { Spot, placement, within }
+import ./units { Spot, placement, upright, within }
 
 const arch = "M-31 28v-34a31 31 0 0 1 62 0v34z"
 
@@ -38,15 +38,32 @@ pub view House(
   >
     <rect class="wall" x="-48.5" y="-48.5" width="97" height="97"/>
     <path class="pattern" d={wall_pattern(@species)}/>
-    <path class="window" d={arch}/>
-    if tenant is some(creature) {
-      <g class="tenant"><Portrait creature={creature}/></g>
+    if tenant is some(creature) and creature.has_hammock {
+      <Hammock frame={frame} creature={creature}/>
     } else {
-      <path class="bars" d="M0-37v65M-31-4h62"/>
+      <path class="window" d={arch}/>
+      if tenant is some(creature) {
+        <g class="tenant"><Portrait creature={creature}/></g>
+      } else {
+        <path class="bars" d="M0-37v65M-31-4h62"/>
+      }
     }
     <rect class="sill" x="-37" y="27" width="74" height="7" rx="2"/>
     if is_sunny { <WindowBox/> }
     if frame.peak() is some(peak) { <Attic peak={within(frame, peak)}/> }
+  </g>
+}
+
+// The window is round, so that the hammock can hang level from its rim at any tilt.
+view Hammock(frame: Frame, creature: Creature) {
+  <circle class="window" cy="-7" r="35"/>
+  <g class="hammock" transform={upright(frame, Spot { x: 0.0, y: -7.0 })}>
+    <g class="tenant">
+      <g transform="translate(0 -11) scale(0.8)"><Portrait creature={creature}/></g>
+    </g>
+    <path class="ropes" d="M-32-21l5 20M32-21l-5 20"/>
+    <path class="sling" d="M-27-1q27 15 54 0c-6 31-48 31-54 0z"/>
+    <path class="stripe" d="M-23 5q23 19 46 0"/>
   </g>
 }
 

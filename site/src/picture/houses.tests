@@ -1,7 +1,8 @@
 // These read back each square and each attic, and judge them without the rules' own geometry.
 import test_tabs { BrowserTab, css, wait }
-import ../playing { open_free_town, open_town, open_tree, site }
+import ../playing { open_free_town, open_saved, open_town, open_tree, roof_on, sample_moves, site }
 import ../rules/deal { Deal }
+import ../rules/diary { Diary }
 import ../rules/game { Game, Move }
 import ../rules/plots { Plot }
 import ../rules/roofs { Roof, Shape }
@@ -215,4 +216,27 @@ test "a house's walls, and all that's on them, stay within its square" {
   ]
 
   expect margins.all(margin => (margin * 100.0 / square.width).is_near(1.5, 0.01))
+}
+
+// Honey's house is at 80°, and Hypatia's at 145°.
+test "whoever has the hammock is drawn upright in it, however the house sways" {
+  moves = each(
+    sample_moves(1) + [Move.hammock(5), roof_on(1, :gable)],
+    sample_moves(10) + [Move.hammock(5)],
+  )
+
+  tab = open_saved(Diary { town: 7, moves })
+  tab.set_frame_rate(4)
+  house = if moves.size == 3 { 3 } else { 17 }
+  expect tab.count(css(".hammock")) == 1
+    and tab.count(css("#house-{house} .hammock .portrait")) == 1
+  var tilts = List<F64>()
+  for _ in 0..4 {
+    wait(500ms)
+    square = squares(tab)[house]
+    tilt = square.sin.atan2(square.cos).to_degrees()
+    expect (tilt + numbers_in(tab, ".hammock", "transform")[0]).is_near(0.0, 0.001)
+    expect tilt.abs() > 70.0 and not tilts.has(tilt)
+    tilts.push(tilt)
+  }
 }
