@@ -177,6 +177,13 @@ test "the help explains saplings, and lists their key" {
   expect tab.is_visible("Choose a seed")
 }
 
+test "the help explains the hammock" {
+  tab = open_town()
+  tab.press("?")
+  expect tab.has_text(css("dialog"), "Each town has one hammock")
+  expect tab.has_text(css("dialog"), "Whoever has it can stand any tilt")
+}
+
 test "a phone shows the picture, the hand and the whole line at once" {
   tab = open_town(roofs: 8)
   (width, height) = each((390, 760), (844, 390))

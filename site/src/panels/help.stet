@@ -25,6 +25,12 @@ pub view Help(on.close) {
         "Size and tilt are judged in still air. "
         "Empty rooms are offered to newcomers. If nobody in the line moves in, the first of them gives up."
       </dd>
+      <dt>"Hammock"</dt>
+      <dd>
+        "Each town has one hammock, which you give with the button by a name in the line. "
+        "Whoever has it can stand any tilt, and takes an empty room at once if one is large enough. "
+        "It costs nothing to give, but if they give up waiting, it goes with them."
+      </dd>
       <dt>"Sunlight"</dt>
       <dd>
         "A resident counts twice if the middle of their house is in a pool of light. "
