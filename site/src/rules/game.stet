@@ -133,6 +133,10 @@ fn fill_line(edit lodging: Lodging, crowd: [Creature], edit arrivals: Int) {
   claim old arrivals <= arrivals <= crowd.size and lodging.waiting.size <= line_length
   claim lodging.waiting.size == line_length or arrivals == crowd.size
   claim (old lodging.waiting).is_prefix_of(lodging.waiting)
+  claim if old lodging.waiting.size == line_length or old arrivals == crowd.size {
+    lodging.waiting == old lodging.waiting
+  }
+
   claim if lodging.rooms.is_empty() {
     lodging.waiting == old lodging.waiting + crowd[old arrivals..arrivals]
   }
