@@ -32,7 +32,10 @@ pub fn Diary.replay(self) -> Game {
   claim if @moves.get(result.moves.size) is some(next) { not result.allows(next) }
 
   var game = Game(Deal(@town), @mode)
-  for move in @moves {
+  for turn, move in @moves {
+    // Without this, the proof needs a long search.
+    invariant game.moves == @moves[..turn]
+
     game.play(move) catch _ { break }
   }
 
