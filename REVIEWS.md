@@ -1,0 +1,59 @@
+# Reviews
+
+## 2027-01-08, of 03c3dbc
+
+There are two small bugs, both in the layout. None was found in the three rules, the hammock or the
+saves. Houses have the numbers in the page's labels, and the sample is the tests' game of town 7.
+
+### Bugs
+
+**1. On a laptop, the end of a long forecast is cut off, and a mouse can't get to it.**
+
+- Input: in a window of 1200 × 800, build 12 of the sample's roofs, give Bjorn the hammock, choose
+  Cottage and point at house 24. Or at 1280 × 800, build 14 of them, choose Barn and point at house 7.
+- Right: the whole forecast can be read before the click. It's how the player weighs a move, and its
+  last sentence is the warning, here that Bjorn will leave, and so take the town's one hammock.
+- Seen: in the first case, "It earns a seed. Tick the beetle finds an empty room. Bjorn gives up
+  waiting." is out of sight. In the second, so is "Orson gives up waiting." The box has a scroll bar,
+  but moving the mouse to it ends the forecast, and the wheel over the house doesn't scroll it. The
+  leaver's row is still dashed. Of the sample's 24 forecasts, one is cut at 1280 × 800, five at
+  1152 × 720 and six at 1100 × 700.
+
+**2. On a phone, tapping the "+" on top of a very tall town undoes a roof.**
+
+- Input: in free town 7, at 390 × 760, build 21 Lean-tos, each on the newest larger house, in the
+  repeating order unflipped, flipped, flipped, unflipped. Tap the "+" on house 42.
+- Right: the chosen roof is tried there, as it is after 20 roofs. The "+" says that it fits.
+- Seen: the "+" lies under the Undo button, so the last roof is taken off, and the roofs left go from
+  39 to 40. After 23 roofs, a tap on the middle of the top house does the same. The wind makes no
+  difference.
+
+### For the owner to decide
+
+- **Should the hammock move someone in at once?** After 10 of the sample's roofs, Hypatia takes the
+  empty house 18 as she gets it, and the score goes from 108 to 114, with no forecast. README.md says
+  so, but the hammock's ticket didn't ask for it. Undo takes it back.
+- **Should a save that's lost or cut short come with a notice?** A save with a refused sixth move
+  opened with five roofs, and the next move saved over the rest. One with 12 good roofs and then a
+  move that can't be read opened today's town. Both were edited by hand, but a real save with a gift
+  went the second way when the page was rolled back to 12a3298. None gave a notice. The unread text
+  stays in storage, but the page has no way to bring it back.
+- **README.md's limit on older tabs is gloomier than what was seen.** A tab that had been left open
+  on 12a3298 kept its own town after the gift, said that its next move couldn't be saved, and
+  replaced nothing. Only an older page that was loaded afresh did what Limits says.
+
+### What was tried
+
+All of this was on the built page in Chromium, except for the last item.
+
+- 54 random games, dealt and free, with 1,680 roofs and saplings and 56 gifts, mixed with Undo and
+  reloads. Tenants, the line, tiles, forecasts, scores, best scores, the upright hammock and the
+  drawn outlines of the newest houses were read back, and agreed with a separate model.
+- 25 saves with no gift opened alike in the page from before the hammock and in this one.
+- Saved gifts that were repeated, negative, huge or not whole. Full storage, which gives a notice.
+  Two tabs growing at once. Five trees grown to the last roof, which reload in half a second.
+- Enter held on Undo, New town and the ending's buttons, and double taps where the dialog's Plant it
+  comes up under the finger. None lost a town.
+- Three branches of 22 Lean-tos in the wind, on a laptop and a phone. No house left the frame.
+- 4,800 more tangled towns, of which two were found to be tight. In 90 seconds, neither waited over
+  1.5 seconds, or moved a house over 0.6% of the first house's width in a frame.
