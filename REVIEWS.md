@@ -57,3 +57,64 @@ All of this was on the built page in Chromium, except for the last item.
 - Three branches of 22 Lean-tos in the wind, on a laptop and a phone. No house left the frame.
 - 4,800 more tangled towns, of which two were found to be tight. In 90 seconds, neither waited over
   1.5 seconds, or moved a house over 0.6% of the first house's width in a frame.
+
+## 2027-01-08, a second look, of db98101
+
+This looked where the review above didn't: at fingers on a swaying town, other screens and the
+browser's settings. There are three small bugs, and none loses a town. The code hasn't changed, so
+the two above are still open.
+
+### Bugs
+
+**1. In the wind, a finger's first tap sometimes builds a roof that was never tried.**
+
+- Input: on a touch screen of 390 × 844, with the wind on, open a save of 12 of the sample's roofs.
+  At 1.1 seconds after the page starts to load, put a finger of radius 12 px on (285, 280), at the
+  edge of house 21, and lift it 0.3 seconds later. The house has to sway toward the finger during the
+  tap, so on a busier machine the moment may be a few tenths of a second off.
+- Right: Cottage is only tried, and the forecast warns "Bjorn gives up waiting". README.md and the
+  help both say "tap once to try and again to build".
+- Seen: in 10 runs of 10, it was built and saved with no forecast. The roofs left went from 10 to 9,
+  and Bjorn gave up. With the wind off, all 10 only tried it. It happens without any timing too: of
+  440 taps of 0.1 seconds, scattered round that town's open houses, two built at once, on houses 15
+  and 21. Of 220 in still air, none did. Undo takes it back.
+
+**2. In a free town on a small phone that's held sideways, the cards run into each other.**
+
+- Input: open a new free town at 568 × 320, or at 667 × 375.
+- Right: each card's name, shares and turns can be read, as they can in a dealt town at that size.
+  They're what a roof is chosen by.
+- Seen: at 568 × 320, the names run together, Gable's "50%" is printed over Cottage's "59%", and the
+  right-hand share and turn of the other five are mostly hidden. At 667 × 375, the right-hand figures
+  spill out of all six cards, and lose their ends. They spill in a desktop window of 800 × 600 too,
+  but not at 844 × 390.
+
+**3. In a dark high-contrast theme, the hammock's buttons are blank.**
+
+- Input: with `forced-colors: active` and a dark scheme, open a save of 12 of the sample's roofs, at
+  1200 × 760.
+- Right: each button shows its hammock, since it has no words.
+- Seen: each is a plain white square. The other buttons' icons can be seen.
+
+### For the owner to decide
+
+- **Should a finger be able to ask who lives in a house?** A mouse or N shows "6,710 tiles at 35°,
+  for Ursula the bear", but neither a tap nor a long press on a roofed house shows anything.
+- **Should a stylus try a roof first, as a finger does?** One that can't hover builds at its first
+  touch, so its user never sees a forecast. README.md speaks only of pointing and of fingers.
+
+### What was tried
+
+All of this was on the built page in Chromium, with touch, the stylus and the themes emulated. Nothing
+went wrong but what's above.
+
+- Whether each open house and each "+" takes its own click, all through the sample and 14 random games.
+- 21 window sizes from 320 × 568 to 3440 × 1440, dealt and free, and the help in dark mode.
+- Two taps on each house that could be roofed in three crowded towns, double taps on Build and on a
+  hammock's button, and taps on the plots while the camera glides.
+- 18 odd town numbers, the dialog's buttons after a bad one, shortcuts while it's open, and planting a
+  new town while the old one grows. Caps Lock, and Ctrl+Z on a Russian keyboard.
+- Storage that's blocked, or cleared by another tab, and damaged best scores. Going Back to a cached
+  page after another tab has built. Today's town in two time zones that are 25 hours apart.
+- 1,250 random clicks, taps and keys, shared between a laptop's tab and a phone's. There was no panic,
+  and after each of the five games, both tabs and a reload showed the same town.
