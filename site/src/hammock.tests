@@ -2,14 +2,13 @@
 import test_tabs { BrowserTab, css, open_blank_tab, open_tab, wait }
 import ./playing {
   add_roof, choose, give_hammock, houses_built, open_free_town, open_saved, open_town, roof_on,
-  sample, sample_moves, save_key, saved_roofs, site,
+  sample, sample_moves, save_key, saved_roofs, site, totals,
 }
 import ./rules/diary { Diary }
 import ./rules/game { Move }
 
 with test_tabs
 
-fn totals(tab: BrowserTab) -> List<Text> { tab.texts(css(".totals dd")) }
 fn line(tab: BrowserTab) -> List<Text> { tab.texts(css(".line b")) }
 fn row(tab: BrowserTab, place: Int) -> Text { tab.texts(css(".line li"))[place] }
 fn room(tab: BrowserTab, number: Int) -> Text { tab.name_of(css("#house-{number - 1}")) }

@@ -82,12 +82,29 @@ pub fn open_tree(tree: Tree) -> BrowserTab {
   open_free_town(moves: moves)
 }
 
-pub fn open_saved(diary: Diary) -> BrowserTab {
+pub fn open_saved(diary: Diary, has_touch: Bool = false) -> BrowserTab {
   tab = open_blank_tab()
+  if has_touch { tab.add_touch_screen() }
   tab.store(:local, save_key, json.encode(diary))
   tab.visit("/")
   tab
 }
+
+pub fn open_phone(roofs: Int) -> BrowserTab {
+  tab = open_saved(Diary { town: 7, moves: sample_moves(roofs) }, has_touch: true)
+  tab.resize(390, 844)
+  tab
+}
+
+pub fn middle_of(tab: BrowserTab, target: Str) -> (F64, F64) {
+  box = tab.bounding_box(target)
+  (box.x + box.width / 2.0, box.y + box.height / 2.0)
+}
+
+// Unlike `tap`, this touches a place in the window, whatever is there.
+pub fn touch(tab: BrowserTab, place: (F64, F64)) { tab.finger_down(css("html"), place.0, place.1) }
+
+pub fn totals(tab: BrowserTab) -> List<Text> { tab.texts(css(".totals dd")) }
 
 pub fn site(house: Int) -> Text { css("#site-{house}") }
 

@@ -3,7 +3,7 @@ import test_tabs { BrowserTab, css, open_tab, wait }
 import ./picture/drawing { numbers_in }
 import ./playing {
   add_roof, choose, houses_built, open_free_town, open_saved, open_town, plant, plot, roof_on,
-  sample_moves, site,
+  sample_moves, site, totals,
 }
 import ./rules/diary { Diary }
 import ./rules/game { Move }
@@ -13,7 +13,6 @@ with test_tabs
 
 fn seeds(tab: BrowserTab) -> List<Text> { tab.texts(css(".seeds b, .seeds small")) }
 fn holds_seed(tab: BrowserTab) -> Bool { tab.attribute(css(".seeds"), "aria-pressed") == "true" }
-fn totals(tab: BrowserTab) -> List<Text> { tab.texts(css(".totals dd")) }
 fn hand(tab: BrowserTab) -> List<Text> { tab.texts(css(".roof-card b")) }
 fn room(tab: BrowserTab, number: Int) -> Text { tab.name_of(css("#house-{number - 1}")) }
 
