@@ -41,6 +41,7 @@ test "whatever happens during a tap, it makes no move but the one that was shown
   set_time_limit(120s)
   (control, other) = each(("#site-23", "#site-20"), ("#plot-near_left", "#plot-far_right"))
   tab = open_phone(12)
+  tab.set_frame_rate(4)
   tab.click("Wind")
   if control.starts_with("#plot") { tab.press("s") }
   (tried, tapped) =
@@ -77,6 +78,7 @@ test "a second tap builds the roof that the first one tried" {
 test "one click, Enter, or Build after one tap builds, even if a finger has been elsewhere" {
   set_time_limit(120s)
   tab = open_phone(12)
+  tab.set_frame_rate(4)
   touch(tab, (20.0, 150.0))
   tab.finger_up()
   wait(1s)

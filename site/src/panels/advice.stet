@@ -1,4 +1,5 @@
 // The words beside the hand, which say what to do, or what a move would do.
+import ../presses
 import ../rules/game { Game }
 import ../session { Target }
 import ../words
@@ -43,7 +44,7 @@ view Forecast(next: Game, target: Target) {
   </h2>
   for house in next.newest_houses() { <p>{words.letting(next, house)}</p> }
   <p class="extras">{words.side_effects(session.town, next)}</p>
-  <button class="primary" on.click={session.build(target)}>
+  <button class="primary" on.click={presses.try_or_build(target, event)}>
     if target is :plot(_) { "Plant" } else { "Build" }
   </button>
 }

@@ -1,5 +1,6 @@
 // The controls in the picture: the houses that can take a roof, and the plots that can take a
 // sapling.
+import ../presses
 import ../rules/frames { Frame }
 import ../rules/outlines { Outline }
 import ../rules/plots { Plot }
@@ -21,6 +22,7 @@ var last_clicked_at: F64? = none
 // A press that closely follows a click on a site is part of building, so the frame mustn't hear it.
 pub fn keep_from_zooming(press: PointerEvent) {
   if @last_clicked_at is some(then) and press.time_stamp - then < zoom_milliseconds {
+    presses.hear(press)
     press.stop_propagation()
   }
 }
@@ -68,11 +70,23 @@ fn sign(is_blocked: Bool) -> Str {
   if is_blocked { "M-6-76l12 12m0-12l-12 12" } else { "M-9-70h18M0-79v18" }
 }
 
+fn build_by_key(target: Target, event: KeyEvent) {
+  if event.repeat { return }
+
+  // The pointer may have taken the aim elsewhere, and then it's first brought back.
+  if session.aim is some(other) and other != target {
+    session.aim_at(target)
+    return
+  }
+
+  next = session.town.lodging.rooms.size
+  if not session.build(target) { return }
+  Window.focus(if session.is_over { "ending" } else { "site-{next}" })
+  viewport.follow_focus()
+}
+
 // What a house and a plot share: trying a move and making it, by pointer, finger or keyboard.
 view Control(target: Target, frame: Frame, label: Str, is_blocked: Bool, children: view(), ...g) {
-  // A finger can't hover, so its first tap only tries the move.
-  var is_first_tap = false
-
   fn click(event: PointerEvent) {
     @last_clicked_at = event.time_stamp
 
@@ -81,28 +95,7 @@ view Control(target: Target, frame: Frame, label: Str, is_blocked: Bool, childre
       return
     }
 
-    if @is_first_tap {
-      session.aim_at(target)
-    } else if session.build(target) {
-      @last_built_at = event.time_stamp
-    }
-
-    @is_first_tap = false
-  }
-
-  fn press_key(event: KeyEvent) {
-    if event.repeat { return }
-
-    // The pointer may have taken the aim elsewhere, and then it's first brought back.
-    if session.aim is some(other) and other != target {
-      session.aim_at(target)
-      return
-    }
-
-    next = session.town.lodging.rooms.size
-    if not session.build(target) { return }
-    Window.focus(if session.is_over { "ending" } else { "site-{next}" })
-    viewport.follow_focus()
+    if presses.try_or_build(target, event) { @last_built_at = event.time_stamp }
   }
 
   <g
@@ -118,10 +111,9 @@ view Control(target: Target, frame: Frame, label: Str, is_blocked: Bool, childre
       if viewport.is_hovering(event) and session.aim == target { session.aim_at(none) }
     }
     on.focus={session.aim_at(target)}
-    on.pointerdown={@is_first_tap = event.touch and session.aim != target}
     on.click={click(event)}
-    on.keydown.enter={press_key(event)}
-    on.keydown.space.prevent={press_key(event)}
+    on.keydown.enter={build_by_key(target, event)}
+    on.keydown.space.prevent={build_by_key(target, event)}
     ...
   >
     children()

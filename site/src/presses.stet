@@ -1,0 +1,25 @@
+// What a click or a tap on a house, a plot or the Build button does. A finger can't hover, so it
+// makes a move only if that was already being tried when it came down.
+import ./rules/game { Move }
+import ./session { Target }
+
+var is_finger = false
+
+// The moves of the town that was being forecast when a finger last came down.
+var tried: List<Move>? = none
+
+// This has to hear every press on the page. The town moves, and a browser gives a wide finger's
+// click to a control nearby, so the control that's clicked may never have been pressed.
+pub fn hear(press: PointerEvent) {
+  @is_finger = press.touch
+  if press.touch { @tried = session.preview?.moves }
+}
+
+// Returns whether it was built.
+pub fn try_or_build(target: Target, click: PointerEvent) -> ignorable Bool {
+  // Not every browser says that a click was a finger's. One that a key made has no count.
+  is_tap = click.touch or (@is_finger and click.click_count > 0)
+  session.aim_at(target)
+  if is_tap and session.preview?.moves != @tried { return false }
+  session.build(target)
+}
