@@ -1,6 +1,6 @@
 // Steps that the page's tests share.
 import json
-import test_tabs { BrowserTab, css, open_blank_tab }
+import test_tabs { BoundingBox, BrowserTab, css, open_blank_tab }
 import ./rules/deal { Deal }
 import ./rules/diary { Diary }
 import ./rules/game { Move, Roofing }
@@ -103,6 +103,18 @@ pub fn middle_of(tab: BrowserTab, target: Str) -> (F64, F64) {
 
 // Unlike `tap`, this touches a place in the window, whatever is there.
 pub fn touch(tab: BrowserTab, place: (F64, F64)) { tab.finger_down(css("html"), place.0, place.1) }
+
+// Layout is rounded, so this allows half a pixel.
+pub fn lies_inside(inner: BoundingBox, outer: BoundingBox) -> Bool {
+  outer.x - 0.5 <= inner.x
+    and inner.x + inner.width <= outer.x + outer.width + 0.5
+    and outer.y - 0.5 <= inner.y
+    and inner.y + inner.height <= outer.y + outer.height + 0.5
+}
+
+pub fn window_of(width: Int, height: Int) -> BoundingBox {
+  BoundingBox { x: 0.0, y: 0.0, width: F64(width), height: F64(height) }
+}
 
 pub fn totals(tab: BrowserTab) -> List<Text> { tab.texts(css(".totals dd")) }
 

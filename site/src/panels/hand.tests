@@ -1,7 +1,8 @@
 import random
-import test_tabs { BrowserTab, css, open_tab }
-import ../playing { houses_built, open_town, save_key, site }
+import test_tabs { BoundingBox, BrowserTab, css, open_tab, wait }
+import ../playing { houses_built, lies_inside, open_saved, open_town, save_key, site, window_of }
 import ../rules/deal { Deal }
+import ../rules/diary { Diary }
 
 with test_tabs
 
@@ -70,4 +71,46 @@ test "all through a game, the chosen card alone is replaced, in each tab and aft
   }
 
   expect ties > 0
+}
+
+// Each card has a name, and a column with a share and a turn for each slope.
+fn expect_readable_cards(tab: BrowserTab, width: Int, height: Int) {
+  buttons = tab.bounding_boxes(css(".hand button"))
+  for i, button in buttons {
+    expect lies_inside(button, window_of(width, height))
+    expect not buttons[..i].any(other => other.overlaps(button))
+  }
+
+  for card, words in tab.bounding_boxes(css(".roof-card b, .slopes > span")).chunks(3) {
+    [name, left, right] = words else panic("a card has three parts")
+    expect words.all(box => lies_inside(box, buttons[card]))
+    expect name.y + name.height <= left.y + 0.5 and left.x + left.width + 2.0 <= right.x
+  }
+
+  expect not tab.overflows_horizontally(css("html, .hand button, .hand b, .slopes > span"))
+}
+
+test "a free town's six cards can be read and tapped on a small screen" {
+  set_time_limit(120s)
+  (width, height) = each((568, 320), (667, 375), (800, 600), (320, 568))
+  tab = open_saved(Diary { town: 7, mode: :free }, has_touch: true)
+  tab.set_frame_rate(4)
+  tab.resize(width, height)
+  for is_flipped in [false, true] {
+    wait(500ms)
+    expect_readable_cards(tab, width, height)
+    expect tab.texts(css(".roof-card"))[5]
+      == if is_flipped { "Lean-to 12% ↶70° 88% ↷20°" } else { "Lean-to 88% ↶20° 12% ↷70°" }
+    tab.tap("Flip")
+  }
+
+  for place in reverse 0..6 {
+    tab.tap(css(".roof-card:nth-child({place + 1})"))
+    expect is_chosen(tab, place)
+  }
+
+  for button in [css(".seeds"), "Grow"] {
+    tab.tap(button)
+    expect tab.attribute(button, "aria-pressed") == "true"
+  }
 }
