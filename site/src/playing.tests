@@ -1,5 +1,6 @@
 // Steps that the page's tests share.
 import json
+import random
 import test_tabs { BoundingBox, BrowserTab, css, open_blank_tab }
 import ./rules/deal { Deal }
 import ./rules/diary { Diary }
@@ -110,6 +111,23 @@ pub fn lies_inside(inner: BoundingBox, outer: BoundingBox) -> Bool {
     and inner.x + inner.width <= outer.x + outer.width + 0.5
     and outer.y - 0.5 <= inner.y
     and inner.y + inner.height <= outer.y + outer.height + 0.5
+}
+
+// Common screens, and others at random, from 320 × 568 and 568 × 320 up. Half of those are small.
+pub fn screens(others: Int) -> List<(Int, Int)> {
+  var rng = random.new(others)
+  var sizes: List<(Int, Int)> = [
+    (320, 568), (375, 667), (390, 844), (568, 320), (568, 567), (667, 375), (800, 600), (800, 900),
+    (844, 390), (1024, 768), (1100, 700), (1280, 800), (1366, 650),
+  ]
+
+  for i in 0..others {
+    most = if i % 2 == 0 { 350 } else { 900 }
+    (short, long) = (320 + rng.below(most), 568 + rng.below(most))
+    sizes.push(if rng.chance(0.4) { (short, long) } else { (long, short) })
+  }
+
+  sizes
 }
 
 pub fn window_of(width: Int, height: Int) -> BoundingBox {

@@ -1,6 +1,8 @@
 import random
 import test_tabs { BoundingBox, BrowserTab, css, open_tab, wait }
-import ../playing { houses_built, lies_inside, open_saved, open_town, save_key, site, window_of }
+import ../playing {
+  houses_built, lies_inside, open_saved, open_town, save_key, screens, site, window_of,
+}
 import ../rules/deal { Deal }
 import ../rules/diary { Diary }
 
@@ -112,5 +114,16 @@ test "a free town's six cards can be read and tapped on a small screen" {
   for button in [css(".seeds"), "Grow"] {
     tab.tap(button)
     expect tab.attribute(button, "aria-pressed") == "true"
+  }
+}
+
+test "on any screen, each card's words are inside it and clear of each other" {
+  set_time_limit(120s)
+  tab = open_saved(Diary { town: 7, mode: each(:dealt, :free) }, has_touch: each(false, true))
+  tab.set_frame_rate(4)
+  wait(500ms)
+  for (width, height) in screens(100) {
+    tab.resize(width, height)
+    expect_readable_cards(tab, width, height)
   }
 }
