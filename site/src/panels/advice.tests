@@ -1,8 +1,14 @@
 // Whether a forecast can be seen. What it says is tested with the register.
-import test_tabs { BrowserTab, css }
+import random
+import test_tabs { BrowserTab, css, wait }
 import ../playing {
-  choose, give_hammock, houses_built, lies_inside, open_phone, open_town, sample, site, window_of,
+  choose, give_hammock, houses_built, lies_inside, middle_of, open_phone, open_saved, open_town,
+  sample, screens, site, touch, window_of,
 }
+import ../rules/deal { Deal }
+import ../rules/diary { Diary }
+import ../rules/game { Mode, Roofing }
+import ../rules/roofs { Roof }
 
 with test_tabs
 
@@ -75,4 +81,86 @@ test "each of the sample's forecasts is all in sight" {
     tab.press("enter")
     tab.press("escape")
   }
+}
+
+// Of the roofs that could be tried in a random game, and would make someone give up, this is the
+// one with the most to tell.
+fn wordiest_try(number: Int, mode: Mode) -> (Diary, Roofing) {
+  var town = Game(Deal(number), mode), rng = random.new(number)
+  var tries = List<(Int, Diary, Roofing)>()
+  for _ in 0..20 {
+    roof = Roof { shape: town.hand[rng.below(town.hand.size)], is_flipped: rng.chance(0.5) }
+    var nexts = List<Game>()
+    for house in town.tree.open_sites() {
+      roofing = Roofing { site: house, roof }
+      next = town.after(:roof(roofing)) else continue
+      if next.gave_up is not none {
+        length = words.side_effects(town, next).size
+          + next.newest_houses().sum(room => words.letting(next, room).size)
+        tries.push((length, Diary { town: number, mode, moves: town.moves }, roofing))
+      }
+
+      nexts.push(next)
+    }
+
+    town = rng.choice(nexts) else continue
+  }
+
+  (_, diary, roofing) = tries.max_by(it => it.0) else panic("nobody would ever give up")
+  (diary, roofing)
+}
+
+test "on any screen a forecast's warning is in sight, and from 800 × 600 up all of it is" {
+  set_time_limit(120s)
+  (number, mode, has_touch) = each(
+    (26, Mode.dealt, true),
+    (32, Mode.dealt, false),
+    (14, Mode.free, true),
+    (39, Mode.free, false),
+  )
+  (diary, roofing) = wordiest_try(number, mode)
+  tab = open_saved(diary, has_touch: has_touch)
+  tab.click("Wind")
+  choose(tab, roofing.roof.shape.label, is_flipped: roofing.roof.is_flipped)
+  sizes = screens(30)
+  first_houses = sizes.map(((width, height)) => {
+    tab.resize(width, height)
+    tab.bounding_box(css("#house-0"))
+  })
+
+  tab.focus(site(roofing.site))
+  for i, (width, height) in sizes {
+    tab.resize(width, height)
+    needed = if width >= 800 and height >= 600 {
+      [whole(), warning()]
+    } else {
+      [heading(), warning()]
+    }
+
+    expect needed.all(target => is_in_sight(tab, target, width, height))
+    expect tab.bounding_box(css("#house-0")) == first_houses[i]
+    if has_touch {
+      expect lies_inside(tab.bounding_box("Build"), window_of(width, height))
+    }
+  }
+}
+
+test "a finger can scroll to the rest of a forecast, and the next one starts at its top again" {
+  set_time_limit(120s)
+  (width, height) = each((320, 568), (568, 320))
+  tab = open_phone(12)
+  tab.resize(width, height)
+  tab.click("Wind")
+  tab.tap(css("#site-23 .ring"))
+  expect not is_in_sight(tab, css(".extras"), width, height)
+  (x, y) = middle_of(tab, css(".advice"))
+  touch(tab, (x, y + 30.0))
+  tab.finger_move(css("html"), x, y - 190.0)
+  tab.finger_up()
+  wait(500ms)
+  expect is_in_sight(tab, css(".extras"), width, height) and tab.count(css(".planned")) == 2
+  expect lies_inside(tab.bounding_box("Build"), window_of(width, height))
+
+  if each(false, true) { tab.tap("Flip") } else { tab.tap(css("#site-20 .ring")) }
+  expect [heading(), warning()].all(target => is_in_sight(tab, target, width, height))
 }
