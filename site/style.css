@@ -77,8 +77,9 @@ h2 { font-family: var(--font-heading); }
 }
 
 @media (max-width: 900px) and (orientation: portrait) {
+  /* On a short screen the picture gives way, so that the forecast stays in sight below it. */
   .game {
-    grid-template: "stage" minmax(19rem, 1fr) "tray" auto "side" auto / minmax(0, 1fr);
+    grid-template: "stage" minmax(min(19rem, 100dvh - 16rem), 1fr) "tray" auto "side" auto / minmax(0, 1fr);
     height: auto;
     min-height: 100dvh;
   }

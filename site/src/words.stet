@@ -51,7 +51,7 @@ pub fn letting(town: Game, house: Int) -> Text {
 
 fn footbridges(count: Int) -> Text { count.with_noun("footbridge", "footbridges") }
 
-// What a move would do, apart from letting its own rooms.
+// What a move would do, apart from letting its own rooms and making someone give up.
 pub fn side_effects(town: Game, next: Game) -> Text {
   var sentences = List<Text>()
   earned = next.roofs_left() - (town.roofs_left() - 1)
@@ -67,13 +67,21 @@ pub fn side_effects(town: Game, next: Game) -> Text {
   if gained > 0 { sentences.push("It sprouts {footbridges(gained)}.") }
   if lost > 0 { sentences.push("It takes the place of {footbridges(lost)}.") }
 
+  var newcomers = List<Creature>()
   for house, room in town.lodging.rooms {
     if room.tenant is none and next.lodging.rooms[house].tenant is some(newcomer) {
-      sentences.push("{full_name(newcomer)} finds an empty room.")
+      newcomers.push(newcomer)
     }
   }
 
-  if next.gave_up is some(leaver) { sentences.push("{leaver.name} gives up waiting.") }
+  if newcomers is [only] {
+    sentences.push("{full_name(only)} finds an empty room.")
+  } else if newcomers is [first, ..] {
+    are_alike = newcomers.all(other => other.species == first.species)
+    kind = if are_alike { first.species.plural } else { "newcomers" }
+    sentences.push("{newcomers.size} {kind} find empty rooms.")
+  }
+
   sentences.join(" ")
 }
 

@@ -41,3 +41,34 @@ test "the forecast tells of each footbridge that would come, and each that would
 
   expect swaps > 0
 }
+
+test "the forecast names one newcomer who would find an empty room, and counts several" {
+  set_time_limit(120s)
+  var endings = Set<Text>()
+  for seed in 1..=12 {
+    var town = Game(Deal(seed), :free), rng = random.new(seed)
+    for _ in 0..20 {
+      roof = Roof { shape: Shape.all[rng.below(Shape.all.size)], is_flipped: rng.chance(0.5) }
+      site = rng.choice(town.tree.open_sites()) else panic("a tree always has tips")
+      next = town.after(:roof(Roofing { site, roof })) else continue
+      known = town.lodging.tenants() + town.lodging.waiting
+      newcomers = next.lodging.rooms[..town.lodging.rooms.size]
+        .filter_map(room => room.tenant)
+        .filter(tenant => not known.has(tenant))
+      kinds = Set.of(newcomers.map(newcomer => newcomer.species))
+      forecast = side_effects(town, next)
+      match (newcomers.size, kinds.size) {
+        (0, _) => expect not forecast.contains("empty")
+        (1, _) => expect forecast.ends_with("{full_name(newcomers[0])} finds an empty room.")
+        (count, 1) =>
+          expect forecast.ends_with("{count} {newcomers[0].species.plural} find empty rooms.")
+        (count, _) => expect forecast.ends_with("{count} newcomers find empty rooms.")
+      }
+
+      endings.add("{min(newcomers.size, 2)} of {min(kinds.size, 2)}")
+      town = next
+    }
+  }
+
+  expect endings.size == 4
+}

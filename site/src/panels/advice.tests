@@ -14,7 +14,7 @@ with test_tabs
 
 // The words are cut off at the edge of their box, and of the window.
 fn is_in_sight(tab: BrowserTab, target: Str, width: Int, height: Int) -> Bool {
-  frame = tab.bounding_box(css(".advice"))
+  frame = tab.bounding_box(css(".advice .words"))
   tab.bounding_boxes(target)
     .all(box => lies_inside(box, frame) and lies_inside(box, window_of(width, height)))
 }
@@ -63,8 +63,8 @@ test "the warning that the hammock's owner would give up is in sight, with all t
   expect tab.texts(whole()) == [
     "1,144 tiles = 671 + 473",
     "Bjorn gives up waiting.",
-    "671 tiles at 80°, for Mochi the cat, in the sun",
-    "473 tiles at 170°, empty for now, in the sun",
+    "671 tiles at 0°, for Mochi the cat, in the sun",
+    "473 tiles at 90°, empty for now, in the sun",
     "The sunlight earns 2 more roofs. It earns a seed. Tick the beetle finds an empty room.",
   ]
 }

@@ -1,6 +1,7 @@
 /* The cards shrink to make room for the advice, but never until their words don't fit. */
 .hand {
   --card: minmax(min-content, 8.6rem);
+  flex-shrink: 100;
   display: grid;
   grid: auto / repeat(3, var(--card)) auto auto;
   gap: 0.6rem;
