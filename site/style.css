@@ -19,6 +19,10 @@
   --dark-glass: #b4c3c9;
 
   --night: #1c1b45;
+
+  /* How far down the picture Undo and the buttons beside it reach, at their size for a finger. */
+  --tools-bottom: 3.65rem;
+  @media (max-width: 1050px) { --tools-bottom: 3rem; }
 }
 
 /* The picture's colors are mixed with this much of the night's. */

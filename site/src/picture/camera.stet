@@ -2,6 +2,7 @@
 import ../rules/frames { Frame }
 import ../rules/game { Game }
 import ../rules/sunlight { pool_radius }
+import ../rules/tree { Tree }
 import ./units { Spot, grid_per_unit }
 
 const ground_depth = 26.0
@@ -44,4 +45,23 @@ fn Camera.take_in(edit self, center: Spot, grid_radius: F64) {
   @right = max(@right, center.x + radius)
 }
 
-pub fn Camera.view_box(self) -> Text { "{@left} {@top} {@right - @left} {ground_depth - @top}" }
+pub fn Camera.height(self) -> F64 { ground_depth - @top }
+
+pub fn Camera.view_box(self) -> Text { "{@left} {@top} {@right - @left} {@height()}" }
+
+// How far up from the bottom of the view any open house's control reaches, in still air or a gale.
+pub fn height_of_sites(tree: Tree) -> F64 {
+  var top = 0.0
+  for house in tree.open_sites() {
+    top = min(top, top_of_site(tree.still.frames[house]))
+    for frames in tree.bent { top = min(top, top_of_site(frames[house])) }
+  }
+
+  ground_depth - top
+}
+
+// The control covers the house, and the air over it for 0.8 of its width.
+fn top_of_site(frame: Frame) -> F64 {
+  (left, right) = (Spot(frame.left_foot()).y, Spot(frame.right_foot()).y)
+  min(left, right) + min(0.0, 1.8 * (Spot(frame.left_eave()).y - left))
+}

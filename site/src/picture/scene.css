@@ -1,10 +1,14 @@
-/* The padding keeps the tree below the title and its buttons, while the sky runs on behind them. */
+/* The padding keeps the tree below the title, while the sky runs on behind it. There's more if the
+   open houses would otherwise reach the buttons. */
 .scene {
+  --below-tools: calc(100cqh - var(--tools-bottom) - 0.2rem - var(--lift));
+  --tallest-view: calc(var(--below-tools) * var(--view-per-sites));
+
   display: block;
   box-sizing: border-box;
   width: 100cqw;
   height: 100cqh;
-  padding-top: 2.6rem;
+  padding-block: max(2.6rem, 100cqh - var(--lift) - var(--tallest-view)) var(--lift);
   overflow: visible;
   user-select: none;
 

@@ -2,6 +2,7 @@
 import ../rules/bridges { find_bridges }
 import ../session
 import ../words
+import ./camera { height_of_sites }
 import ./footbridge { Footbridge }
 import ./houses { House }
 import ./motion
@@ -10,6 +11,7 @@ import ./sites { Clash, Gain, PlotSite, Site, keep_from_zooming }
 import ./viewport
 
 live frames = motion.pose.frames
+live sites_height = height_of_sites(session.town.tree)
 live bridges = find_bridges(session.shown.tree)
 
 // Only this house can take the focus, or else Tab would have to pass them all to reach a site.
@@ -29,7 +31,8 @@ pub view Scene() {
   <svg
     class="scene"
     viewBox={motion.view.view_box()}
-    style.padding-bottom="{motion.view.lift}rem"
+    style.--lift="{motion.view.lift}rem"
+    style.--view-per-sites="{motion.view.height() / @sites_height}"
     preserveAspectRatio="xMidYMax meet"
     role="group"
     aria-label="The town"
