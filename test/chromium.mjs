@@ -71,6 +71,7 @@ class Tab {
       { width, height, deviceScaleFactor: 1, mobile: hasTouch });
     await this.visit("/icon.svg", "svg");
     await this.run((town, isWindy) => {
+      localStorage.clear();
       localStorage.setItem("square-houses.town", JSON.stringify(town));
       localStorage.setItem("square-houses.wind", isWindy);
     }, town, isWindy);
