@@ -94,3 +94,10 @@ h2 { font-family: var(--font-heading); }
 @media (max-height: 520px) {
   .tray { gap: 0.75rem; padding: 0.4rem 0.6rem 0.2rem; }
 }
+
+/* In forced colors, the browser leaves an <svg> its own colors, and the look does the same for a
+   button that's on. What's drawn on them has the theme's color, so they have to follow it too. */
+@media (forced-colors: active) {
+  button svg { background: none !important; box-shadow: none !important; color: inherit !important; }
+  button[aria-pressed="true"] { background: Highlight !important; }
+}

@@ -32,6 +32,7 @@
 rect, polygon { stroke: #8d5a34; stroke-linejoin: round; vector-effect: non-scaling-stroke; }
 rect { fill: #f6e3bb; }
 polygon { fill: var(--roof); }
+@media (forced-colors: active) { rect, polygon { stroke: currentColor; } }
 b { font-family: var(--font-heading); font-size: 1rem; white-space: nowrap; }
 
 .slopes { display: flex; gap: 0.25rem; justify-content: space-around; width: 100%; font-size: 0.72rem; }
