@@ -107,3 +107,19 @@ test "a town that's clear of the buttons isn't made smaller for them" {
     expect tab.bounding_box(css("#house-0 .wall")).width.is_near(widths[i], 0.04 * widths[i])
   }
 }
+
+// The top house is about 4 pixels wide, and can sway further than that during a tap.
+test "at any moment of the wind, a tap is on the house that the finger came down on" {
+  set_time_limit(120s)
+  tab = open_saved(straight_tower(23), has_touch: true)
+  tab.resize(390, 760)
+  tab.set_frame_rate(4)
+  wait(each(500ms, 1750ms, 3s, 4250ms))
+  for roofs_left in ["37", "36"] {
+    touch(tab, middle_of(tab, css("#site-45 .sign")))
+    wait(250ms)
+    tab.finger_up()
+    expect totals(tab)[1] == roofs_left
+    expect tab.is_visible("571 tiles = 286 + 285") == (roofs_left == "37")
+  }
+}
