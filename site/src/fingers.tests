@@ -66,6 +66,22 @@ test "whatever happens during a tap, it makes no move but the one that was shown
   if meanwhile == "nothing" and tried == control { expect built == shown and not built.is_empty() }
 }
 
+test "a finger that drags from the house that's being tried builds nothing, then or at its next tap" {
+  set_time_limit(120s)
+  tab = open_phone(12)
+  tab.click("Wind")
+  tab.tap(css("#site-23 .ring"))
+  wait(1s)
+  (x, y) = middle_of(tab, css("#site-23 .ring"))
+  touch(tab, (x, y))
+  tab.finger_move(css("html"), x - 80.0, y)
+  tab.finger_up()
+  wait(1s)
+  touch(tab, each((20.0, 150.0), middle_of(tab, "Zoom in"), middle_of(tab, "Zoom out")))
+  tab.finger_up()
+  expect totals(tab) == ["124", "10"] and tab.count(css(".planned")) == 2
+}
+
 test "a second tap builds the roof that the first one tried" {
   tab = open_phone(12)
   tab.tap(css("#site-20 .ring"))

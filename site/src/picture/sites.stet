@@ -27,6 +27,21 @@ pub fn keep_from_zooming(press: PointerEvent) {
   }
 }
 
+// This is for a tap whose house has swayed out from under it, and left only the sky or a roofed
+// one.
+pub fn click_picture(event: PointerEvent) {
+  if presses.take_touched(event) is some(target) { click_site(target, event) }
+}
+
+fn click_site(target: Target, event: PointerEvent) {
+  @last_clicked_at = event.time_stamp
+
+  // The second half of a double click would land on a house that the first had just built.
+  if @last_built_at is some(then) and event.time_stamp - then < double_click_milliseconds { return }
+
+  if presses.try_or_build(target, event) { @last_built_at = event.time_stamp }
+}
+
 pub view Site(house: Int, frame: Frame) {
   live is_blocked = session.obstacle_at(:house(house)) is not none
   live size = session.town.lodging.rooms.get(house).map(room => words.room_size(room)) else ""
@@ -87,17 +102,6 @@ fn build_by_key(target: Target, event: KeyEvent) {
 
 // What a house and a plot share: trying a move and making it, by pointer, finger or keyboard.
 view Control(target: Target, frame: Frame, label: Str, is_blocked: Bool, children: view(), ...g) {
-  fn click(event: PointerEvent) {
-    @last_clicked_at = event.time_stamp
-
-    // The second half of a double click would land on a house that the first had just built.
-    if @last_built_at is some(then) and event.time_stamp - then < double_click_milliseconds {
-      return
-    }
-
-    if presses.try_or_build(target, event) { @last_built_at = event.time_stamp }
-  }
-
   <g
     class="site"
     class.blocked={is_blocked}
@@ -111,7 +115,8 @@ view Control(target: Target, frame: Frame, label: Str, is_blocked: Bool, childre
       if viewport.is_hovering(event) and session.aim == target { session.aim_at(none) }
     }
     on.focus={session.aim_at(target)}
-    on.click={click(event)}
+    on.pointerdown={presses.touch(target, event)}
+    on.click={click_site(presses.take_touched(event) else target, event)}
     on.keydown.enter={build_by_key(target, event)}
     on.keydown.space.prevent={build_by_key(target, event)}
     ...

@@ -5,6 +5,7 @@ import extra/zoomable { Zoom, Zoomable }
 import extra/zoomable/zoom { Extent, drawn_at }
 import ../session
 import ./motion
+import ./sites
 
 const most_zoom = 6.0
 
@@ -40,7 +41,16 @@ pub view Viewport(children: view()) {
     @has_panned = false
   }
 
-  <div id="stage" class="stage" class.panned={@has_panned} on.pointermove={move_pointer(event)}>
+  // Of two quick taps on a swaying house, the second's click may land here.
+  <div
+    id="stage"
+    class="stage"
+    class.panned={@has_panned}
+    role="presentation"
+    data-allow-double-press=""
+    on.pointermove={move_pointer(event)}
+    on.click={sites.click_picture(event)}
+  >
     <Zoomable
       label="Town view"
       fills
