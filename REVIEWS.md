@@ -1,5 +1,7 @@
 # Reviews
 
+The five bugs below have since been fixed, and README.md has the owner's answers to the questions.
+
 ## 2027-01-08, of 03c3dbc
 
 There are two small bugs, both in the layout. None was found in the three rules, the hammock or the

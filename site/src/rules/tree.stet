@@ -23,7 +23,8 @@ pub type Obstacle =
 pub type Tree {
   pub readonly plan: Plan,
   pub readonly still: Pose,
-  pub readonly bent: Frozen<List<List<Frame>>>,  // These are the houses' frames in each of the gales.
+  // These are the houses' frames in each of the gales.
+  pub readonly bent: Frozen<List<List<Frame>>>,
 }
   claim every house in @plan.houses { house.allowance >= smallest_allowance }
   // The frames that are kept are never out of date.
