@@ -12,7 +12,7 @@ async function tap(tab, x, y) {
 }
 
 await withTab(async (tab) => {
-  // House 21 sways toward this point after about a second, and a busy machine may be a little off.
+  // House 20 sways toward this point after about a second, and a busy machine may be a little off.
   for (const start of [700, 900, 1100, 1300, 1500]) {
     await tab.open(twelveRoofs, { width: 390, height: 844, hasTouch: true });
     await sleep(Math.max(0, start - await tab.run(() => performance.now())));

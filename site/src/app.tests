@@ -1,5 +1,7 @@
 import test_tabs { BrowserTab, css, open_tab, role, wait }
-import ./playing { add_roof, choose, houses_built, open_free_town, open_town, sample_moves, site }
+import ./playing {
+  add_roof, choose, houses_built, open_free_town, open_town, room, sample_moves, site,
+}
 
 with test_tabs
 
@@ -80,7 +82,7 @@ test "however the mouse and the keys are mixed, a key builds no roof but the one
   if houses_built(tab) == 3 {
     tab.press("enter")
   } else if was_tried_on {
-    expect [4, 5].map(house => tab.name_of(css(".house:nth-child({house})"))) == shown[..2]
+    expect [3, 4].map(house => room(tab, house)) == shown[..2]
   }
 
   // Where the first press only brings the aim back, the second builds.
@@ -106,7 +108,7 @@ test "Ctrl+Z undoes one roof even if it's held" {
 
 fn screen_without_tooltip(tab: BrowserTab) -> List<Text> {
   tips = tab.texts(role(:tooltip))
-  tab.screen().lines().map(line => "{line}").filter(line => not tips.has(line))
+  tab.screen().lines().map(text => "{text}").filter(text => not tips.has(text))
 }
 
 // This tries keys that have no shortcut too, so that it covers one that's added later.

@@ -1,13 +1,13 @@
 // A finger never builds or plants a move that it hasn't tried first.
 import test_tabs { BrowserTab, css, wait }
-import ./playing { houses_built, middle_of, open_phone, site, totals, touch }
+import ./playing { houses_built, middle_of, open_phone, room, site, totals, touch }
 
 with test_tabs
 
 // The labels of the houses that are only being tried.
 fn planned(tab: BrowserTab) -> List<Text> {
   first = houses_built(tab)
-  List.filled_by(tab.count(css(".planned")), i => tab.name_of(css("#house-{first + i}")))
+  List.filled_by(tab.count(css(".planned")), i => room(tab, first + i))
 }
 
 // Choosing the seed, or a card again, makes the camera glide.
@@ -61,7 +61,7 @@ test "whatever happens during a tap, it makes no move but the one that was shown
   }
 
   tab.finger_up()
-  built = List.filled_by(houses_built(tab) - 25, i => tab.name_of(css("#house-{25 + i}")))
+  built = List.filled_by(houses_built(tab) - 25, i => room(tab, 25 + i))
   expect built.is_empty() or (built == shown and tried == control)
   if meanwhile == "nothing" and tried == control { expect built == shown and not built.is_empty() }
 }

@@ -1,18 +1,15 @@
-// The hammock, as it's given on the page. A house's index is one less than its number.
-import test_tabs { BrowserTab, css, open_blank_tab, open_tab, wait }
+// The hammock, as it's given on the page.
+import test_tabs { BrowserTab, css, open_tab, wait }
 import ./playing {
-  add_roof, choose, give_hammock, houses_built, open_free_town, open_saved, open_town, roof_on,
-  sample, sample_moves, save_key, saved_roofs, site, totals,
+  add_roof, choose, give_hammock, houses_built, line, open_free_town, open_saved, open_town,
+  roof_on, room, sample, sample_moves, save_key, saved_roofs, seeds, site, totals,
 }
 import ./rules/diary { Diary }
 import ./rules/game { Move }
 
 with test_tabs
 
-fn line(tab: BrowserTab) -> List<Text> { tab.texts(css(".line b")) }
 fn row(tab: BrowserTab, place: Int) -> Text { tab.texts(css(".line li"))[place] }
-fn room(tab: BrowserTab, number: Int) -> Text { tab.name_of(css("#house-{number - 1}")) }
-fn seeds(tab: BrowserTab) -> Text { tab.texts(css(".seeds b"))[0] }
 fn offered(tab: BrowserTab) -> List<Text> { tab.texts(css(".line li:has(button) b")) }
 fn holders(tab: BrowserTab) -> List<Text> { tab.texts(css(".line li:has(.given) b")) }
 fn chosen(tab: BrowserTab) -> List<Text> { tab.texts(css(".hand [aria-pressed=true] b")) }
@@ -41,13 +38,13 @@ test "the hammock is given by keyboard alone, and wins Theo a room that was too 
 
   tab.press_in(site(0), "enter")
   tab.press("escape")
-  expect room(tab, 3) == "3,290 tiles at 55°, for Theo, in a hammock" and totals(tab)[0] == "21"
+  expect room(tab, 2) == "3,290 tiles at 55°, for Theo, in a hammock" and totals(tab)[0] == "21"
   expect line(tab) == ["Ada", "Miso", "Dot", "Imani", "Bjorn", "Honey"] and offered(tab).is_empty()
 }
 
 fn expect_honey_housed(tab: BrowserTab) {
-  expect room(tab, 4) == "3,355 tiles at 80°, for Honey the bear, in a hammock"
-  expect room(tab, 5) == "3,355 tiles at 10°, for Theo" and totals(tab)[0] == "34"
+  expect room(tab, 3) == "3,355 tiles at 80°, for Honey the bear, in a hammock"
+  expect room(tab, 4) == "3,355 tiles at 10°, for Theo" and totals(tab)[0] == "34"
 }
 
 test "forecasts, reloads and other tabs allow for the hammock, and Undo takes it back by itself" {
@@ -80,7 +77,7 @@ test "a label tells of the hammock ahead of the sun" {
   tab = open_town(roofs: 2)
   give_hammock(tab, "Theo")
   add_sample_roof(tab, 3)
-  expect room(tab, 6) == "2,516 tiles at 40°, for Theo, in a hammock, in the sun"
+  expect room(tab, 5) == "2,516 tiles at 40°, for Theo, in a hammock, in the sun"
 }
 
 test "whoever has the hammock still needs as many tiles" {
@@ -96,11 +93,11 @@ test "the gift isn't a roof, and doesn't count toward the tenth" {
   tab = open_town(roofs: 7)
   give_hammock(tab, "Emmy")
   add_sample_roof(tab, 8)
-  expect room(tab, 16) == "2,962 tiles at 100°, for Emmy, in a hammock" and totals(tab)[0] == "97"
+  expect room(tab, 15) == "2,962 tiles at 100°, for Emmy, in a hammock" and totals(tab)[0] == "97"
   add_sample_roof(tab, 9)
-  expect seeds(tab) == "0 seeds" and totals(tab)[1] == "13"
+  expect seeds(tab)[0] == "0 seeds" and totals(tab)[1] == "13"
   add_sample_roof(tab, 10)
-  expect seeds(tab) == "1 seed" and totals(tab)[0] == "110"
+  expect seeds(tab)[0] == "1 seed" and totals(tab)[0] == "110"
 }
 
 test "the hammock goes with someone who gives up" {
@@ -116,10 +113,7 @@ test "the hammock goes with someone who gives up" {
 
 test "a free town has a hammock too, which a finger can give" {
   set_time_limit(120s)
-  tab = open_blank_tab()
-  tab.add_touch_screen()
-  tab.store(:local, save_key, `{"town":7,"mode":"free"}`)
-  tab.visit("/")
+  tab = open_saved(Diary { town: 7, mode: :free }, has_touch: true)
   (width, height) = each((390, 760), (844, 390), (1280, 800))
   tab.resize(width, height)
   wait(1s)
@@ -133,9 +127,9 @@ test "a free town has a hammock too, which a finger can give" {
 
   tab.tap("Give Ursula the hammock")
   add_roof(tab, 0, "Gable")
-  expect room(tab, 2) == "5,000 tiles at 45°, for Ursula the bear, in a hammock"
-  expect room(tab, 3) == "5,000 tiles at 45°, for Theo"
-  expect totals(tab) == ["21", "59"] and seeds(tab) == "4 seeds"
+  expect room(tab, 1) == "5,000 tiles at 45°, for Ursula the bear, in a hammock"
+  expect room(tab, 2) == "5,000 tiles at 45°, for Theo"
+  expect totals(tab) == ["21", "59"] and seeds(tab)[0] == "4 seeds"
 }
 
 test "a save from before the hammock opens as it did, with the hammock not yet given" {
@@ -166,14 +160,14 @@ test "a saved gift that the rules refuse cuts the save short" {
 test "someone for whom an empty room was only too steep moves in at once" {
   tab = open_town(roofs: 10)
   (before, waiting) = (totals(tab), line(tab))
-  expect room(tab, 18) == "1,481 tiles at 145°, empty for now" and before == ["108", "12"]
+  expect room(tab, 17) == "1,481 tiles at 145°, empty for now" and before == ["108", "12"]
   tab.press_in("Give Hypatia the hammock", "enter")
-  expect room(tab, 18) == "1,481 tiles at 145°, for Hypatia, in a hammock"
+  expect room(tab, 17) == "1,481 tiles at 145°, for Hypatia, in a hammock"
   expect tab.is_visible("Hypatia has the hammock, and moved into an empty room.")
   expect line(tab)[..5] == waiting.filter(name => name != "Hypatia") and line(tab).size == 6
 
   // As the line fills up, a beetle finds the other empty room.
-  expect room(tab, 21).ends_with("the beetle") and line(tab)[5] == "Milo"
+  expect room(tab, 20).ends_with("the beetle") and line(tab)[5] == "Milo"
   expect totals(tab) == ["{108 + 5 + 1}", "12"] and tab.is_focused(css(".line ol"))
   tab.press("ctrl+z")
   expect (totals(tab), line(tab)) == (before, waiting)

@@ -1,4 +1,5 @@
-// Steps that the page's tests share.
+// Steps and readings that the page's tests share. Every test counts houses from 0, as the rules and
+// the saves do, so `site(1)` is the one that the page labels "Roof house 2".
 import json
 import random
 import test_tabs { BoundingBox, BrowserTab, css, open_blank_tab }
@@ -134,14 +135,24 @@ pub fn window_of(width: Int, height: Int) -> BoundingBox {
   BoundingBox { x: 0.0, y: 0.0, width: F64(width), height: F64(height) }
 }
 
+// The score, and the roofs left.
 pub fn totals(tab: BrowserTab) -> List<Text> { tab.texts(css(".totals dd")) }
+
+// The seeds in hand, and how the next is earned.
+pub fn seeds(tab: BrowserTab) -> List<Text> { tab.texts(css(".seeds b, .seeds small")) }
+
+pub fn hand(tab: BrowserTab) -> List<Text> { tab.texts(css(".roof-card b")) }
+
+pub fn line(tab: BrowserTab) -> List<Text> { tab.texts(css(".line b")) }
+
+pub fn room(tab: BrowserTab, house: Int) -> Text { tab.name_of(css("#house-{house}")) }
 
 pub fn site(house: Int) -> Text { css("#site-{house}") }
 
 pub fn plot(place: Plot) -> Text { css("#plot-{place.name}") }
 
 pub fn choose(tab: BrowserTab, shape: Str, is_flipped: Bool = false) {
-  place = tab.texts(css(".roof-card b")).find(shape) else panic("there's no {shape} in the hand")
+  place = hand(tab).find(shape) else panic("there's no {shape} in the hand")
   tab.click(css(".roof-card:nth-child({place + 1})"))
   if (tab.attribute("Flip", "aria-pressed") == "true") != is_flipped { tab.click("Flip") }
 }

@@ -1,9 +1,9 @@
-// Seeds and saplings, as they're played on the page. A house's index is one less than its number.
+// Seeds and saplings, as they're played on the page.
 import test_tabs { BrowserTab, css, open_tab, wait }
 import ./picture/drawing { numbers_in }
 import ./playing {
-  add_roof, choose, houses_built, open_free_town, open_saved, open_town, plant, plot, roof_on,
-  sample_moves, site, totals,
+  add_roof, choose, hand, houses_built, line, open_free_town, open_saved, open_town, plant, plot,
+  roof_on, room, sample_moves, seeds, site, totals,
 }
 import ./rules/diary { Diary }
 import ./rules/game { Move }
@@ -11,10 +11,7 @@ import ./rules/plots { Plot }
 
 with test_tabs
 
-fn seeds(tab: BrowserTab) -> List<Text> { tab.texts(css(".seeds b, .seeds small")) }
 fn holds_seed(tab: BrowserTab) -> Bool { tab.attribute(css(".seeds"), "aria-pressed") == "true" }
-fn hand(tab: BrowserTab) -> List<Text> { tab.texts(css(".roof-card b")) }
-fn room(tab: BrowserTab, number: Int) -> Text { tab.name_of(css("#house-{number - 1}")) }
 
 fn signs(tab: BrowserTab) -> Text {
   marks = Plot.all.map(place => {
@@ -29,13 +26,13 @@ fn signs(tab: BrowserTab) -> Text {
   marks.join("")
 }
 
-// The number of the house that has the middle of a side wall at this spot.
+// The house that has the middle of a side wall at this spot.
 fn door_at(tab: BrowserTab, x: F64, y: F64) -> Int {
   house = drawing.squares(tab).find_where(square => [-50.0, 50.0].any(wall => {
     (square.x + wall * square.cos - x).hypot(square.y + wall * square.sin - y) < 0.01
   }))
 
-  1 + (house else panic("a bridge ends in the air"))
+  house else panic("a bridge ends in the air")
 }
 
 // The houses that each bridge between trees is drawn to join.
@@ -94,17 +91,17 @@ test "a sapling is forecast, and spends a seed and a roof but no card" {
   expect tab.is_focused(site(25))
   tab.press("escape")
   expect tab.is_visible("Bjorn the bear moved in.") and not holds_seed(tab)
-  expect room(tab, 26) == "4,900 tiles at 0°, for Bjorn the bear" and crossings(tab) == [(1, 26)]
-  expect room(tab, 21).ends_with("for Tick the beetle")
+  expect room(tab, 25) == "4,900 tiles at 0°, for Bjorn the bear" and crossings(tab) == [(0, 25)]
+  expect room(tab, 20).ends_with("for Tick the beetle")
   expect totals(tab) == ["139", "9"] and seeds(tab)[0] == "0 seeds"
   expect hand(tab) == ["Cottage", "Catslide", "Gable"]
-  expect tab.texts(css(".line b")) == ["Orson", "Emmy", "Kenji", "Omar", "Priya", "Mochi"]
+  expect line(tab) == ["Orson", "Emmy", "Kenji", "Omar", "Priya", "Mochi"]
 }
 
 fn expect_roofed_sapling(tab: BrowserTab) {
-  expect room(tab, 27) == "2,875 tiles at 40°, for Kenji"
-  expect room(tab, 28) == "2,025 tiles at 50°, for Priya"
-  expect crossings(tab) == [(1, 26), (2, 27), (16, 27), (18, 28)]
+  expect room(tab, 26) == "2,875 tiles at 40°, for Kenji"
+  expect room(tab, 27) == "2,025 tiles at 50°, for Priya"
+  expect crossings(tab) == [(0, 25), (1, 26), (15, 26), (17, 27)]
   expect tab.texts(css("#score, .bridges dd, .crossings dd")) == ["167", "4", "24"]
   expect hand(tab) == ["Cottage", "Catslide", "Gable"]
 }
@@ -150,9 +147,9 @@ test "a free town's four seeds can be planted by keyboard alone" {
   }
 
   tab.press("escape")
-  tenants = [2, 3, 4, 5].map(number => room(tab, number).replace("4,900 tiles at 0°, for ", ""))
+  tenants = [1, 2, 3, 4].map(house => room(tab, house).replace("4,900 tiles at 0°, for ", ""))
   expect tenants == ["Ursula the bear", "Bjorn the bear", "Honey the bear", "Theo"]
-  expect scores == ["16", "36", "50", "61"] and crossings(tab) == [(1, 3), (2, 3), (1, 4), (4, 5)]
+  expect scores == ["16", "36", "50", "61"] and crossings(tab) == [(0, 2), (1, 2), (0, 3), (3, 4)]
   expect totals(tab)[1] == "56" and seeds(tab)[0] == "0 seeds"
 }
 

@@ -1,7 +1,8 @@
 import json
 import test_tabs { BrowserTab, css, open_tab, wait }
 import ./playing {
-  add_roof, choose, houses_built, open_free_town, open_town, plant, sample_moves, save_key, site,
+  add_roof, choose, hand, houses_built, open_free_town, open_town, plant, sample_moves, save_key,
+  site,
 }
 
 with test_tabs
@@ -11,7 +12,7 @@ test "a town is still there after a reload" {
   add_roof(tab, 0, "Barn", is_flipped: true)
   tab.reload()
   expect tab.name_of(site(1)) == "Roof house 2, 6,710 tiles at 35°"
-  expect tab.texts(css(".roof-card b")) == ["Saltbox", "Gable", "Lean-to"]
+  expect hand(tab) == ["Saltbox", "Gable", "Lean-to"]
 }
 
 test "Undo puts the last roof back in the hand, as it was held" {

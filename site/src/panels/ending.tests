@@ -1,5 +1,5 @@
 import test_tabs { css }
-import ../playing { add_roof, houses_built, open_town, plot, save_key, saved_roofs }
+import ../playing { add_roof, houses_built, open_town, plot, save_key, saved_roofs, totals }
 
 with test_tabs
 
@@ -55,7 +55,7 @@ test "a finished town from before there were saplings keeps its score, and can't
   tab.reload()
   tab.press("s")
   expect tab.is_visible("Night falls on a market town") and tab.count(css(".site, .seeds")) == 0
-  expect tab.texts(css(".totals dd")) == ["194", "0"] and houses_built(tab) == 49
+  expect totals(tab) == ["194", "0"] and houses_built(tab) == 49
   expect tab.texts(css(".ending p")) == [
     "45 creatures have a home, for 194 points. Another 36 would have made it a treetop city.",
     "It leaves 2 seeds unplanted.",

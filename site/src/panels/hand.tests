@@ -1,14 +1,12 @@
 import random
-import test_tabs { BoundingBox, BrowserTab, css, open_tab, wait }
+import test_tabs { BrowserTab, css, open_tab, wait }
 import ../playing {
-  houses_built, lies_inside, open_saved, open_town, save_key, screens, site, window_of,
+  hand, houses_built, lies_inside, open_saved, open_town, save_key, screens, site, window_of,
 }
 import ../rules/deal { Deal }
 import ../rules/diary { Diary }
 
 with test_tabs
-
-fn hand(tab: BrowserTab) -> List<Text> { tab.texts(css(".roof-card b")) }
 
 fn is_chosen(tab: BrowserTab, place: Int) -> Bool {
   tab.attribute(css(".roof-card:nth-child({place + 1})"), "aria-pressed") == "true"

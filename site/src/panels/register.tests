@@ -3,7 +3,8 @@
 // Ursula 3,400 35°, Bjorn 3,600 15°, Honey 3,200 20°, Hugo 800 40°, Pickle 700 115°.
 import test_tabs { BrowserTab, css }
 import ../playing {
-  add_roof, choose, open_free_town, open_saved, open_town, roof_on, sample, sample_moves, site,
+  add_roof, choose, line, open_free_town, open_saved, open_town, roof_on, room, sample,
+  sample_moves, site, totals,
 }
 import ../rules/diary { Diary }
 import ../rules/game { Move }
@@ -20,7 +21,7 @@ test "the line shows what each creature needs, and what it's worth" {
     "Imani 900 tiles up to 40° +5",
     "Ursula 3,400 tiles up to 35° +8",
   ]
-  expect tab.texts(css(".totals dd")) == ["8", "16"]
+  expect totals(tab) == ["8", "16"]
 }
 
 // Theo is larger than Ada, but the second room is too steep for him.
@@ -37,8 +38,8 @@ test "the forecast names who would move in, and then they do" {
   tab.press("enter")
   tab.press("escape")
   expect tab.is_visible("Ursula the bear and Ada moved in.")
-  expect tab.texts(css(".totals dd")) == ["21", "15"]
-  expect tab.texts(css(".line b")) == ["Miso", "Dot", "Theo", "Imani", "Bjorn", "Honey"]
+  expect totals(tab) == ["21", "15"]
+  expect line(tab) == ["Miso", "Dot", "Theo", "Imani", "Bjorn", "Honey"]
   expect tab.attribute(css(".house:nth-child(2)"), "data-home") == "bear"
   expect tab.attribute(css(".house:nth-child(3)"), "data-home") == "person"
 }
@@ -46,16 +47,16 @@ test "the forecast names who would move in, and then they do" {
 // House 4 has 3,355 tiles at 10°. Both houses on its roof reach the second pool.
 test "sunlight doubles the residents in it, and earns two roofs" {
   tab = open_town(roofs: 2)
-  expect tab.texts(css(".totals dd")) == ["32", "14"]
+  expect totals(tab) == ["32", "14"]
   choose(tab, "Saltbox", is_flipped: true)
   tab.focus(site(4))
   expect tab.is_visible("2,516 tiles at 40°, for Theo, in the sun")
   expect tab.is_visible("839 tiles at 50°, for Pickle the cat, in the sun")
   expect tab.texts(css(".extras")) == ["The sunlight earns 2 more roofs."]
   tab.press("enter")
-  expect tab.texts(css(".totals dd")) == ["48", "15"]
+  expect totals(tab) == ["48", "15"]
   expect tab.count(css(".pool.reached")) == 1 and tab.count(css(".house.sunny")) == 2
-  expect tab.name_of(css(".house:nth-child(4)")) == "3,355 tiles at 80°, for Miso the cat"
+  expect room(tab, 3) == "3,355 tiles at 80°, for Miso the cat"
   expect tab.texts(css(".census div")) == [
     "3 bears 24",
     "2 people 10",
@@ -89,12 +90,12 @@ test "a roof that's refused says why, and costs nothing" {
 
 test "the forecast warns who would give up, and then they do" {
   tab = open_town(roofs: 20)
-  first = tab.texts(css(".line b"))[0]
+  first = line(tab)[0]
   tab.focus(site(24))
   expect tab.texts(css(".leaving b")) == [first] and tab.is_visible("{first} gives up waiting.")
   tab.press("enter")
   tab.press("escape")
-  expect not tab.texts(css(".line b")).has(first)
+  expect not line(tab).has(first)
   expect tab.has_text(css(".advice"), "{first} gave up waiting.")
 }
 

@@ -1,6 +1,8 @@
 // These read back each square and each attic, and judge them without the rules' own geometry.
 import test_tabs { BrowserTab, css, wait }
-import ../playing { open_free_town, open_saved, open_town, open_tree, roof_on, sample_moves, site }
+import ../playing {
+  open_free_town, open_saved, open_town, open_tree, roof_on, room, sample_moves, site,
+}
 import ../rules/deal { Deal }
 import ../rules/diary { Diary }
 import ../rules/game { Game, Move }
@@ -151,7 +153,7 @@ test "five trees that are left to grow never overlap, and each keeps its own til
   var tiles = List.filled(5, 0)
   for i, house in drawn {
     if house.attic is not none { continue }
-    label = tab.name_of(css("#house-{i}")).replace(",", "")
+    label = room(tab, i).replace(",", "")
     tiles[root_under(drawn, i)] += label.cut(' ').0.to_int()
       else panic("a label starts with a size")
   }
@@ -195,7 +197,7 @@ test "in still air, each house of a full town is drawn at the size and tilt on i
   tab.click("Wind")
   expect_sound_town(tab, 60)
   for i, square in squares(tab) {
-    label = tab.name_of(css(".house:nth-child({i + 1})")).replace(",", "").replace("°", "")
+    label = room(tab, i).replace(",", "").replace("°", "")
     [tiles, tilt, ..] = label.split(' ').list().filter_map(word => word.to_float())
       else panic("a label has a size and a tilt")
     expect square.tiles().is_near(tiles, 1.5)

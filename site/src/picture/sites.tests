@@ -1,5 +1,8 @@
 import test_tabs { BrowserTab, css, wait }
-import ../playing { choose, houses_built, open_free_town, open_town, plot, roof_on, site }
+import ../playing {
+  choose, houses_built, open_free_town, open_saved, open_town, plot, roof_on, site,
+}
+import ../rules/diary { Diary }
 import ../rules/plots { Plot }
 import ./drawing { numbers_in }
 
@@ -77,10 +80,7 @@ test "a pointer tries a sapling and plants it, and a double click doesn't roof i
 }
 
 test "a finger's first tap only tries a sapling" {
-  tab = test_tabs.open_blank_tab()
-  tab.add_touch_screen()
-  tab.store(:local, playing.save_key, `{"town":7,"mode":"free"}`)
-  tab.visit("/")
+  tab = open_saved(Diary { town: 7, mode: :free }, has_touch: true)
   tab.resize(390, 760)
   tab.tap("Wind")
   tab.tap(css(".seeds"))

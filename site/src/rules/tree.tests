@@ -79,22 +79,21 @@ test "a plot takes only one sapling" {
   expect tree.open_plots() == [:far_left, :near_left, :far_right] and tree.open_sites() == [0, 1]
 }
 
-// Each step has the house's number on the page, which counts from 1.
 fn grow_all(edit tree: Tree, steps: [(Int, Shape, Bool)]) {
-  for (house, shape, is_flipped) in steps { tree.grow(house - 1, Roof { shape, is_flipped }) }
+  for (house, shape, is_flipped) in steps { tree.grow(house, Roof { shape, is_flipped }) }
 }
 
 test "a branch and a sapling that would meet in the wind block each other, whichever is first" {
   var grown = Tree(), planted = Tree()
   grow_all(edit grown, [
-    (1, :barn, true), (3, :saltbox, true), (5, :cottage, false), (6, :catslide, false),
-    (8, :cottage, true),
+    (0, :barn, true), (2, :saltbox, true), (4, :cottage, false), (5, :catslide, false),
+    (7, :cottage, true),
   ])
   expect grown.obstacle_at(:near_left) is some(:collision_in_wind(_))
 
   planted.plant(:near_left)
   grow_all(edit planted, [
-    (1, :barn, true), (4, :saltbox, true), (6, :cottage, false), (7, :catslide, false),
+    (0, :barn, true), (3, :saltbox, true), (5, :cottage, false), (6, :catslide, false),
   ])
   expect planted.obstacle(8, Roof { shape: :cottage, is_flipped: true }) == :collision_in_wind(1)
 }
