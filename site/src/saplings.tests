@@ -1,6 +1,6 @@
 // Seeds and saplings, as they're played on the page.
 import test_tabs { BrowserTab, css, open_tab, wait }
-import ./picture/drawing { numbers_in }
+import ./picture/drawing { ends_of, sign_on }
 import ./playing {
   add_roof, choose, hand, houses_built, line, open_free_town, open_saved, open_town, plant, plot,
   roof_on, room, sample_moves, seeds, site, totals,
@@ -13,26 +13,13 @@ with test_tabs
 
 fn holds_seed(tab: BrowserTab) -> Bool { tab.attribute(css(".seeds"), "aria-pressed") == "true" }
 
-fn signs(tab: BrowserTab) -> Text {
+// Each plot's sign from left to right, with a "." for one that has no control.
+fn plot_signs(tab: BrowserTab) -> Text {
   marks = Plot.all.map(place => {
-    if tab.count(plot(place)) == 0 { return "." }
-    match tab.attribute(css("#plot-{place.name} .sign"), "d") else "" {
-      "M-9-70h18M0-79v18" => "+"
-      "M-6-76l12 12m0-12l-12 12" => "×"
-      else => "?"
-    }
+    if tab.count(plot(place)) == 0 { "." } else { sign_on(tab, "#plot-{place.name}") }
   })
 
   marks.join("")
-}
-
-// The house that has the middle of a side wall at this spot.
-fn door_at(tab: BrowserTab, x: F64, y: F64) -> Int {
-  house = drawing.squares(tab).find_where(square => [-50.0, 50.0].any(wall => {
-    (square.x + wall * square.cos - x).hypot(square.y + wall * square.sin - y) < 0.01
-  }))
-
-  house else panic("a bridge ends in the air")
 }
 
 // The houses that each bridge between trees is drawn to join.
@@ -40,8 +27,7 @@ fn crossings(tab: BrowserTab) -> List<(Int, Int)> {
   var found = List<(Int, Int)>()
   for i in 1..=tab.count(css(".footbridge")) {
     if tab.count(css(".crossing:nth-child({i})")) == 0 { continue }
-    deck = numbers_in(tab, ".crossing:nth-child({i}) .deck", "d")
-    found.push((door_at(tab, deck[0], deck[1]), door_at(tab, deck[4], deck[5])))
+    found.push(ends_of(tab, ".crossing:nth-child({i})") else panic("a bridge ends in the air"))
   }
 
   found
@@ -51,7 +37,7 @@ test "the tenth roof earns a seed, and so does the fourth pool" {
   tab = open_town(roofs: 9)
   before = tab.screen()
   tab.press("s")
-  expect tab.screen() == before and tab.is_disabled(css(".seeds")) and signs(tab) == "...."
+  expect tab.screen() == before and tab.is_disabled(css(".seeds")) and plot_signs(tab) == "...."
   expect seeds(tab) == ["0 seeds", "Next: 10th roof or all 4 pools"]
 
   choose(tab, "Lean-to")
@@ -76,7 +62,7 @@ test "a sapling is forecast, and spends a seed and a roof but no card" {
   tab = open_town(roofs: 12)
   expect totals(tab) == ["124", "10"] and hand(tab) == ["Cottage", "Catslide", "Gable"]
   if each(true, false) { tab.press("s") } else { tab.click(css(".seeds")) }
-  expect signs(tab) == "++++" and tab.count(css(".site")) == 4
+  expect plot_signs(tab) == "++++" and tab.count(css(".site")) == 4
   tab.focus(plot(:far_left))
   expect tab.texts(css(".gain")) == ["+9"]
   tab.focus(plot(:near_left))
@@ -127,7 +113,7 @@ test "a sapling takes roofs, in each tab and after a reload, and Undo leaves its
 
   for _ in 0..2 { tab.click("Undo") }
   tab.click("Flip")
-  expect tab.screen() == start and holds_seed(tab) and signs(tab) == "++++"
+  expect tab.screen() == start and holds_seed(tab) and plot_signs(tab) == "++++"
   expect houses_built(tab) == 25 and houses_built(other) == 25
 }
 
@@ -162,7 +148,7 @@ test "a sapling that would run into a house is refused, and costs nothing" {
   )
 
   tab.press("s")
-  expect signs(tab) == "+×++"
+  expect plot_signs(tab) == "+×++"
     and tab.name_of(plot(:near_left)) == "Plant the near left plot, blocked"
   tab.press_in(plot(:near_left), "enter")
   expect tab.has_text(css(".advice"), "The sapling would run into a house.")
@@ -212,10 +198,11 @@ test "choosing a card puts the seed away, and doesn't flip it or leave a plot ai
   tab = open_free_town(moves: [:sapling(:near_right)])
   tab.focus(site(0))
   for _ in 0..2 { tab.press("s") }
-  expect signs(tab) == "++.+" and tab.count(css(".planned, .roof-card[aria-pressed=true]")) == 0
+  expect plot_signs(tab) == "++.+"
+    and tab.count(css(".planned, .roof-card[aria-pressed=true]")) == 0
   tab.focus(plot(:far_left))
   tab.press(each("1", "2"))
-  expect signs(tab) == "...." and not holds_seed(tab) and tab.count(css(".planned")) == 0
+  expect plot_signs(tab) == "...." and not holds_seed(tab) and tab.count(css(".planned")) == 0
   expect tab.attribute("Flip", "aria-pressed") == "false" and tab.count(css(".site")) == 2
 }
 
@@ -224,7 +211,7 @@ test "a seed is put away when another tab spends it" {
   tab.press("s")
   tab.focus(plot(:far_left))
   plant(open_tab("/"), :far_right)
-  expect houses_built(tab) == 26 and signs(tab) == "...." and tab.count(css(".planned")) == 0
+  expect houses_built(tab) == 26 and plot_signs(tab) == "...." and tab.count(css(".planned")) == 0
 }
 
 test "Grow roofs the largest house on any tree, and never plants" {

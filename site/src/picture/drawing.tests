@@ -26,10 +26,27 @@ pub fn Square.extent(self, x: F64, y: F64) -> F64 {
   50.0 * ((@cos * x + @sin * y).abs() + (@cos * y - @sin * x).abs())
 }
 
-// A house's middle is rounded to a thousandth, so two that touch can seem to cross by about that.
-pub fn Square.has_wall_between(self, other: Square) -> Bool {
-  (x, y) = (@cos / @cos.hypot(@sin), @sin / @cos.hypot(@sin))
-  [(x, y), (-y, x)].any(((u, v)) => {
-    ((other.x - @x) * u + (other.y - @y) * v).abs() + 0.002 >= @extent(u, v) + other.extent(u, v)
-  })
+// This is in degrees clockwise from upright.
+pub fn Square.heading(self) -> F64 { @sin.atan2(@cos).to_degrees() }
+
+// The house that has the middle of a side wall at this spot.
+fn door_at(drawn: [Square], x: F64, y: F64) -> Int? {
+  drawn.find_where(square => [-50.0, 50.0].any(wall => {
+    (square.x + wall * square.cos - x).hypot(square.y + wall * square.sin - y) < 0.01
+  }))
+}
+
+// The two houses that a footbridge is drawn to join, or none if it ends in the air.
+pub fn ends_of(tab: BrowserTab, bridge: Str) -> (Int, Int)? {
+  (drawn, deck) = (squares(tab), numbers_in(tab, "{bridge} .deck", "d"))
+  (try door_at(drawn, deck[0], deck[1]), try door_at(drawn, deck[4], deck[5]))
+}
+
+// The sign that a house's or a plot's control wears, going by its path.
+pub fn sign_on(tab: BrowserTab, control: Str) -> Text {
+  match tab.attribute(css("{control} .sign"), "d") else "" {
+    "M-9-70h18M0-79v18" => "+"
+    "M-6-76l12 12m0-12l-12 12" => "×"
+    else => panic("{control} wears neither sign")
+  }
 }

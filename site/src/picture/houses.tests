@@ -115,6 +115,22 @@ test "these tests would notice a square that's drawn across an attic" {
   expect overlaps(drawn) == 1
 }
 
+test "a whole town sways, and no two houses are ever drawn overlapping" {
+  set_time_limit(120s)
+  tab = open_town(roofs: 24)
+  tab.set_frame_rate(4)
+  var tip_positions = List<F64>()
+  for _ in 0..20 {
+    wait(250ms)
+    drawn = squares(tab)
+    tip_positions.push(drawn[40].x)
+    expect (drawn[1].tiles() + drawn[2].tiles() - 10_000.0).abs() < 0.2
+    expect overlaps(drawn_houses(tab)) == 0
+  }
+
+  expect tip_positions.any(x => (x - tip_positions[0]).abs() > 2.0)
+}
+
 test "no square or attic overlaps another, through a whole swing of a finished town" {
   set_time_limit(120s)
   roofs = each(24, 60)
@@ -201,7 +217,7 @@ test "in still air, each house of a full town is drawn at the size and tilt on i
     [tiles, tilt, ..] = label.split(' ').list().filter_map(word => word.to_float())
       else panic("a label has a size and a tilt")
     expect square.tiles().is_near(tiles, 1.5)
-    expect square.sin.atan2(square.cos).to_degrees().abs().is_near(tilt, 0.05)
+    expect square.heading().abs().is_near(tilt, 0.05)
   }
 }
 
@@ -236,7 +252,7 @@ test "whoever has the hammock is drawn upright in it, however the house sways" {
   for _ in 0..4 {
     wait(500ms)
     square = squares(tab)[house]
-    tilt = square.sin.atan2(square.cos).to_degrees()
+    tilt = square.heading()
     expect (tilt + numbers_in(tab, ".hammock", "transform")[0]).is_near(0.0, 0.001)
     expect tilt.abs() > 70.0 and not tilts.has(tilt)
     tilts.push(tilt)

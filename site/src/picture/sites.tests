@@ -4,20 +4,20 @@ import ../playing {
 }
 import ../rules/diary { Diary }
 import ../rules/plots { Plot }
-import ./drawing { numbers_in }
+import ./drawing { numbers_in, sign_on }
 
 with test_tabs
 
 // A "+" is 18 wide on a house that's 100 wide, and a "×" is 12. Either has a wider box if it's
 // turned, by 1% at about half a degree.
-fn sign_of(tab: BrowserTab, house: Int) -> Text {
+fn upright_sign(tab: BrowserTab, house: Int) -> Text {
   [cos, sin, ..] = numbers_in(tab, "#site-{house}", "transform") else panic("it has a matrix")
   square = tab.bounding_box(css("#site-{house} .ring"))
   side = square.width * cos.hypot(sin) / (cos.abs() + sin.abs())
   width = 100.0 * tab.bounding_box(css("#site-{house} .sign")).width / side
-  match tab.attribute(css("#site-{house} .sign"), "d") else "" {
-    "M-9-70h18M0-79v18" if width.is_near(18.0, 0.18) => "+"
-    "M-6-76l12 12m0-12l-12 12" if width.is_near(12.0, 0.12) => "×"
+  match sign_on(tab, "#site-{house}") {
+    "+" if width.is_near(18.0, 0.18) => "+"
+    "×" if width.is_near(12.0, 0.12) => "×"
     else => "askew"
   }
 }
@@ -27,7 +27,7 @@ test "at 45°, an open house still wears a + and a blocked one a ×" {
   tab = open_free_town(moves: moves)
   tab.click("Wind")
   choose(tab, "Gable")
-  expect [2, 3, 13, 14].map(house => sign_of(tab, house)) == ["+", "+", "×", "×"]
+  expect [2, 3, 13, 14].map(house => upright_sign(tab, house)) == ["+", "+", "×", "×"]
 }
 
 test "each sign agrees with its house's label, at every tilt and as the town sways" {
@@ -38,7 +38,7 @@ test "each sign agrees with its house's label, at every tilt and as the town swa
   for house in 0..41 {
     if tab.count(site(house)) == 0 { continue }
     wait(250ms)
-    sign = sign_of(tab, house)
+    sign = upright_sign(tab, house)
     expect sign == if tab.name_of(site(house)).ends_with("blocked") { "×" } else { "+" }
     seen.add(sign)
   }
