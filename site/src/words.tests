@@ -3,7 +3,7 @@ import ./rules/deal { Deal }
 import ./rules/game { Roofing }
 import ./rules/outlines { Point }
 import ./rules/plots { Plot }
-import ./rules/roofs { Roof, Shape }
+import ./rules/samples { random_roof }
 
 // No roof moves an older wall, so a bridge that stays has its ends just where they were.
 fn spans(town: Game) -> List<(Point, Point)> {
@@ -23,7 +23,7 @@ test "the forecast tells of each footbridge that would come, and each that would
   for seed in 1..=12 {
     var town = Game(Deal(seed), :free), rng = random.new(seed)
     for _ in 0..20 {
-      roof = Roof { shape: Shape.all[rng.below(Shape.all.size)], is_flipped: rng.chance(0.5) }
+      roof = random_roof(edit rng)
       before = spans(town)
       nexts = town.tree.open_sites().filter_map(site => town.after(:roof(Roofing { site, roof })))
         + plots.filter_map(plot => town.after(:sapling(plot)))
@@ -48,7 +48,7 @@ test "the forecast names one newcomer who would find an empty room, and counts s
   for seed in 1..=12 {
     var town = Game(Deal(seed), :free), rng = random.new(seed)
     for _ in 0..20 {
-      roof = Roof { shape: Shape.all[rng.below(Shape.all.size)], is_flipped: rng.chance(0.5) }
+      roof = random_roof(edit rng)
       site = rng.choice(town.tree.open_sites()) else panic("a tree always has tips")
       next = town.after(:roof(Roofing { site, roof })) else continue
       known = town.lodging.tenants() + town.lodging.waiting

@@ -8,7 +8,7 @@ import ../rules/diary { Diary }
 import ../rules/game { Game, Move }
 import ../rules/plots { Plot }
 import ../rules/roofs { Roof, Shape }
-import ../rules/samples { pinched_seed, tangled_tree }
+import ../rules/samples { tangled_tree, tight_seed }
 import ./drawing { Square, numbers_in, squares }
 
 with test_tabs
@@ -179,7 +179,7 @@ test "five trees that are left to grow never overlap, and each keeps its own til
 
 test "nothing overlaps in a gust that the town has no room for" {
   set_time_limit(120s)
-  tree = tangled_tree(pinched_seed)
+  tree = tangled_tree(tight_seed)
   tab = open_tree(tree)
   tab.set_frame_rate(20)
   wait(3900ms)

@@ -1,6 +1,6 @@
 import ./plots { Plot }
 import ./roofs { Roof, Shape }
-import ./samples { tangled_grove, tangled_tree }
+import ./samples { tangled_tree }
 
 test "a young tree has no bridges" {
   var tree = Tree()
@@ -53,8 +53,7 @@ test "a sapling's own houses are on one branch just as the first tree's are" {
 }
 
 test "no part of a bridge is inside a house, and no door has two bridges" {
-  seed = each(0..12)
-  tree = if each(false, true) { tangled_grove(seed) } else { tangled_tree(seed) }
+  tree = tangled_tree(each(0..12), tries_saplings: each(false, true))
   frames = tree.still.frames
   bridges = find_bridges(tree)
   for bridge in bridges {

@@ -255,7 +255,7 @@ test "the hammock can be given before the last roof, and not after nightfall" {
   expect game.play(:hammock(0)) fails Refusal.out_of_roofs
 }
 
-test "nor after a night that fell with roofs left" {
+test "the hammock can't be given after a night that fell with roofs left" {
   pools = List.filled(60, Pool { center: Point { x: 0, y: -50_000 } })
   bears = List.filled_by(200, i => creature(:bear, 4000 - i, 0))
   var game = Game(Deal { deck: List.filled(150, Shape.lean_to), crowd: bears, pools }, :dealt)

@@ -1,6 +1,6 @@
 import ./frames { trunk_width }
 import ./poses { lay_out }
-import ./samples { grazing_tree, pinched_seed, tangled_grove, tangled_tree }
+import ./samples { grazing_tree, tangled_tree, tight_seed }
 
 const frames_a_second = 30
 const frame_time = 1.0 / F64(frames_a_second)
@@ -39,19 +39,20 @@ fn expect_smooth_and_lively(tree: Tree, start: F64, seconds: Int) {
   }
 }
 
+// Whether the tree has no room for some frame in the breeze's first 20 seconds.
 fn is_tight(tree: Tree) -> Bool {
   any i in 0..600 { Pose.in_wind(tree.plan, breeze(F64(i) * frame_time)) is none }
 }
 
 test "for a whole minute, a tight town neither jumps nor stands still" {
   set_time_limit(120s)
-  tree = if each(true, false) { grazing_tree() } else { tangled_tree(pinched_seed) }
+  tree = if each(true, false) { grazing_tree() } else { tangled_tree(tight_seed) }
   expect is_tight(tree)
   expect_smooth_and_lively(tree, 0.0, 60)
 }
 
-// About one tangled tree in 500 is tight. In some of these, the winds that have no room cut the
-// others in two, so it matters which side the town starts on.
+// In some of these, the winds that have no room cut the others in two, so it matters which side the
+// town starts on.
 test "no tight town jumps or stands still, at whichever moment of a swing it's built" {
   set_time_limit(120s)
   tree = tangled_tree(each(72, 576, 920, 3708, 5459, 14_220, 15_391))
@@ -59,9 +60,9 @@ test "no tight town jumps or stands still, at whichever moment of a swing it's b
   expect_smooth_and_lively(tree, each(0.0, 2.6, 4.1), 15)
 }
 
-test "nor does a tight town that has saplings" {
+test "a tight town that has saplings neither jumps nor stands still" {
   set_time_limit(120s)
-  tree = tangled_grove(each(742, 813, 896))
+  tree = tangled_tree(each(742, 813, 896), tries_saplings: true)
   expect is_tight(tree) and tree.plan.saplings() > 0
   expect_smooth_and_lively(tree, each(0.0, 2.6, 4.1), 15)
 }

@@ -1,6 +1,6 @@
 import ./poses { have_room }
 import ./roofs { Shape }
-import ./samples { tangled_grove, tangled_tree }
+import ./samples { tangled_tree }
 import ./wind { breeze }
 
 const gable = Roof { shape: :gable }
@@ -49,7 +49,7 @@ test "a roof is refused just when the whole tree would have that fault with it" 
   seed = each(0..=5)
   tree = match seed {
     4 => drooping_tree()
-    5 => tangled_grove(seed)
+    5 => tangled_tree(seed, tries_saplings: true)
     else => tangled_tree(seed)
   }
 
