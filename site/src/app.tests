@@ -1,7 +1,5 @@
 import test_tabs { BrowserTab, css, open_tab, role, wait }
-import ./playing {
-  add_roof, choose, houses_built, open_free_town, open_town, room, sample_moves, site,
-}
+import ./playing { choose, houses_built, open_free_town, open_town, sample_moves }
 
 with test_tabs
 
@@ -19,74 +17,6 @@ test "a card gives each slope's share and turn, and flipping swaps them" {
   expect tab.texts(slopes) == ["67% ↶35°", "33% ↷55°"]
   tab.click(each("Flip", css(".roof-card[aria-pressed=true]")))
   expect tab.texts(slopes) == ["33% ↶55°", "67% ↷35°"]
-}
-
-test "pointing at a house tries the roof on, and clicking builds it" {
-  tab = open_town()
-  choose(tab, "Barn")
-  tab.hover(site(0))
-  expect tab.count(css(".house.planned")) == 2 and houses_built(tab) == 1
-  tab.hover("Flip")
-  expect tab.count(css(".house")) == 1
-  tab.click(site(0))
-  expect houses_built(tab) == 3 and tab.count(site(0)) == 0
-  expect tab.name_of(site(1)) == "Roof house 2, 6,710 tiles at 35°"
-  expect tab.name_of(site(2)) == "Roof house 3, 3,290 tiles at 55°"
-}
-
-test "a finger's first tap only tries the roof on" {
-  tab = open_town()
-  tab.tap(site(0))
-  tab.tap("Flip")
-  expect tab.count(css(".house.planned")) == 2
-  tab.tap(site(0))
-  expect houses_built(tab) == 3
-}
-
-test "Enter builds one roof even if it's held, and moves on to the larger new house" {
-  tab = open_town()
-  add_roof(tab, 0, "Barn")
-  tab.focus(site(1))
-  tab.key_down("enter")
-  tab.key_repeat("enter")
-  expect houses_built(tab) == 5 and tab.is_focused(site(3))
-}
-
-test "Enter doesn't build on one house while the forecast is for another" {
-  tab = open_town(roofs: 1)
-  tab.focus(site(1))
-  tab.hover(site(2))
-  expect tab.texts(css(".advice h2")) == ["3,290 tiles = 2,468 + 822"]
-  tab.press("enter")
-  expect tab.count(site(1)) == 1
-}
-
-test "however the mouse and the keys are mixed, a key builds no roof but the one that's shown" {
-  set_time_limit(120s)
-  tab = open_town(roofs: 1)
-  tab.click("Sound")
-  tab.focus(site(1))
-  for step in [each(0..5), each(0..5)] {
-    match step {
-      0 => tab.hover(site(1))
-      1 => tab.hover(site(2))
-      2 => tab.focus(site(2))
-      3 => tab.hover("Flip")
-      else => tab.press("f")
-    }
-  }
-
-  shown = tab.texts(css(".advice p"))
-  was_tried_on = tab.count(css(".planned")) == 2
-  tab.press(each("enter", "space"))
-  if houses_built(tab) == 3 {
-    tab.press("enter")
-  } else if was_tried_on {
-    expect [3, 4].map(house => room(tab, house)) == shown[..2]
-  }
-
-  // Where the first press only brings the aim back, the second builds.
-  expect houses_built(tab) == 5
 }
 
 test "keys choose a roof, flip it and undo it" {

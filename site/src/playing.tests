@@ -2,7 +2,7 @@
 // the saves do, so `site(1)` is the one that the page labels "Roof house 2".
 import json
 import random
-import test_tabs { BoundingBox, BrowserTab, css, open_blank_tab }
+import test_tabs { BoundingBox, BrowserTab, css, open_blank_tab, wait }
 import ./rules/deal { Deal }
 import ./rules/diary { Diary }
 import ./rules/game { Move, Roofing }
@@ -47,6 +47,15 @@ pub fn roof_on(house: Int, shape: Shape, is_flipped: Bool = false) -> Move {
 pub fn sample_moves(roofs: Int) -> List<Move> {
   sample[..roofs].map(((house, shape, is_flipped)) => roof_on(house, shape, is_flipped: is_flipped))
 }
+
+// Each Lean-to goes on the newest larger house.
+pub fn tower(flips: [Bool]) -> Diary {
+  moves =
+    List.filled_by(flips.size, i => roof_on(max(0, 2 * i - 1), :lean_to, is_flipped: flips[i]))
+  Diary { town: 7, mode: :free, moves }
+}
+
+pub fn straight_tower(roofs: Int) -> Diary { tower(List.filled_by(roofs, i => i % 4 is 1 | 2)) }
 
 // This many of the sample's roofs, as the page has written them in its saves.
 pub fn saved_roofs(roofs: Int) -> Text {
@@ -104,7 +113,9 @@ pub fn middle_of(tab: BrowserTab, target: Str) -> (F64, F64) {
 }
 
 // Unlike `tap`, this touches a place in the window, whatever is there.
-pub fn touch(tab: BrowserTab, place: (F64, F64)) { tab.finger_down(css("html"), place.0, place.1) }
+pub fn touch_at(tab: BrowserTab, place: (F64, F64)) {
+  tab.finger_down(css("html"), place.0, place.1)
+}
 
 // Layout is rounded, so this allows half a pixel.
 pub fn lies_inside(inner: BoundingBox, outer: BoundingBox) -> Bool {
@@ -173,3 +184,8 @@ pub fn plant(tab: BrowserTab, place: Plot) {
 pub fn give_hammock(tab: BrowserTab, name: Str) { tab.click("Give {name} the hammock") }
 
 pub fn houses_built(tab: BrowserTab) -> Int { tab.count(css(".house:not(.planned)")) }
+
+pub fn is_zoomed_in(tab: BrowserTab) -> Bool {
+  wait(1s)
+  tab.bounding_box(css(".scene")).x < 0.0
+}

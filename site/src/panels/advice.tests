@@ -3,7 +3,7 @@ import random
 import test_tabs { BrowserTab, css, wait }
 import ../playing {
   choose, give_hammock, houses_built, lies_inside, middle_of, open_phone, open_saved, open_town,
-  sample, screens, site, touch, window_of,
+  sample, screens, site, touch_at, window_of,
 }
 import ../rules/deal { Deal }
 import ../rules/diary { Diary }
@@ -154,7 +154,7 @@ test "a finger can scroll to the rest of a forecast, and the next one starts at 
   tab.tap(css("#site-23 .ring"))
   expect not is_in_sight(tab, css(".extras"), width, height)
   (x, y) = middle_of(tab, css(".advice"))
-  touch(tab, (x, y + 30.0))
+  touch_at(tab, (x, y + 30.0))
   tab.finger_move(css("html"), x, y - 190.0)
   tab.finger_up()
   wait(500ms)

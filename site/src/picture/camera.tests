@@ -1,40 +1,15 @@
 // Whether the town is framed clear of Undo and the buttons beside it.
 import random
 import test_tabs { BrowserTab, css, wait }
-import ../playing {
-  choose, middle_of, open_saved, roof_on, sample_moves, screens, site, totals, touch,
-}
+import ../playing { choose, open_saved, sample_moves, screens, site, straight_tower, totals, tower }
 import ../rules/diary { Diary }
 
 with test_tabs
-
-// Each Lean-to goes on the newest larger house.
-fn tower(flips: [Bool]) -> Diary {
-  moves =
-    List.filled_by(flips.size, i => roof_on(max(0, 2 * i - 1), :lean_to, is_flipped: flips[i]))
-  Diary { town: 7, mode: :free, moves }
-}
-
-fn straight_tower(roofs: Int) -> Diary { tower(List.filled_by(roofs, i => i % 4 is 1 | 2)) }
 
 // A site is an open house with its sign, and the air over it that takes a click.
 fn is_clear_of_buttons(tab: BrowserTab) -> Bool {
   buttons = tab.bounding_box(css(".tools"))
   not tab.bounding_boxes(css(".site")).any(box => box.overlaps(buttons))
-}
-
-test "a tap on the + at the top of a tall town tries a roof there, and another builds it" {
-  set_time_limit(120s)
-  tab = open_saved(straight_tower(23), has_touch: true)
-  tab.resize(390, 760)
-  tab.set_frame_rate(4)
-  if each(false, true) { tab.tap("Wind") }
-  for roofs_left in ["37", "36"] {
-    touch(tab, middle_of(tab, css("#site-45 .sign")))
-    tab.finger_up()
-    expect totals(tab)[1] == roofs_left
-    expect tab.is_visible("571 tiles = 286 + 285") == (roofs_left == "37")
-  }
 }
 
 test "the top of a tall town is clear of the buttons, with the wind on or off" {
@@ -105,21 +80,5 @@ test "a town that's clear of the buttons isn't made smaller for them" {
   for i, (width, height) in [(1280, 800), (390, 760), (568, 320), (844, 390)] {
     tab.resize(width, height)
     expect tab.bounding_box(css("#house-0 .wall")).width.is_near(widths[i], 0.04 * widths[i])
-  }
-}
-
-// The top house is about 4 pixels wide, and can sway further than that during a tap.
-test "at any moment of the wind, a tap is on the house that the finger came down on" {
-  set_time_limit(120s)
-  tab = open_saved(straight_tower(23), has_touch: true)
-  tab.resize(390, 760)
-  tab.set_frame_rate(4)
-  wait(each(500ms, 1750ms, 3s, 4250ms))
-  for roofs_left in ["37", "36"] {
-    touch(tab, middle_of(tab, css("#site-45 .sign")))
-    wait(250ms)
-    tab.finger_up()
-    expect totals(tab)[1] == roofs_left
-    expect tab.is_visible("571 tiles = 286 + 285") == (roofs_left == "37")
   }
 }

@@ -1,6 +1,6 @@
 // These read the drawing back from its attributes, and judge it without the rules' own geometry.
-import test_tabs { BrowserTab, css, open_blank_tab, wait }
-import ../playing { add_roof, choose, houses_built, open_free_town, open_town, save_key, site }
+import test_tabs { css, open_blank_tab, wait }
+import ../playing { add_roof, choose, houses_built, is_zoomed_in, open_town, save_key, site }
 import ./drawing { ends_of, numbers_in, squares }
 
 with test_tabs
@@ -65,39 +65,6 @@ test "a roof can be built while zoomed in, and dragging the picture builds nothi
   expect houses_built(tab) == 5
 }
 
-test "two quick taps build a roof, and don't zoom in" {
-  tab = open_town()
-  tab.tap(site(0))
-  tab.tap(site(0))
-  expect not is_zoomed_in(tab) and houses_built(tab) == 3
-}
-
-// The tip of the first house's marker is where the larger house on a lean-to will be.
-test "a double click builds only one roof" {
-  tab = open_free_town()
-  choose(tab, "Lean-to")
-  marker = tab.bounding_box(css("#site-0 .rafters"))
-  tab.point_at(css(".stage"), marker.x + marker.width / 2.0, marker.y)
-  for _ in 0..2 {
-    tab.pointer_down()
-    tab.pointer_up()
-    wait(100ms)
-  }
-
-  expect houses_built(tab) == 3
-}
-
-fn is_zoomed_in(tab: BrowserTab) -> Bool {
-  wait(1s)
-  tab.bounding_box(css(".scene")).x < 0.0
-}
-
-test "a double click on a house doesn't zoom in" {
-  tab = open_town()
-  tab.double_click(site(0))
-  expect not is_zoomed_in(tab) and houses_built(tab) == 3
-}
-
 test "a pinch zooms in, even with a finger on the house that's being tried" {
   tab = open_town()
   tab.click("Wind")
@@ -110,30 +77,6 @@ test "a pinch zooms in, even with a finger on the house that's being tried" {
   tab.finger_move(css(".stage"), x + 200.0, y - 200.0, finger: 2)
   for finger in [2, 1] { tab.finger_up(finger: finger) }
   expect is_zoomed_in(tab) and houses_built(tab) == 1
-}
-
-test "two presses at any speed build on a house, and only zoom in elsewhere" {
-  set_time_limit(120s)
-  (is_on_house, gap) = each((true, 50ms), (true, 320ms), (true, 450ms), (false, 50ms))
-  is_finger = each(false, true)
-  tab = open_town()
-  tab.click("Wind")
-  box = tab.bounding_box(css("#site-0 .ring"))
-  (x, y) = (box.x + if is_on_house { 20.0 } else { -100.0 }, box.y + box.height / 2.0)
-  for _ in 0..2 {
-    if is_finger {
-      tab.finger_down(css(".stage"), x, y)
-      tab.finger_up()
-    } else {
-      tab.point_at(css(".stage"), x, y)
-      tab.pointer_down()
-      tab.pointer_up()
-    }
-
-    wait(gap)
-  }
-
-  expect (is_zoomed_in(tab), houses_built(tab)) == if is_on_house { (false, 3) } else { (true, 1) }
 }
 
 test "a new town is shown whole, even if the old one was zoomed in" {

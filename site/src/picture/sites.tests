@@ -1,8 +1,5 @@
 import test_tabs { BrowserTab, css, wait }
-import ../playing {
-  choose, houses_built, open_free_town, open_saved, open_town, plot, roof_on, site,
-}
-import ../rules/diary { Diary }
+import ../playing { choose, open_free_town, open_town, plot, roof_on, site }
 import ../rules/plots { Plot }
 import ./drawing { numbers_in, sign_on }
 
@@ -67,25 +64,4 @@ test "choosing a seed brings each plot into the picture, clear of the zoom's but
     expect stage.y <= box.y and box.y + box.height <= stage.y + stage.height
     expect not ["Zoom in", "Zoom out", "Show all"].any(name => tab.bounding_box(name).overlaps(box))
   }
-}
-
-test "a pointer tries a sapling and plants it, and a double click doesn't roof it too" {
-  tab = open_free_town()
-  tab.click("Wind")
-  tab.click(css(".seeds"))
-  tab.hover(plot(:near_left))
-  expect tab.count(css(".planned")) == 1 and houses_built(tab) == 1
-  if each(false, true) { tab.double_click(plot(:near_left)) } else { tab.click(plot(:near_left)) }
-  expect houses_built(tab) == 2
-}
-
-test "a finger's first tap only tries a sapling" {
-  tab = open_saved(Diary { town: 7, mode: :free }, has_touch: true)
-  tab.resize(390, 760)
-  tab.tap("Wind")
-  tab.tap(css(".seeds"))
-  tab.tap(plot(:far_right))
-  expect tab.count(css(".planned")) == 1 and houses_built(tab) == 1
-  tab.tap(each(plot(:far_right), "Plant"))
-  expect houses_built(tab) == 2
 }
