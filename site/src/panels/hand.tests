@@ -1,7 +1,8 @@
 import random
 import test_tabs { BrowserTab, css, open_tab, wait }
 import ../playing {
-  hand, houses_built, lies_inside, open_saved, open_town, save_key, screens, site, window_of,
+  choose, hand, houses_built, lies_inside, open_saved, open_town, save_key, screens, site,
+  window_of,
 }
 import ../rules/deal { Deal }
 import ../rules/diary { Diary }
@@ -10,6 +11,15 @@ with test_tabs
 
 fn is_chosen(tab: BrowserTab, place: Int) -> Bool {
   tab.attribute(css(".roof-card:nth-child({place + 1})"), "aria-pressed") == "true"
+}
+
+test "a card gives each slope's share and turn, and flipping swaps them" {
+  tab = open_town()
+  choose(tab, "Barn")
+  slopes = css(".roof-card[aria-pressed=true] .slopes > span")
+  expect tab.texts(slopes) == ["67% ↶35°", "33% ↷55°"]
+  tab.click(each("Flip", css(".roof-card[aria-pressed=true]")))
+  expect tab.texts(slopes) == ["33% ↶55°", "67% ↷35°"]
 }
 
 test "of two equal cards, the one that was chosen is spent, and Undo puts it back" {

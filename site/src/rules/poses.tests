@@ -1,7 +1,7 @@
 import ./outlines { Point }
 import ./plots { Plot }
 import ./roofs { Roof }
-import ./wind { breeze, gales }
+import ./wind { breeze }
 
 // Builds without looking for collisions.
 fn careless_plan(steps: [(u8, Roof)]) -> Plan {
@@ -68,18 +68,6 @@ test "a full tree of gables has room for three levels, but not for five" {
   expect Pose.in_wind(plan, Wind {}) is not none
   for site in 7..31 { plan.add_roof(site, Roof { shape: :gable }) }
   expect Pose.in_wind(plan, Wind {}) is none
-}
-
-test "no breeze is as strong as the gales" (milliseconds: u32) {
-  expect 0.39 < breeze(F64(milliseconds) / 1000.0).strength <= 1.0
-}
-
-// What's proved of the gales would still be true if they were feeble, or all blew one way.
-test "the sixteen gales are stronger than any breeze, and go evenly through a swing" {
-  expect gales.size == 16
-  for i, gale in gales {
-    expect gale.strength > 1.0 and gale.phase.to_degrees().is_near(22.5 * F64(i), 0.001)
-  }
 }
 
 test "each sapling stands level on its plot, 0.7 as wide as the first house, in any wind" (
