@@ -1,9 +1,10 @@
-// Whether a forecast can be seen. What it says is tested with the register.
+// What the words beside the hand say, and whether they can be seen. words.tests tries the
+// forecast's last sentences on random games, with no page.
 import random
 import test_tabs { BrowserTab, css, wait }
 import ../playing {
-  choose, give_hammock, houses_built, lies_inside, middle_of, open_phone, open_saved, open_town,
-  sample, screens, site, touch_at, window_of,
+  add_roof, choose, give_hammock, houses_built, lies_inside, line, middle_of, open_free_town,
+  open_phone, open_saved, open_town, sample, screens, site, totals, touch_at, window_of,
 }
 import ../rules/deal { Deal }
 import ../rules/diary { Diary }
@@ -11,6 +12,101 @@ import ../rules/game { Mode, Roofing }
 import ../rules/roofs { Roof }
 
 with test_tabs
+
+// What it says.
+
+// Theo is larger than Ada, but the second room is too steep for him.
+test "the forecast names who would move in, and then they do" {
+  tab = open_town()
+  choose(tab, "Barn")
+  tab.focus(site(0))
+  expect tab.texts(css(".advice h2")) == ["10,000 tiles = 6,710 + 3,290"]
+  expect tab.is_visible("6,710 tiles at 35°, for Ursula the bear")
+  expect tab.is_visible("3,290 tiles at 55°, for Ada")
+  expect tab.texts(css(".moving b")) == ["Ada", "Ursula"]
+  expect tab.texts(css(".gain")) == ["+13"] and tab.texts(css("#score")) == ["8"]
+
+  tab.press("enter")
+  tab.press("escape")
+  expect tab.is_visible("Ursula the bear and Ada moved in.")
+  expect totals(tab) == ["21", "15"]
+  expect line(tab) == ["Miso", "Dot", "Theo", "Imani", "Bjorn", "Honey"]
+  expect tab.attribute(css(".house:nth-child(2)"), "data-home") == "bear"
+  expect tab.attribute(css(".house:nth-child(3)"), "data-home") == "person"
+}
+
+test "the forecast tells of the sun, and of the roofs that it earns" {
+  tab = open_town(roofs: 2)
+  choose(tab, "Saltbox", is_flipped: true)
+  tab.focus(site(4))
+  expect tab.is_visible("2,516 tiles at 40°, for Theo, in the sun")
+  expect tab.is_visible("839 tiles at 50°, for Pickle the cat, in the sun")
+  expect tab.texts(css(".extras")) == ["The sunlight earns 2 more roofs."]
+}
+
+test "the forecast warns who would give up, and then they do" {
+  tab = open_town(roofs: 20)
+  first = line(tab)[0]
+  tab.focus(site(24))
+  expect tab.texts(css(".leaving b")) == [first] and tab.is_visible("{first} gives up waiting.")
+  tab.press("enter")
+  tab.press("escape")
+  expect not line(tab).has(first)
+  expect tab.has_text(css(".advice"), "{first} gave up waiting.")
+}
+
+test "a roof that takes one footbridge's place and sprouts another tells of both" {
+  tab = open_free_town()
+  add_roof(tab, 0, "Cottage", is_flipped: true)
+  add_roof(tab, 2, "Lean-to")
+  for house in [4, 5] { add_roof(tab, house, "Gable", is_flipped: true) }
+  choose(tab, "Gable")
+  tab.focus(site(7))
+  expect tab.has_text(
+    css(".extras"),
+    "It sprouts 1 footbridge. It takes the place of 1 footbridge.",
+  )
+  expect tab.texts(css(".gain")) == ["+0"] and tab.texts(css("#score")) == ["26"]
+  tab.press("enter")
+  expect tab.texts(css("#score")) == ["26"] and tab.count(css(".footbridge")) == 1
+}
+
+test "a roof that's refused says why, and costs nothing" {
+  tab = open_town(roofs: 6)
+  before = tab.texts(css(".totals dd, .roof-card b, .line b"))
+  add_roof(tab, 12, "Saltbox")
+  tab.press("enter")
+  expect tab.has_text(css(".advice"), "under 60 tiles") and tab.count(css(".clash")) == 1
+  expect tab.name_of(site(12)).ends_with("blocked")
+  expect tab.texts(css(".totals dd, .roof-card b, .line b")) == before
+}
+
+fn figure(tab: BrowserTab, selector: Str) -> Int {
+  tab.texts(css(selector))[0].to_int() else panic("{selector} doesn't show a number")
+}
+
+test "all through a game, each roof brings the points, roofs and bridges that were forecast" {
+  set_time_limit(120s)
+  tab = open_town()
+  tab.click("Wind")
+  for (house, shape, is_flipped) in sample {
+    choose(tab, shape.label, is_flipped: is_flipped)
+    tab.focus(site(house))
+    extras = tab.texts(css(".extras")).join("")
+    points = figure(tab, "#score") + figure(tab, ".gain")
+    roofs = figure(tab, "#roofs-left") + (if extras.contains("earns 2 more") { 1 } else { -1 })
+    bridges = figure(tab, ".bridges dd") / 4
+      + (if extras.contains("sprouts 1 footbridge") { 1 } else { 0 })
+      - (if extras.contains("place of 1 footbridge") { 1 } else { 0 })
+
+    tab.press("enter")
+    expect (figure(tab, "#score"), figure(tab, "#roofs-left")) == (points, roofs)
+    tab.press("escape")
+    expect tab.count(css(".footbridge")) == bridges
+  }
+}
+
+// Whether it can be seen.
 
 // The words are cut off at the edge of their box, and of the window.
 fn is_in_sight(tab: BrowserTab, target: Str, width: Int, height: Int) -> Bool {
