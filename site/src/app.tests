@@ -4,28 +4,6 @@ import ./playing { open_free_town, open_town, sample_moves }
 
 with test_tabs
 
-test "a town starts as one house with a bear in it, under four pools of sunlight" {
-  tab = open_town()
-  expect tab.attribute(css(".house"), "data-home") == "bear"
-  expect tab.attribute(css(".house"), "transform") == "matrix(1 0 0 1 0 -50)"
-  expect tab.texts(css(".pool")) == List.filled(4, "+2 roofs")
-}
-
-test "the keyboard can find out who lives in a house, as the pointer can" {
-  tab = open_town(roofs: 1)
-  if each(true, false) { tab.hover(css(".house:first-child")) } else { tab.press("n") }
-  wait(1s)
-  expect tab.texts(role(:tooltip)) == ["10,000 tiles at 0°, for Bruno the bear"]
-}
-
-test "holding N goes on from house to house" {
-  tab = open_town(roofs: 1)
-  tab.key_down("n")
-  for _ in 0..2 { tab.key_repeat("n") }
-  wait(1s)
-  expect tab.texts(role(:tooltip)) == ["3,290 tiles at 55°, for Ada"]
-}
-
 test "every tooltip on the page can be reached by Tab, or by going from house to house" {
   set_time_limit(120s)
   tab = open_free_town(moves: sample_moves(2))

@@ -2,7 +2,7 @@
 // Bruno 2,200 25°, Ada 900 55°, Miso 620 115°, Dot 240, Theo 1,400 45°, Imani 900 40°,
 // Ursula 3,400 35°, Bjorn 3,600 15°, Honey 3,200 20°, Hugo 800 40°, Pickle 700 115°.
 import test_tabs { css }
-import ../playing { add_roof, open_saved, open_town, roof_on, room, sample_moves, site, totals }
+import ../playing { add_roof, open_saved, open_town, roof_on, room, sample_moves, totals }
 import ../rules/diary { Diary }
 import ../rules/game { Move }
 
@@ -48,13 +48,6 @@ test "the census agrees with the picture of a whole town" {
   figures = tab.texts(css(".census dd"))
   expect figures[..4] == drawn and figures[5] == "{4 * tab.count(css(".footbridge"))}"
   expect tab.texts(css("#score")) == ["{figures.filter_map(text => text.to_int()).sum()}"]
-}
-
-test "a roof that would collide marks the house that's in its way, and isn't drawn as built" {
-  tab = open_town(roofs: 20)
-  tab.press_in(site(11), "enter")
-  expect tab.has_text(css(".advice"), "would run into another house")
-  expect tab.count(css(".struck")) == 1 and tab.count(css(".house")) == 41
 }
 
 test "bridges between trees have their own line, and their own look" {

@@ -1,10 +1,48 @@
-// Whether the town is framed clear of Undo and the buttons beside it.
+// Whether the town and the plots are in the picture, and clear of the buttons that lie over it.
 import random
 import test_tabs { BrowserTab, css, wait }
-import ../playing { choose, open_saved, sample_moves, screens, site, straight_tower, totals, tower }
+import ./drawing { numbers_in, squares }
+import ../playing {
+  choose, open_free_town, open_saved, open_town, plot, sample_moves, screens, site, straight_tower,
+  totals, tower,
+}
 import ../rules/diary { Diary }
+import ../rules/plots { Plot }
 
 with test_tabs
+
+test "the camera takes in the whole town" {
+  tab = open_town(roofs: 24)
+  wait(2s)
+  [left, top, width, _] = numbers_in(tab, ".scene", "viewBox") else panic("it has four numbers")
+  for square in squares(tab) {
+    half = square.extent(1.0, 0.0)
+    expect left + half < square.x < left + width - half and top + half < square.y
+  }
+}
+
+test "choosing a seed brings each plot into the picture, clear of the zoom's buttons" {
+  set_time_limit(120s)
+  (width, height) = each((1366, 800), (600, 760), (390, 760), (320, 568), (844, 390))
+  tab = if each(false, true) { open_free_town() } else { open_town(roofs: 12) }
+  tab.resize(width, height)
+  tab.set_frame_rate(4)
+  tab.click("Zoom in")
+  tab.click(css(".seeds"))
+  wait(2s)
+  expect not tab.overflows_horizontally(css("html"))
+  for box in tab.bounding_boxes(css(".hand button")) {
+    expect 0.0 <= box.x and box.x + box.width <= F64(width)
+  }
+
+  stage = tab.bounding_box(css(".stage"))
+  for place in Plot.all {
+    box = tab.bounding_box(plot(place))
+    expect stage.x <= box.x and box.x + box.width <= stage.x + stage.width
+    expect stage.y <= box.y and box.y + box.height <= stage.y + stage.height
+    expect not ["Zoom in", "Zoom out", "Show all"].any(name => tab.bounding_box(name).overlaps(box))
+  }
+}
 
 // A site is an open house with its sign, and the air over it that takes a click.
 fn is_clear_of_buttons(tab: BrowserTab) -> Bool {

@@ -1,7 +1,7 @@
 // These read back each square and each attic, and judge them without the rules' own geometry.
 import test_tabs { BrowserTab, css, wait }
 import ../playing {
-  open_free_town, open_saved, open_town, open_tree, roof_on, room, sample_moves, site,
+  add_roof, open_free_town, open_saved, open_town, open_tree, roof_on, room, sample_moves, site,
 }
 import ../rules/deal { Deal }
 import ../rules/diary { Diary }
@@ -207,6 +207,17 @@ test "a roof that's being tried on overlaps nothing, and one that's refused adds
   expect tried > 0 and refused > 0
 }
 
+test "in still air, each house is drawn at its size and tilt, and the roof meets them both" {
+  tab = open_town()
+  tab.click("Wind")
+  add_roof(tab, 0, "Saltbox", is_flipped: true)
+  drawn = squares(tab)
+  expect drawn.map(square => square.tiles().round()) == [10_000.0, 7500.0, 2500.0]
+  expect drawn.map(square => square.heading().round()) == [0.0, 30.0, -60.0]
+  expect numbers_in(tab, ".roof", "points").map(n => n.round())
+    == [-50.0, -50.0, -25.0, -93.0, 50.0, -50.0]
+}
+
 test "in still air, each house of a full town is drawn at the size and tilt on its label" {
   set_time_limit(120s)
   tab = open_free_town(moves: full_free_town())
@@ -256,5 +267,16 @@ test "whoever has the hammock is drawn upright in it, however the house sways" {
     expect (tilt + numbers_in(tab, ".hammock", "transform")[0]).is_near(0.0, 0.001)
     expect tilt.abs() > 70.0 and not tilts.has(tilt)
     tilts.push(tilt)
+  }
+}
+
+test "a house has sunflowers just if its middle is drawn inside a pool" {
+  tab = open_town(roofs: 20)
+  tab.click("Wind")
+  pools = List.filled_by(4, i => numbers_in(tab, ".pool:nth-child({i + 1})", "transform"))
+  radius = numbers_in(tab, ".pool:first-child .disc", "r")[0]
+  for i, square in squares(tab) {
+    is_inside = pools.any(pool => (square.x - pool[0]).hypot(square.y - pool[1]) <= radius)
+    expect is_inside == (tab.count(css(".house:nth-child({i + 1}) .petals")) == 1)
   }
 }

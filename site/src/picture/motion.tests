@@ -1,5 +1,5 @@
-import test_tabs { BrowserTab, wait }
-import ../playing { open_town, open_tree }
+import test_tabs { BrowserTab, open_blank_tab, wait }
+import ../playing { open_town, open_tree, site }
 import ../rules/samples { grazing_tree }
 import ./drawing { Square, squares }
 
@@ -34,6 +34,19 @@ fn is_swaying(tab: BrowserTab) -> Bool {
   before = squares(tab)
   wait(1s)
   squares(tab) != before
+}
+
+test "the air is still for someone who has asked for less motion" {
+  tab = open_blank_tab()
+  tab.set_reduced_motion(true)
+  tab.visit("/")
+  tab.click(site(0))
+  before = squares(tab)
+  wait(1s)
+  expect squares(tab) == before
+  tab.click("Wind")
+  wait(1s)
+  expect squares(tab) != before
 }
 
 test "the wind stays off once it's been turned off" {

@@ -1,7 +1,6 @@
 import test_tabs { BrowserTab, css, wait }
-import ../playing { choose, open_free_town, open_town, plot, roof_on, site }
-import ../rules/plots { Plot }
-import ./drawing { numbers_in, sign_on }
+import ../playing { choose, open_free_town, open_town, roof_on, site }
+import ./drawing { numbers_in, sign_on, squares }
 
 with test_tabs
 
@@ -43,25 +42,21 @@ test "each sign agrees with its house's label, at every tilt and as the town swa
   expect seen.size == 2
 }
 
-test "choosing a seed brings each plot into the picture, clear of the zoom's buttons" {
-  set_time_limit(120s)
-  (width, height) = each((1366, 800), (600, 760), (390, 760), (320, 568), (844, 390))
-  tab = if each(false, true) { open_free_town() } else { open_town(roofs: 12) }
-  tab.resize(width, height)
-  tab.set_frame_rate(4)
-  tab.click("Zoom in")
-  tab.click(css(".seeds"))
-  wait(2s)
-  expect not tab.overflows_horizontally(css("html"))
-  for box in tab.bounding_boxes(css(".hand button")) {
-    expect 0.0 <= box.x and box.x + box.width <= F64(width)
-  }
+test "a roof that would collide marks the house that's in its way, and isn't drawn as built" {
+  tab = open_town(roofs: 20)
+  tab.press_in(site(11), "enter")
+  expect tab.has_text(css(".advice"), "would run into another house")
+  expect tab.count(css(".struck")) == 1 and tab.count(css(".house")) == 41
+}
 
-  stage = tab.bounding_box(css(".stage"))
-  for place in Plot.all {
-    box = tab.bounding_box(plot(place))
-    expect stage.x <= box.x and box.x + box.width <= stage.x + stage.width
-    expect stage.y <= box.y and box.y + box.height <= stage.y + stage.height
-    expect not ["Zoom in", "Zoom out", "Show all"].any(name => tab.bounding_box(name).overlaps(box))
-  }
+test "the house that's marked as in the way is the nearest one above the refused roof" {
+  tab = open_town(roofs: 20)
+  tab.focus(site(11))
+  corners = numbers_in(tab, ".struck", "d")
+  drawn = squares(tab)
+  (x, y) = (drawn[11].x + 150.0 * drawn[11].sin, drawn[11].y - 150.0 * drawn[11].cos)
+  nearest = drawn.min_by(square => (square.x - x).hypot(square.y - y).to_int_clamped())
+    else panic("there are houses")
+  expect nearest.x.is_near((corners[0] + corners[4]) / 2.0, 0.01)
+  expect nearest.y.is_near((corners[1] + corners[5]) / 2.0, 0.01)
 }

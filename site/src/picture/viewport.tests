@@ -1,6 +1,9 @@
+// The zoom, and how it follows the focus. Double clicks and double taps are in presses.tests.
 import random
 import test_tabs { BoundingBox, BrowserTab, css, role, wait }
-import ../playing { choose, houses_built, open_free_town, open_town }
+import ../playing {
+  add_roof, choose, houses_built, is_zoomed_in, open_free_town, open_town, roof_on, save_key, site,
+}
 
 with test_tabs
 
@@ -204,11 +207,67 @@ test "in a window that scrolls, the house that's panned to is on the screen" {
 }
 
 test "Undo zooms out once only the first house is left, even if the hammock has been given" {
-  tab = open_free_town(moves: [:hammock(0), playing.roof_on(0, :gable)])
+  tab = open_free_town(moves: [:hammock(0), roof_on(0, :gable)])
   whole = view_of(tab)
   zoom_in(tab, 2)
   expect view_of(tab).width > whole.width
   tab.click("Undo")
   wait(1s)
   expect view_of(tab) == whole
+}
+
+test "a new town is shown whole, even if the old one was zoomed in" {
+  tab = open_town(roofs: each(0, 2))
+  tab.click("Zoom in")
+
+  // It may differ in its number or in how it's built, and may be planted here or in another tab.
+  match each("number", "mode", "other tab") {
+    "number" => for button in ["New town", "Plant it"] { tab.click(button) }
+    "mode" => {
+      for button in [
+        "New town",
+        "This one again",
+        "Freely, with 60 roofs of any shape",
+        "Plant it",
+      ] {
+        tab.click(button)
+      }
+    }
+    else => tab.store(:local, save_key, `{"town":8}`)
+  }
+
+  expect not is_zoomed_in(tab)
+}
+
+test "a roof can be built while zoomed in, and dragging the picture builds nothing" {
+  tab = open_town()
+  tab.click("Wind")
+  add_roof(tab, 0, "Barn")
+  choose(tab, "Gable")
+  tab.click("Zoom in")
+  wait(1s)
+  box = tab.bounding_box(site(1))
+  (x, y) = (box.x + box.width / 2.0, box.y + box.height / 2.0)
+  tab.point_at(css(".stage"), x, y)
+  tab.pointer_down()
+  tab.point_at(css(".stage"), x + 40.0, y)
+  tab.pointer_up()
+  expect houses_built(tab) == 3 and tab.bounding_box(site(1)).x > box.x + 30.0
+  wait(1s)
+  tab.click(site(1))
+  expect houses_built(tab) == 5
+}
+
+test "a pinch zooms in, even with a finger on the house that's being tried" {
+  tab = open_town()
+  tab.click("Wind")
+  tab.tap(site(0))
+  wait(1s)
+  box = tab.bounding_box(css("#site-0 .ring"))
+  (x, y) = (box.x + box.width / 2.0, box.y + box.height / 2.0)
+  tab.finger_down(css(".stage"), x, y, finger: 1)
+  tab.finger_down(css(".stage"), x + 100.0, y - 100.0, finger: 2)
+  tab.finger_move(css(".stage"), x + 200.0, y - 200.0, finger: 2)
+  for finger in [2, 1] { tab.finger_up(finger: finger) }
+  expect is_zoomed_in(tab) and houses_built(tab) == 1
 }
