@@ -1,5 +1,5 @@
-// Drives the built site in Chromium, for what test_tabs can't do: a finger that has a width, forced
-// colors, and reading the screen's pixels.
+// Drives the built site in Chromium, for what test_tabs can't do: a finger that has a width, a
+// stylus, forced colors, and reading the screen's pixels.
 import { spawn } from "node:child_process";
 import { once } from "node:events";
 import { mkdtemp, readFile, rm } from "node:fs/promises";

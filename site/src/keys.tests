@@ -1,7 +1,7 @@
 // The keyboard's shortcuts. Enter and Space are in presses.tests, and N and P in
 // picture/scene.tests.
 import test_tabs { BrowserTab, css, role }
-import ./playing { houses_built, open_town }
+import ./playing { houses_built, open_free_town, open_town }
 
 with test_tabs
 
@@ -12,6 +12,12 @@ test "keys choose a roof, flip it and undo it" {
   tab.press("ctrl+z")
   tab.press("ctrl+z")
   expect houses_built(tab) == 1
+}
+
+test "each of a free town's six cards has a key" {
+  tab = open_free_town()
+  tab.press("6")
+  expect tab.texts(css(".roof-card[aria-pressed=true] b")) == ["Lean-to"]
 }
 
 test "Ctrl+Z undoes one roof even if it's held" {

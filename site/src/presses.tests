@@ -1,6 +1,6 @@
-// Whether a click, a tap or a key builds. test_tabs has no wide finger, so that's tried by a script
-// in test/.
-import test_tabs { BrowserTab, css, wait }
+// Whether a click, a tap or a key builds. test_tabs has no wide finger or stylus, so those are
+// tried by scripts in test/.
+import test_tabs { BrowserTab, css, role, wait }
 import ./playing {
   add_roof, choose, houses_built, is_zoomed_in, middle_of, open_free_town, open_phone, open_saved,
   open_town, plot, room, site, straight_tower, totals, touch_at,
@@ -144,6 +144,17 @@ test "whatever happens during a tap, it makes no move but the one that was shown
   built = List.filled_by(houses_built(tab) - 25, i => room(tab, 25 + i))
   expect built.is_empty() or (built == shown and first == control)
   if meanwhile == "nothing" and first == control { expect built == shown and not built.is_empty() }
+}
+
+test "a tap on a roofed house builds nothing, shows no tooltip and doesn't end the try" {
+  tab = open_phone(12)
+  tab.set_frame_rate(4)
+  tab.tap(css("#site-23 .ring"))
+  wait(1s)
+  tab.tap(css("#house-0 .wall"))
+  wait(1s)
+  expect totals(tab) == ["124", "10"] and tab.texts(role(:tooltip)).is_empty()
+  expect tab.texts(css(".advice h2")) == ["1,144 tiles = 671 + 473"]
 }
 
 test "a finger that drags from the house that's being tried builds nothing, then or at its next tap" {

@@ -58,6 +58,39 @@ test "the tenth roof earns a seed, and so does the fourth pool" {
   expect seeds(tab) == ["1 seed", "Next: all 4 pools"]
 }
 
+// After these eight roofs, a Barn on house 15 reaches the fourth pool.
+fn open_short_of_last_pool() -> BrowserTab {
+  moves: List<Move> = [
+    roof_on(0, :gable),
+    roof_on(2, :barn, is_flipped: true),
+    roof_on(1, :catslide, is_flipped: true),
+    roof_on(5, :saltbox, is_flipped: true),
+    roof_on(3, :lean_to),
+    roof_on(9, :cottage),
+    roof_on(8, :catslide),
+    roof_on(13, :lean_to, is_flipped: true),
+  ]
+
+  open_saved(Diary { town: 7, moves })
+}
+
+test "the fourth pool earns its seed even before the tenth roof" {
+  tab = open_short_of_last_pool()
+  add_roof(tab, 15, "Barn")
+  expect tab.count(css(".pool.reached")) == 4
+  expect seeds(tab) == ["1 seed", "Next: 10th roof"] and totals(tab)[1] == "15"
+}
+
+test "a tenth roof that reaches the fourth pool earns both seeds" {
+  tab = open_short_of_last_pool()
+  add_roof(tab, 7, "Gable")
+  choose(tab, "Barn")
+  tab.focus(site(15))
+  expect tab.has_text(css(".extras"), "The sunlight earns 2 more roofs. It earns 2 seeds.")
+  tab.press("enter")
+  expect seeds(tab)[0] == "2 seeds" and totals(tab)[1] == "14"
+}
+
 test "a sapling is forecast, and spends a seed and a roof but no card" {
   tab = open_town(roofs: 12)
   expect totals(tab) == ["124", "10"] and hand(tab) == ["Cottage", "Catslide", "Gable"]

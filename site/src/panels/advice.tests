@@ -4,7 +4,7 @@ import random
 import test_tabs { BrowserTab, css, wait }
 import ../playing {
   add_roof, choose, give_hammock, houses_built, lies_inside, line, middle_of, open_free_town,
-  open_phone, open_saved, open_town, sample, screens, site, totals, touch_at, window_of,
+  open_phone, open_saved, open_town, roof_on, sample, screens, site, totals, touch_at, window_of,
 }
 import ../rules/deal { Deal }
 import ../rules/diary { Diary }
@@ -69,6 +69,34 @@ test "a roof that takes one footbridge's place and sprouts another tells of both
   expect tab.texts(css(".gain")) == ["+0"] and tab.texts(css("#score")) == ["26"]
   tab.press("enter")
   expect tab.texts(css("#score")) == ["26"] and tab.count(css(".footbridge")) == 1
+}
+
+test "a roof that nobody would move into gains nothing, and the news says so" {
+  tab = open_town(roofs: 8)
+  choose(tab, "Gable")
+  tab.focus(site(6))
+  expect tab.texts(css(".gain")) == ["+0"]
+  rooms = tab.texts(css(".advice p", showing: "tiles at"))
+  expect rooms.map(text => "{text.cut(' ').0}") == ["420", "419"]
+  expect rooms.all(text => text.contains("empty for now"))
+  tab.press("enter")
+  tab.press("escape")
+  expect tab.texts(css(".advice p")) == ["Both new rooms are empty. Bjorn gave up waiting."]
+  expect totals(tab) == ["95", "11"]
+}
+
+test "a roof that takes a bridge's place can lose points, and is forecast to" {
+  tab = open_free_town(moves: [
+    :sapling(:near_left), roof_on(1, :saltbox), roof_on(3, :lean_to), roof_on(0, :saltbox),
+  ])
+
+  choose(tab, "Gable")
+  tab.focus(site(4))
+  expect tab.texts(css(".gain")) == ["−5"] and totals(tab)[0] == "49"
+  expect tab.has_text(css(".advice"), "for Dot the beetle")
+  expect tab.texts(css(".extras")) == ["It takes the place of 1 footbridge."]
+  tab.press("enter")
+  expect totals(tab)[0] == "44"
 }
 
 test "a roof that's refused says why, and costs nothing" {

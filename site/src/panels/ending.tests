@@ -1,5 +1,6 @@
 import test_tabs { css }
-import ../playing { add_roof, houses_built, open_town, plot, save_key, saved_roofs, totals }
+import ../playing { add_roof, houses_built, open_town, plant, plot, save_key, saved_roofs, totals }
+import ../rules/plots { Plot }
 
 with test_tabs
 
@@ -76,4 +77,18 @@ test "a sapling can spend the last roof, and sets the best score" {
 
   tab.click("Undo")
   expect tab.count(css(".night")) == 0 and tab.count(css(".plot")) == 4
+}
+
+test "the ending counts a seed that's left over" {
+  tab = open_town(roofs: 23)
+  plant(tab, :far_left)
+  expect tab.has_text(css(".ending"), "45 creatures have a home, for 197 points.")
+  expect tab.texts(css(".unused")) == ["It leaves 1 seed unplanted."]
+}
+
+test "the ending says nothing of seeds if they've all been planted" {
+  tab = open_town(roofs: 22)
+  for place in [Plot.far_left, Plot.far_right] { plant(tab, place) }
+  expect tab.has_text(css(".ending"), "44 creatures have a home, for 198 points.")
+  expect not tab.has_text(css(".ending"), "seed")
 }

@@ -1,6 +1,6 @@
 // The dialog for starting another town.
 import test_tabs { css }
-import ../playing { add_roof, houses_built, open_town }
+import ../playing { add_roof, houses_built, open_free_town, open_town }
 
 with test_tabs
 
@@ -26,4 +26,12 @@ test "free building has every shape, and a dealt town can follow it" {
   tab.click("This one again")
   tab.click("Plant it")
   expect tab.count(css(".roof-card")) == 3 and houses_built(tab) == 1 and tab.is_visible("Town 41")
+}
+
+test "the dialog warns that the town will be replaced, but only once a move has been made" {
+  has_moved = each(false, true)
+  tab = open_free_town()
+  if has_moved { add_roof(tab, 0, "Gable") }
+  tab.click("New town")
+  expect tab.has_text(css("dialog"), "It will replace the town") == has_moved
 }

@@ -1,5 +1,5 @@
 import test_tabs { BrowserTab, css, wait }
-import ../playing { choose, open_free_town, open_town, roof_on, site }
+import ../playing { choose, open_free_town, open_town, roof_on, site, totals }
 import ./drawing { numbers_in, sign_on, squares }
 
 with test_tabs
@@ -59,4 +59,15 @@ test "the house that's marked as in the way is the nearest one above the refused
     else panic("there are houses")
   expect nearest.x.is_near((corners[0] + corners[4]) / 2.0, 0.01)
   expect nearest.y.is_near((corners[1] + corners[5]) / 2.0, 0.01)
+}
+
+test "a roof that would go into the ground is sketched, and marks no house as in its way" {
+  gables = [0, 1, 3].map(house => roof_on(house, :gable))
+  tab = open_free_town(moves: gables + [5, 7, 9].map(house => roof_on(house, :lean_to)))
+  choose(tab, "Gable")
+  tab.press_in(site(11), "enter")
+  expect tab.texts(css(".advice p"))
+    == ["That roof would push a house into the ground. Try another roof, or another house."]
+  expect tab.count(css(".sketch")) == 1 and tab.count(css(".struck")) == 0
+  expect totals(tab)[1] == "54"
 }
