@@ -10,7 +10,6 @@ import ./panels/masthead { Masthead }
 import ./panels/new_town { NewTown }
 import ./panels/register { Register }
 import ./picture/scene { Scene, visit_house }
-import ./picture/sites
 import ./picture/viewport { Viewport }
 import ./presses
 import ./rules/deal { TownNumber, last_town }
@@ -26,7 +25,7 @@ claim never uses poses.lay_out except [poses.Pose.in_wind, tree.bend_in_gales]
 claim never uses session.start except [NewTown]
 
 // No click or tap gets round the rule that a finger has to try a move first.
-claim never uses session.build except [presses.try_or_build, sites.build_by_key]
+claim never uses session.build except [presses.try_or_build, presses.build_by_key]
 
 view Page() {
   // While the dialog for a new town is open, this is the number that it suggests.
@@ -57,9 +56,9 @@ view Page() {
     class="game light"
     class.night={session.is_over}
     on.keydown={press_key(event)}
-    on.pointerdown={presses.hear(event)}
+    on.pointerdown={presses.press_page(event)}
   >
-    <Viewport><Scene/></Viewport>
+    <Viewport on.click={presses.click_picture(event)}><Scene/></Viewport>
     <Masthead on.new_town={plant_another()} on.help={@shows_help = true}/>
     <div class="tray">
       if session.is_over {

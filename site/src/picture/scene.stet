@@ -1,4 +1,5 @@
 // The whole picture of the town. While a move is being tried, this shows how it would turn out.
+import ../presses
 import ../rules/bridges { find_bridges }
 import ../session
 import ../words
@@ -7,7 +8,7 @@ import ./footbridge { Footbridge }
 import ./houses { House }
 import ./motion
 import ./scenery { Backdrop, Gradients, SunPool }
-import ./sites { Clash, Gain, PlotSite, Site, keep_from_zooming }
+import ./sites { Clash, Gain, PlotSite, Site }
 import ./viewport
 
 live frames = motion.pose.frames
@@ -36,7 +37,7 @@ pub view Scene() {
     preserveAspectRatio="xMidYMax meet"
     role="group"
     aria-label="The town"
-    on.pointerdown={keep_from_zooming(event)}
+    on.pointerdown={presses.press_picture(event)}
   >
     <Gradients/>
     <Backdrop/>

@@ -9,38 +9,6 @@ import ../rules/tree { Obstacle }
 import ../session { Target }
 import ../words
 import ./units { Spot, placement, upright }
-import ./viewport
-
-const double_click_milliseconds = 300.0
-
-// The picture's frame zooms in at two presses that are up to about 350 ms apart.
-const zoom_milliseconds = 400.0
-
-var last_built_at: F64? = none
-var last_clicked_at: F64? = none
-
-// A press that closely follows a click on a site is part of building, so the frame mustn't hear it.
-pub fn keep_from_zooming(press: PointerEvent) {
-  if @last_clicked_at is some(then) and press.time_stamp - then < zoom_milliseconds {
-    presses.hear(press)
-    press.stop_propagation()
-  }
-}
-
-// This is for a tap whose house has swayed out from under it, and left only the sky or a roofed
-// one.
-pub fn click_picture(event: PointerEvent) {
-  if presses.take_touched(event) is some(target) { click_site(target, event) }
-}
-
-fn click_site(target: Target, event: PointerEvent) {
-  @last_clicked_at = event.time_stamp
-
-  // The second half of a double click would land on a house that the first had just built.
-  if @last_built_at is some(then) and event.time_stamp - then < double_click_milliseconds { return }
-
-  if presses.try_or_build(target, event) { @last_built_at = event.time_stamp }
-}
 
 pub view Site(house: Int, frame: Frame) {
   live is_blocked = session.obstacle_at(:house(house)) is not none
@@ -85,22 +53,7 @@ fn sign(is_blocked: Bool) -> Str {
   if is_blocked { "M-6-76l12 12m0-12l-12 12" } else { "M-9-70h18M0-79v18" }
 }
 
-fn build_by_key(target: Target, event: KeyEvent) {
-  if event.repeat { return }
-
-  // The pointer may have taken the aim elsewhere, and then it's first brought back.
-  if session.aim is some(other) and other != target {
-    session.aim_at(target)
-    return
-  }
-
-  next = session.town.lodging.rooms.size
-  if not session.build(target) { return }
-  Window.focus(if session.is_over { "ending" } else { "site-{next}" })
-  viewport.follow_focus()
-}
-
-// What a house and a plot share: trying a move and making it, by pointer, finger or keyboard.
+// What a house and a plot share. presses.stet decides what comes of its events.
 view Control(target: Target, frame: Frame, label: Str, is_blocked: Bool, children: view(), ...g) {
   <g
     class="site"
@@ -110,15 +63,13 @@ view Control(target: Target, frame: Frame, label: Str, is_blocked: Bool, childre
     tabindex="0"
     aria-label="{label}{if is_blocked { ", blocked" } else { "" }}"
     transform={placement(frame)}
-    on.pointerenter={if viewport.is_hovering(event) { session.aim_at(target) }}
-    on.pointerleave={
-      if viewport.is_hovering(event) and session.aim == target { session.aim_at(none) }
-    }
-    on.focus={session.aim_at(target)}
-    on.pointerdown={presses.touch(target, event)}
-    on.click={click_site(presses.take_touched(event) else target, event)}
-    on.keydown.enter={build_by_key(target, event)}
-    on.keydown.space.prevent={build_by_key(target, event)}
+    on.pointerenter={presses.enter_site(target, event)}
+    on.pointerleave={presses.leave_site(target, event)}
+    on.pointerdown={presses.press_site(target, event)}
+    on.click={presses.click_site(target, event)}
+    on.focus={presses.focus_site(target)}
+    on.keydown.enter={presses.build_by_key(target, event)}
+    on.keydown.space.prevent={presses.build_by_key(target, event)}
     ...
   >
     children()

@@ -5,7 +5,6 @@ import extra/zoomable { Zoom, Zoomable }
 import extra/zoomable/zoom { Extent, drawn_at }
 import ../session
 import ./motion
-import ./sites
 
 const most_zoom = 6.0
 
@@ -20,7 +19,7 @@ pub fn is_hovering(event: PointerEvent) -> Bool {
   not event.touch and not (@has_panned and @pointer_at == (event.client_x, event.client_y))
 }
 
-pub view Viewport(children: view()) {
+pub view Viewport(children: view(), ...div) {
   // A new town's one house could be out of sight if the picture stayed zoomed in.
   task show_all {
     run while session.town.is_bare()
@@ -49,7 +48,7 @@ pub view Viewport(children: view()) {
     role="presentation"
     data-allow-double-press=""
     on.pointermove={move_pointer(event)}
-    on.click={sites.click_picture(event)}
+    ...
   >
     <Zoomable
       label="Town view"
