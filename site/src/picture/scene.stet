@@ -6,9 +6,10 @@ import ../words
 import ./camera { height_of_sites }
 import ./footbridge { Footbridge }
 import ./houses { House }
+import ./marks { Clash, Gain }
 import ./motion
 import ./scenery { Backdrop, Gradients, SunPool }
-import ./sites { Clash, Gain, PlotSite, Site }
+import ./sites { PlotSite, Site }
 import ./viewport
 
 live frames = motion.pose.frames
