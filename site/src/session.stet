@@ -42,7 +42,7 @@ pub live roof = Roof { shape: @town.hand[@card], is_flipped: @is_flipped }
 pub live points = score(@town)
 pub live best = @bests.value.by_town.get(@number) else 0
 pub live is_over = @town.is_over()
-pub live has_hammock_to_give = @town.recipient is none and not @is_over
+pub live has_hammock_to_give = @town.hammock_recipient is none and not @is_over
 
 // While there's an aim, it has either an obstacle or a preview.
 pub live obstacle = if @aim is some(target) { obstacle_at(target) } else { none }

@@ -87,7 +87,7 @@ pub fn side_effects(town: Game, next: Game) -> Text {
 
 // What came of the latest move.
 pub fn news(town: Game) -> Text {
-  if town.moves.last() is some(:hammock(_)) and town.recipient is some(given) {
+  if town.moves.last() is some(:hammock(_)) and town.hammock_recipient is some(given) {
     has_moved = town.lodging.tenants().has(given.in_hammock())
     outcome = if has_moved { "moved into an empty room" } else { "can stand any tilt" }
     return "{full_name(given)} has the hammock, and {outcome}."

@@ -32,7 +32,7 @@ pub fn Camera.framing(town: Game, holds_seed: Bool) -> Camera {
     }
   }
 
-  if holds_seed or town.tree.plan.saplings() > 0 { camera.lift = buttons_height }
+  if holds_seed or town.saplings_planted() > 0 { camera.lift = buttons_height }
 
   // The tips need room to sway.
   camera + Camera { left: -12.0, top: 0.0, right: 12.0 }

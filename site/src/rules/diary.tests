@@ -28,7 +28,7 @@ test "a whole game that's been saved loads just as it was left" {
   expect loaded.moves == game.moves and loaded.hand == game.hand
   expect loaded.tree.still == game.tree.still and loaded.lodging == game.lodging
   expect loaded.seeds() == game.seeds() and game.tree.plan.saplings() > 0
-  expect loaded.recipient == game.recipient and game.recipient is not none
+  expect loaded.hammock_recipient == game.hammock_recipient and game.hammock_recipient is not none
 }
 
 const saved_barn = `{"site":0,"roof":{"shape":"barn","is_flipped":true},"card":2}`

@@ -30,7 +30,13 @@ pub Roofing is Json
 pub type Move = roof(Roofing) | sapling(Plot) | hammock(place: Int)
 pub Move is Json { tag = :untagged }
 
-pub type Refusal = out_of_roofs | not_in_hand | no_seed | no_hammock | needs_no_hammock
+pub type Refusal =
+  | out_of_roofs
+  | not_in_hand
+  | no_seed
+  | no_hammock
+  | not_in_line
+  | needs_no_hammock
 
 fn count_roofs(moves: [Move]) -> Int { moves.count(move => move is :roof(_)) }
 fn count_saplings(moves: [Move]) -> Int { moves.count(move => move is :sapling(_)) }
@@ -51,7 +57,7 @@ spec fn was_made(move: Move, houses: [House], first: Int) -> Bool {
 }
 
 fn reach_all(frames: [Frame], pools: [Pool]) -> Bool {
-  pools.all(pool => frames.any(frame => pool.shines_on(frame)))
+  pools.all(pool => pool.is_reached_by(frames))
 }
 
 // So a seed that has been earned is never taken back.
@@ -79,7 +85,7 @@ pub type Game {
   pub readonly moves: List<Move> = [],
   pub readonly gave_up: Creature? = none,  // This is whoever left the line after the latest move.
   // This is whoever got the hammock, as they were before.
-  pub readonly recipient: Creature? = none,
+  pub readonly hammock_recipient: Creature? = none,
   arrivals: Int,
   departed: ProofOnly<List<Creature>> = proof_only([]),  // These are all who have given up.
 }
@@ -92,7 +98,8 @@ pub type Game {
   // the one gift of its hammock.
   claim @tree.plan.houses.size == count_houses(@moves)
   claim every i, move in @moves { was_made(move, @tree.plan.houses, count_houses(@moves[..i])) }
-  claim @moves.size == count_roofs(@moves) + count_saplings(@moves) + Int(@recipient is not none)
+  claim @moves.size
+    == count_roofs(@moves) + count_saplings(@moves) + Int(@hammock_recipient is not none)
   // There are never more saplings than seeds earned.
   claim @tree.plan.saplings() == count_saplings(@moves)
   claim @tree.plan.saplings()
@@ -101,24 +108,26 @@ pub type Game {
   claim 0 <= @arrivals <= @deal.crowd.size and @lodging.waiting.size <= line_length
   claim @lodging.waiting.size == line_length or @arrivals == @deal.crowd.size
   // Nobody is lost, made up or in two places. Each arrival is housed, is waiting or has given up.
-  // All are just as they were dealt, except that the recipient has the hammock.
+  // All are just as they were dealt, except that one may have been given the hammock.
   claim every creature: Creature {
-    @lodging.places_of(creature) + @departed.count_of(creature) + Int(@recipient == creature)
+    @lodging.places_of(creature)
+        + @departed.count_of(creature)
+        + Int(@hammock_recipient == creature)
       == @deal.crowd[..@arrivals].count_of(creature)
-        + Int(@recipient is some(given) and given.in_hammock() == creature)
+        + Int(@hammock_recipient is some(given) and given.in_hammock() == creature)
   }
   // No two creatures ever have a hammock, even counting those who have gone.
-  claim if @recipient is some(given) { not given.has_hammock }
+  claim if @hammock_recipient is some(given) { not given.has_hammock }
   claim every creature: Creature {
     if creature.has_hammock {
       @lodging.places_of(creature) + @departed.count_of(creature)
-        == Int(@recipient is some(given) and given.in_hammock() == creature)
+        == Int(@hammock_recipient is some(given) and given.in_hammock() == creature)
     }
   }
 
 pub fn Game.new(take deal: Deal, mode: Mode) -> Game {
   claim result.lodging.rooms[0].went_to_largest(deal.crowd[..min(line_length, deal.crowd.size)])
-  claim result.departed.is_empty() and result.recipient is none
+  claim result.departed.is_empty() and result.hammock_recipient is none
 
   var lodging = Lodging([]), arrivals = 0
   fill_line(edit lodging, deal.crowd, edit arrivals)
@@ -154,9 +163,7 @@ fn fill_line(edit lodging: Lodging, crowd: [Creature], edit arrivals: Int) {
   }
 }
 
-pub fn Game.has_reached(self, pool: Pool) -> Bool {
-  @tree.still.frames.any(frame => pool.shines_on(frame))
-}
+pub fn Game.has_reached(self, pool: Pool) -> Bool { pool.is_reached_by(@tree.still.frames) }
 
 pub fn Game.pools_reached(self) -> Int { @deal.pools.count(pool => @has_reached(pool)) }
 
@@ -168,10 +175,12 @@ pub fn Game.has_reached_all(self) -> Bool { reach_all(@tree.still.frames, @deal.
 
 pub fn Game.roofs_built(self) -> Int { count_roofs(@moves) }
 
+pub fn Game.saplings_planted(self) -> Int { count_saplings(@moves) }
+
 pub fn Game.seeds_earned(self) -> Int { seeds_for(@mode, @roofs_built(), @has_reached_all()) }
 
 // The seeds that are in hand.
-pub fn Game.seeds(self) -> Int { @seeds_earned() - @tree.plan.saplings() }
+pub fn Game.seeds(self) -> Int { @seeds_earned() - @saplings_planted() }
 
 // Whether there's nothing but the first house.
 pub fn Game.is_bare(self) -> Bool { @tree.plan.houses.size == 1 }
@@ -195,7 +204,7 @@ pub fn Game.roofs_left(self) -> Int {
     :free => most_roofs
   }
 
-  supply - @roofs_built() - count_saplings(@moves)
+  supply - @roofs_built() - @saplings_planted()
 }
 
 // Each roof in the hand, both ways round.
@@ -215,8 +224,8 @@ fn Game.moves_to_try(self) -> List<Move> {
 
 pub fn Game.obstacle(self, move: Move) -> Obstacle? {
   match move {
-    :roof(roofing) => @tree.obstacle(roofing.site, roofing.roof)
-    :sapling(plot) => @tree.obstacle_at(plot)
+    :roof(roofing) => @tree.roof_obstacle(roofing.site, roofing.roof)
+    :sapling(plot) => @tree.sapling_obstacle(plot)
     :hammock(_) => none
   }
 }
@@ -251,7 +260,7 @@ pub spec fn Game.allows(self, move: Move) -> Bool {
   is_in_hand = match move {
     :roof(roofing) => @card_for(roofing) is not none
     :sapling(_) => @seeds() > 0
-    :hammock(place) => @recipient is none
+    :hammock(place) => @hammock_recipient is none
       and not @is_over()
       and @lodging.waiting.get(place) is some(creature)
       and creature.tolerance < 180
@@ -272,7 +281,7 @@ pub fn Game.play(edit self, move: Move) {
     match move {
       :roof(roofing) => @tree.plan.has_grown_from(before.tree.plan, roofing.site, roofing.roof)
       :sapling(plot) => @tree.plan.has_sprouted_from(before.tree.plan, plot)
-      :hammock(place) => @recipient == before.lodging.waiting[place]
+      :hammock(place) => @hammock_recipient == before.lodging.waiting[place]
     }
   }
 
@@ -298,8 +307,8 @@ pub fn Game.play(edit self, move: Move) {
   }
 
   // The hammock is given once, by no other move, and is never taken back or passed on.
-  claim if move is not :hammock(_) or before.recipient is not none {
-    @recipient == before.recipient
+  claim if move is not :hammock(_) or before.hammock_recipient is not none {
+    @hammock_recipient == before.hammock_recipient
   }
 
   // Giving it builds nothing and spends nothing, changes no card to come, and nobody gives up.
@@ -382,10 +391,10 @@ pub fn Game.play(edit self, move: Move) {
       @gave_up = none
     }
     :hammock(place) => {
-      if @recipient is not none or @is_over() { fail Refusal.no_hammock }
-      waiter = @lodging.waiting.get(place) else fail Refusal.needs_no_hammock
+      if @hammock_recipient is not none or @is_over() { fail Refusal.no_hammock }
+      waiter = @lodging.waiting.get(place) else fail Refusal.not_in_line
       if not waiter.has_tilt_limit() { fail Refusal.needs_no_hammock }
-      @recipient = waiter
+      @hammock_recipient = waiter
       @lodging.give_hammock(place)
       @gave_up = none
     }

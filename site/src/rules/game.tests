@@ -119,7 +119,9 @@ test "all through a game, the rooms and the line agree with a plain ledger" {
   ledger.let_house(House { allowance: 10_000 })
   ledger.refill()
   while not game.is_over() {
-    move = if game.moves.size >= first_offer and game.recipient is none and rng.chance(0.5) {
+    move = if game.moves.size >= first_offer
+        and game.hammock_recipient is none
+        and rng.chance(0.5) {
       Move.hammock(rng.below(6))
     } else {
       rng.choice(game.moves_to_try()) else panic("a game that isn't over has a move")
@@ -139,7 +141,7 @@ test "all through a game, the rooms and the line agree with a plain ledger" {
     expect game.lodging.rooms == ledger.rooms and game.lodging.waiting == ledger.line
   }
 
-  expect (game.recipient is none) == (first_offer == 100)
+  expect (game.hammock_recipient is none) == (first_offer == 100)
 }
 
 // This plays at random, and keeps its own count of the seeds, the roofs left and the cards.
@@ -239,7 +241,8 @@ test "when no roof fits, night waits for as long as a seed can be planted" {
 test "the hammock is given once, to someone in the line who has a tilt limit" {
   crowd = [creature(:bear, 4000, 0), creature(:beetle, 60, 180), creature(:cat, 300, 90)]
   var game = stacked_game(crowd + [creature(:person, 900, 40)])
-  expect game.play(:hammock(each(-1, 0, 3))) fails Refusal.needs_no_hammock
+  expect game.play(:hammock(each(-1, 3))) fails Refusal.not_in_line
+  expect game.play(:hammock(0)) fails Refusal.needs_no_hammock
   game.play(:hammock(1))
   expect game.play(:hammock(each(1, 2))) fails Refusal.no_hammock
   expect game.lodging.waiting.map(waiter => (waiter.size, waiter.tolerance, waiter.has_hammock))

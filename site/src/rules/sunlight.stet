@@ -12,6 +12,8 @@ pub fn Pool.shines_on(self, frame: Frame) -> Bool {
   @center.distance_to(frame.middle()) <= pool_radius
 }
 
+pub fn Pool.is_reached_by(self, frames: [Frame]) -> Bool { frames.any(frame => @shines_on(frame)) }
+
 // Four pools are spread across the sky, from near ones to far ones in no set order.
 pub fn scatter_pools(edit rng: Rng) -> List<Pool> {
   var distances = [240_000.0, 275_000.0, 310_000.0, 345_000.0]

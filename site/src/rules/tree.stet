@@ -47,7 +47,7 @@ pub fn Tree.open_sites(self) -> List<Int> {
   List.filled_by(@plan.houses.size, i => Int(i)).filter(site => @plan.is_open(site))
 }
 
-pub fn Tree.obstacle(self, site: Int, roof: Roof) -> Obstacle? {
+pub fn Tree.roof_obstacle(self, site: Int, roof: Roof) -> Obstacle? {
   claim if result is none {
     @plan.is_open(site)
       and roof.split(@plan.houses[site].allowance).1 >= smallest_allowance
@@ -120,18 +120,18 @@ pub spec fn stay_put(before: [Frame], after: [Frame]) -> Bool {
 
 // Fails with the Obstacle, if there is one.
 pub fn Tree.grow(edit self, site: Int, roof: Roof) {
-  claim succeeds == ((old self).obstacle(site, roof) is none)
+  claim succeeds == ((old self).roof_obstacle(site, roof) is none)
   claim if fails { identical(self, old self) }
   claim if succeeds { @plan.has_grown_from(old @plan, site, roof) }
   claim @plan.saplings() == (old @plan).saplings() and stay_put(old @still.frames, @still.frames)
 
-  if @obstacle(site, roof) is some(found) { fail found }
+  if @roof_obstacle(site, roof) is some(found) { fail found }
   var plan = @plan
   plan.add_roof(site, roof)
   bent = bend_in_gales(plan)
   pose = Pose.in_wind(plan, Wind {})
 
-  // `obstacle` looked only at what the roof adds, but that's enough for the whole tree.
+  // `roof_obstacle` looked only at what the roof adds, but that's enough for the whole tree.
   prove pose is some(grown)
       and stand_clear(grown.frames)
       and stay_put(@still.frames, grown.frames) by {
@@ -159,7 +159,7 @@ fn house_in_way(added: Frame, frames: [Frame]) -> Int? {
   frames.find_where(frame => not are_apart(added.outline, frame.outline))
 }
 
-pub fn Tree.obstacle_at(self, plot: Plot) -> Obstacle? {
+pub fn Tree.sapling_obstacle(self, plot: Plot) -> Obstacle? {
   claim (result is none)
     == (not @plan.is_planted(plot)
       and is_clear_of(Frame.sapling(plot), @still.frames)
@@ -177,13 +177,13 @@ pub fn Tree.obstacle_at(self, plot: Plot) -> Obstacle? {
 
 // Fails with the Obstacle, if there is one.
 pub fn Tree.plant(edit self, plot: Plot) {
-  claim succeeds == ((old self).obstacle_at(plot) is none)
+  claim succeeds == ((old self).sapling_obstacle(plot) is none)
   claim if fails { identical(self, old self) }
   claim if succeeds { @plan.has_sprouted_from(old @plan, plot) }
   claim if succeeds { @plan.saplings() == (old @plan).saplings() + 1 }
   claim stay_put(old @still.frames, @still.frames)
 
-  if @obstacle_at(plot) is some(found) { fail found }
+  if @sapling_obstacle(plot) is some(found) { fail found }
   var plan = @plan
   plan.add_sapling(plot)
   bent = bend_in_gales(plan)

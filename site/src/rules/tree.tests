@@ -17,8 +17,8 @@ test "a roof is refused if its smaller house would be too small" {
   tree.grow(0, Roof { shape: :lean_to })
   tree.grow(2, Roof { shape: :lean_to, is_flipped: true })
   expect tree.plan.houses[4].allowance == 137
-  expect tree.obstacle(4, Roof { shape: :cottage }) == :too_small
-  expect tree.obstacle(4, gable) is none
+  expect tree.roof_obstacle(4, Roof { shape: :cottage }) == :too_small
+  expect tree.roof_obstacle(4, gable) is none
 }
 
 fn drooping_tree() -> Tree {
@@ -29,7 +29,7 @@ fn drooping_tree() -> Tree {
 }
 
 test "a branch that droops is stopped by the ground" {
-  expect drooping_tree().obstacle(11, gable) == :ground
+  expect drooping_tree().roof_obstacle(11, gable) == :ground
 }
 
 // In the classic tree, the inner houses of the fourth level meet in the middle.
@@ -37,7 +37,7 @@ test "two branches can't grow into each other" {
   var tree = Tree()
   for site in 0..7 { tree.grow(site, gable) }
   tree.grow(10, gable)
-  expect tree.obstacle(11, gable) is some(:collision(_) | :collision_in_wind(_))
+  expect tree.roof_obstacle(11, gable) is some(:collision(_) | :collision_in_wind(_))
 }
 
 fn is_in_ground(plan: Plan, wind: Wind) -> Bool {
@@ -61,7 +61,7 @@ test "a roof is refused just when the whole tree would have that fault with it" 
     fits_gales = gales.all(gale => have_room(lay_out(plan, gale)))
     digs = is_in_ground(plan, Wind {}) or gales.any(gale => is_in_ground(plan, gale))
     is_cramped = plan.houses.any(house => house.allowance < 60)
-    match tree.obstacle(site, roof) {
+    match tree.roof_obstacle(site, roof) {
       none => expect fits and fits_gales and not digs and not is_cramped
       some(:collision(_)) => expect not fits
       some(:collision_in_wind(_)) => expect fits and not fits_gales
@@ -89,13 +89,14 @@ test "a branch and a sapling that would meet in the wind block each other, which
     (0, :barn, true), (2, :saltbox, true), (4, :cottage, false), (5, :catslide, false),
     (7, :cottage, true),
   ])
-  expect grown.obstacle_at(:near_left) is some(:collision_in_wind(_))
+  expect grown.sapling_obstacle(:near_left) is some(:collision_in_wind(_))
 
   planted.plant(:near_left)
   grow_all(edit planted, [
     (0, :barn, true), (3, :saltbox, true), (5, :cottage, false), (6, :catslide, false),
   ])
-  expect planted.obstacle(8, Roof { shape: :cottage, is_flipped: true }) == :collision_in_wind(1)
+  expect planted.roof_obstacle(8, Roof { shape: :cottage, is_flipped: true })
+    == :collision_in_wind(1)
 }
 
 test "a sapling is refused just when the whole town would have that fault with it" {
@@ -108,7 +109,7 @@ test "a sapling is refused just when the whole town would have that fault with i
       plan.add_sapling(plot)
       fits = have_room(lay_out(plan, Wind {}))
       fits_gales = gales.all(gale => have_room(lay_out(plan, gale)))
-      match tree.obstacle_at(plot) {
+      match tree.sapling_obstacle(plot) {
         none => expect fits and fits_gales
         some(:collision(_)) => expect not fits
         some(:collision_in_wind(_)) => expect fits and not fits_gales
@@ -131,7 +132,7 @@ test "crowded trees have room for the full breeze" {
 
 test "a branch of the most lopsided roofs stays on the grid" {
   var tree = Tree(), tip = 0, is_flipped = false
-  while tree.obstacle(tip, Roof { shape: :lean_to, is_flipped }) is none {
+  while tree.roof_obstacle(tip, Roof { shape: :lean_to, is_flipped }) is none {
     tree.grow(tip, Roof { shape: :lean_to, is_flipped })
     tip = tree.plan.houses.size - 2
     is_flipped = not is_flipped
