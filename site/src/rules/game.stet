@@ -10,6 +10,10 @@ import ./roofs { Roof, Shape, whole_allowance }
 import ./sunlight { Pool }
 import ./tree { Obstacle, Tree, stay_put }
 
+part game/roof
+part game/sapling
+part game/hammock
+
 pub const line_length = 6
 pub const starting_roofs = 16
 pub const roofs_per_pool = 2
@@ -242,20 +246,6 @@ pub fn Game.next_shoot(self, favorite: Roof) -> Move? {
   roofings.map(roofing => Move.roof(roofing)).first_where(move => @has_room_for(move))
 }
 
-// The place of the card that this move would spend, or none if that isn't in the hand. A move that
-// names no card spends the first of its shape.
-pub fn Game.card_for(self, move: Roofing) -> Int? {
-  claim if result is some(place) { @hand.get(place) == move.roof.shape }
-
-  // A shape that's in the hand is refused only if the move names another card for it.
-  claim if result is none and @hand.has(move.roof.shape) {
-    move.card is some(named) and @hand.get(named) != move.roof.shape
-  }
-
-  chosen = move.card else return @hand.find(move.roof.shape)
-  if @hand.get(chosen) == move.roof.shape { chosen } else { none }
-}
-
 pub spec fn Game.allows(self, move: Move) -> Bool {
   is_in_hand = match move {
     :roof(roofing) => @card_for(roofing) is not none
@@ -269,94 +259,23 @@ pub spec fn Game.allows(self, move: Move) -> Bool {
   @roofs_left() > 0 and is_in_hand and @has_room_for(move)
 }
 
+// The hand is as it was, and so are the cards to come, which are dealt by the count of roofs.
+spec fn Game.has_spent_no_card(self, before: Game) -> Bool {
+  @hand == before.hand and @roofs_built() == before.roofs_built()
+}
+
 // Fails with a Refusal, or with the tree's Obstacle.
 pub fn Game.play(edit self, move: Move) {
   spec before = old self
   claim succeeds == before.allows(move)
   claim if fails { identical(self, before) }
-
-  // The roof that was asked for goes on the house that was asked for, or the sapling on the plot.
   claim if succeeds { @moves == before.moves + [move] }
-  claim if succeeds {
-    match move {
-      :roof(roofing) => @tree.plan.has_grown_from(before.tree.plan, roofing.site, roofing.roof)
-      :sapling(plot) => @tree.plan.has_sprouted_from(before.tree.plan, plot)
-      :hammock(place) => @hammock_recipient == before.lodging.waiting[place]
-    }
-  }
-
   claim @mode == before.mode and identical(@deal, before.deal)
 
-  // The card that was chosen is replaced by the next one dealt, and the others stay where they are.
-  claim @hand.size == before.hand.size
-  claim if succeeds and move is :roof(roofing) {
-    spent = roofing.card else before.hand.find(roofing.roof.shape)
-    every place, shape in before.hand {
-      @hand[place]
-        == if @mode == :dealt and place == spent {
-          @deal.deck[hand_size + before.roofs_built()]
-        } else {
-          shape
-        }
-    }
-  }
-
-  // A sapling spends no card, and changes none of those to come.
-  claim if move is :sapling(_) {
-    @hand == before.hand and @roofs_built() == before.roofs_built()
-  }
-
-  // The hammock is given once, by no other move, and is never taken back or passed on.
-  claim if move is not :hammock(_) or before.hammock_recipient is not none {
-    @hammock_recipient == before.hammock_recipient
-  }
-
-  // Giving it builds nothing and spends nothing, changes no card to come, and nobody gives up.
-  claim if move is :hammock(_) {
-    identical(@tree, before.tree)
-      and @hand == before.hand
-      and @roofs_built() == before.roofs_built()
-      and @roofs_left() == before.roofs_left()
-      and @seeds() == before.seeds()
-      and @departed == before.departed
-  }
-
-  // Whoever gets it takes the oldest empty room that has the tiles, however steep that is. If
-  // there's none, it keeps its place in the line. The others keep their order.
-  claim if succeeds and move is :hammock(place) {
-    (line, rooms) = (before.lodging.waiting, before.lodging.rooms)
-    holder = line[place].in_hammock()
-    match rooms.find_where(room => room.has_space_for(holder)) {
-      some(i) => @lodging.rooms[i].tenant == holder
-        and (line[..place] + line[place + 1..]).is_prefix_of(@lodging.waiting)
-      none => @lodging.waiting == line[..place] + [holder] + line[place + 1..]
-    }
-  }
-
-  // The larger room is offered to the line just as the player saw it, and then the smaller room is
-  // offered to those who are left. The rest keep their order, ahead of any newcomers, except that
-  // the first gives up if a full line was passed over.
-  claim if succeeds and move is :roof(_) {
-    line = before.lodging.waiting
-    first = @lodging.rooms[before.lodging.rooms.size]
-    second = @lodging.rooms[before.lodging.rooms.size + 1]
-    rest = second.leaves_waiting(first.leaves_waiting(line))
-    first.went_to_largest(line)
-      and second.went_to_largest(first.leaves_waiting(line))
-      and if rest.size == line_length {
-        @gave_up == line[0] and line[1..].is_prefix_of(@lodging.waiting)
-      } else {
-        @gave_up is none and rest.is_prefix_of(@lodging.waiting)
-      }
-  }
-
-  // A sapling's room is offered to the line in the same way, and nobody gives up.
-  claim if succeeds and move is :sapling(_) {
-    room = @lodging.rooms[before.lodging.rooms.size]
-    room.went_to_largest(before.lodging.waiting)
-      and room.leaves_waiting(before.lodging.waiting).is_prefix_of(@lodging.waiting)
-      and @gave_up is none
-  }
+  // Each kind of move has its own promises, which are beside its code in game/.
+  claim if succeeds and move is :roof(roofing) { @keeps_roof_promises(before, roofing) }
+  claim if succeeds and move is :sapling(plot) { @keeps_sapling_promises(before, plot) }
+  claim if succeeds and move is :hammock(place) { @keeps_hammock_promises(before, place) }
 
   // Nobody leaves but the one who's said to have given up.
   claim if succeeds {
@@ -367,42 +286,11 @@ pub fn Game.play(edit self, move: Move) {
   claim every i, room in old @lodging.rooms { @lodging.rooms[i].carries_on(room) }
 
   if @roofs_left() <= 0 { fail Refusal.out_of_roofs }
-  first_new = @tree.plan.houses.size
   match move {
-    :roof(roofing) => {
-      card = @card_for(roofing) else fail Refusal.not_in_hand
-      next_card = hand_size + @roofs_built()
-      @tree.grow(roofing.site, roofing.roof)
-      if @mode == :dealt { @hand[card] = @deal.deck[next_card] }
-
-      (larger, smaller) = (@tree.plan.houses[first_new], @tree.plan.houses[first_new + 1])
-      @lodging.open_room(larger.allowance, larger.tilt())
-      @lodging.open_room(smaller.allowance, smaller.tilt())
-
-      // Otherwise a line of bears could block the town for good once the large rooms had run out.
-      @gave_up = if @lodging.waiting.size == line_length { @lodging.give_up() } else { none }
-      if @gave_up is some(leaver) { @departed = proof_only(@departed + [leaver]) }
-    }
-    :sapling(plot) => {
-      if @seeds() <= 0 { fail Refusal.no_seed }
-      @tree.plant(plot)
-      sapling = @tree.plan.houses[first_new]
-      @lodging.open_room(sapling.allowance, sapling.tilt())
-      @gave_up = none
-    }
-    :hammock(place) => {
-      if @hammock_recipient is not none or @is_over() { fail Refusal.no_hammock }
-      waiter = @lodging.waiting.get(place) else fail Refusal.not_in_line
-      if not waiter.has_tilt_limit() { fail Refusal.needs_no_hammock }
-      @hammock_recipient = waiter
-      @lodging.give_hammock(place)
-      @gave_up = none
-    }
+    :roof(roofing) => @build_roof(roofing)
+    :sapling(plot) => @plant_sapling(plot)
+    :hammock(place) => @give_hammock(place)
   }
-
-  proof pools_stay_reached(before.tree.still.frames, @tree.still.frames, @deal.pools)
-  @moves.push(move)
-  fill_line(edit @lodging, @deal.crowd, edit @arrivals)
 }
 
 // The game as it would be after this move, or none if that isn't allowed.
