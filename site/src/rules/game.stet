@@ -13,6 +13,8 @@ import ./tree { Obstacle, Tree, stay_put }
 part game/roof
 part game/sapling
 part game/hammock
+part game/supplies
+part game/choices
 
 pub const line_length = 6
 pub const starting_roofs = 16
@@ -42,9 +44,6 @@ pub type Refusal =
   | not_in_line
   | needs_no_hammock
 
-fn count_roofs(moves: [Move]) -> Int { moves.count(move => move is :roof(_)) }
-fn count_saplings(moves: [Move]) -> Int { moves.count(move => move is :sapling(_)) }
-
 // The first house, two for each roof and one for each sapling.
 spec fn count_houses(moves: [Move]) -> Int { 1 + 2 * count_roofs(moves) + count_saplings(moves) }
 
@@ -57,26 +56,6 @@ spec fn was_made(move: Move, houses: [House], first: Int) -> Bool {
     :sapling(plot) =>
       houses.get(first) is some(house) and house.parent is none and house.plot == plot
     :hammock(_) => true
-  }
-}
-
-fn reach_all(frames: [Frame], pools: [Pool]) -> Bool {
-  pools.all(pool => pool.is_reached_by(frames))
-}
-
-// So a seed that has been earned is never taken back.
-proof fn pools_stay_reached(before: [Frame], after: [Frame], pools: [Pool]) {
-  require stay_put(before, after)
-  claim if reach_all(before, pools) { reach_all(after, pools) }
-}
-
-fn seeds_for(mode: Mode, roofs: Int, has_all_pools: Bool) -> Int {
-  // The limit on saplings rests on this, so it mustn't give a seed that hasn't been earned.
-  claim result <= if mode == :free { 4 } else { 2 - Int(roofs < 10) - Int(not has_all_pools) }
-
-  match mode {
-    :dealt => Int(roofs >= roofs_for_seed) + Int(has_all_pools)
-    :free => free_seeds
   }
 }
 
@@ -167,24 +146,9 @@ fn fill_line(edit lodging: Lodging, crowd: [Creature], edit arrivals: Int) {
   }
 }
 
-pub fn Game.has_reached(self, pool: Pool) -> Bool { pool.is_reached_by(@tree.still.frames) }
-
-pub fn Game.pools_reached(self) -> Int { @deal.pools.count(pool => @has_reached(pool)) }
-
 pub fn Game.is_sunny(self, house: Int) -> Bool {
   @deal.pools.any(pool => pool.shines_on(@tree.still.frames[house]))
 }
-
-pub fn Game.has_reached_all(self) -> Bool { reach_all(@tree.still.frames, @deal.pools) }
-
-pub fn Game.roofs_built(self) -> Int { count_roofs(@moves) }
-
-pub fn Game.saplings_planted(self) -> Int { count_saplings(@moves) }
-
-pub fn Game.seeds_earned(self) -> Int { seeds_for(@mode, @roofs_built(), @has_reached_all()) }
-
-// The seeds that are in hand.
-pub fn Game.seeds(self) -> Int { @seeds_earned() - @saplings_planted() }
 
 // Whether there's nothing but the first house.
 pub fn Game.is_bare(self) -> Bool { @tree.plan.houses.size == 1 }
@@ -199,51 +163,6 @@ pub fn Game.newest_houses(self) -> List<Int> {
     some(:sapling(_)) => [last]
     some(:hammock(_)) | none => []
   }
-}
-
-// A sapling spends one of these too.
-pub fn Game.roofs_left(self) -> Int {
-  supply = match @mode {
-    :dealt => starting_roofs + roofs_per_pool * @pools_reached()
-    :free => most_roofs
-  }
-
-  supply - @roofs_built() - @saplings_planted()
-}
-
-// Each roof in the hand, both ways round.
-fn Game.roofs_in_hand(self) -> List<Roof> {
-  @hand.flat_map(shape => [Roof { shape }, Roof { shape, is_flipped: true }])
-}
-
-fn Game.roofings_to_try(self) -> List<Roofing> {
-  if @roofs_left() <= 0 { return [] }
-  @tree.open_sites().flat_map(site => @roofs_in_hand().map(roof => Roofing { site, roof }))
-}
-
-fn Game.moves_to_try(self) -> List<Move> {
-  plots: List<Plot> = if @roofs_left() > 0 and @seeds() > 0 { @tree.open_plots() } else { [] }
-  @roofings_to_try().map(roofing => Move.roof(roofing)) + plots.map(plot => Move.sapling(plot))
-}
-
-pub fn Game.obstacle(self, move: Move) -> Obstacle? {
-  match move {
-    :roof(roofing) => @tree.roof_obstacle(roofing.site, roofing.roof)
-    :sapling(plot) => @tree.sapling_obstacle(plot)
-    :hammock(_) => none
-  }
-}
-
-fn Game.has_room_for(self, move: Move) -> Bool { @obstacle(move) is none }
-
-pub fn Game.is_over(self) -> Bool { not @moves_to_try().any(move => @has_room_for(move)) }
-
-// The move that a town makes when it's left to grow. It roofs the largest house that it can, with
-// the favorite roof if that fits there, and never plants.
-pub fn Game.next_shoot(self, favorite: Roof) -> Move? {
-  var roofings = @roofings_to_try()
-  roofings.sort_by(it => (-@tree.plan.houses[it.site].allowance, it.site, it.roof != favorite))
-  roofings.map(roofing => Move.roof(roofing)).first_where(move => @has_room_for(move))
 }
 
 pub spec fn Game.allows(self, move: Move) -> Bool {
