@@ -19,10 +19,6 @@
   --dark-glass: #b4c3c9;
 
   --night: #1c1b45;
-
-  /* How far down the picture Undo and the buttons beside it reach, at their size for a finger. */
-  --tools-bottom: 3.65rem;
-  @media (max-width: 1050px) { --tools-bottom: 3rem; }
 }
 
 /* The picture's colors are mixed with this much of the night's. */
@@ -60,12 +56,16 @@
 /* A house that a key has slid under a resting mouse would take the tooltip from the focused one. */
 .stage.panned .house { pointer-events: none; }
 
+/* The advice and the ending are sized by --tray-height, and the advice by the padding too. */
 .tray {
+  --tray-height: 7.5rem;
+  --tray-padding-bottom: 0.7rem;
+
   grid-area: tray;
   display: flex;
   gap: 0.25rem 1.5rem;
   align-items: center;
-  padding: 0.85rem 1.25rem 0.7rem;
+  padding: 0.85rem 1.25rem var(--tray-padding-bottom);
   border-top: 4px solid color-mix(in srgb, #5d8f49, var(--night) calc(var(--darkness) * 2));
 }
 

@@ -1,13 +1,15 @@
 /* The height is fixed, or the picture would shift under the pointer as these words changed. They
-   can use the tray's padding too. */
+   can use most of the tray's padding too, which is least at the bottom. */
 .advice {
+  --overhang: calc(var(--tray-padding-bottom) - 0.15rem);
+
   container-type: inline-size;
   flex: 1 1 22.5rem;
   display: flex;
   gap: 0.4rem;
   align-items: end;
-  height: 8.6rem;
-  margin-block: -0.55rem;
+  height: calc(var(--tray-height) + 2 * var(--overhang));
+  margin-block: calc(-1 * var(--overhang));
 }
 
 .words {

@@ -5,7 +5,7 @@
   gap: 0.6rem 2rem;
   align-items: center;
   justify-content: space-between;
-  min-height: 7.5rem;
+  min-height: var(--tray-height);
 }
 
 .ending > :first-child { flex: 1 1 18rem; }

@@ -1,3 +1,10 @@
+/* The tools are Undo and the buttons beside it. scene.css keeps open houses below --tools-bottom. */
+:root {
+  --masthead-padding: 0.9rem;
+  --tool-size: 2.75rem; /* Stet's look makes a button this tall for a finger, and less for a mouse. */
+  --tools-bottom: calc(var(--masthead-padding) + var(--tool-size));
+}
+
 .masthead {
   grid-area: stage;
   align-self: start;
@@ -6,7 +13,7 @@
   gap: 0.5rem;
   align-items: start;
   justify-content: space-between;
-  padding: 0.9rem 1.25rem;
+  padding: var(--masthead-padding) 1.25rem;
   color: color-mix(in srgb, #17344a, #fff5d6 min(var(--darkness) * 3, 100%));
   pointer-events: none;
 }
@@ -19,10 +26,11 @@ button[aria-pressed="false"] { background: #fffdf770; color: #17344a99; }
 hgroup p { margin: 0; color: inherit; font: italic 1rem var(--font-heading); }
 
 @media (max-width: 1050px) {
-  .masthead { padding: 0.6rem; }
+  :root { --masthead-padding: 0.6rem; --tool-size: 2.4rem; }
+  .masthead { padding: var(--masthead-padding); }
   h1 { font-size: 1.15rem; line-height: 1.05; }
   hgroup p { font-size: 0.85rem; }
   .tools { gap: 0.25rem; }
-  button { width: 2.4rem; min-width: 0; height: 2.4rem; min-height: 0; padding: 0; }
+  button { width: var(--tool-size); min-width: 0; height: var(--tool-size); min-height: 0; padding: 0; }
   button span { position: absolute; width: 1px; overflow: hidden; opacity: 0; }
 }

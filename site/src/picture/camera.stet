@@ -3,13 +3,13 @@ import ../rules/frames { Frame }
 import ../rules/game { Game }
 import ../rules/sunlight { pool_radius }
 import ../rules/tree { Tree }
-import ./units { Spot, grid_per_unit }
+import ./units { Spot, air_over_site, grid_per_unit }
 
 const ground_depth = 26.0
 
 // The zoom's buttons would cover the plots on the right, so the ground is raised by this many rems
 // once those are in use.
-const buttons_height = 2.25
+const zoom_buttons_height = 2.25
 
 pub data Camera { left: F64 = 0.0, top: F64 = 0.0, right: F64 = 0.0, lift: F64 = 0.0 }
 pub Camera is vector
@@ -32,7 +32,7 @@ pub fn Camera.framing(town: Game, holds_seed: Bool) -> Camera {
     }
   }
 
-  if holds_seed or town.saplings_planted() > 0 { camera.lift = buttons_height }
+  if holds_seed or town.saplings_planted() > 0 { camera.lift = zoom_buttons_height }
 
   // The tips need room to sway.
   camera + Camera { left: -12.0, top: 0.0, right: 12.0 }
@@ -60,8 +60,9 @@ pub fn height_of_sites(tree: Tree) -> F64 {
   ground_depth - top
 }
 
-// The control covers the house, and the air over it for 0.8 of its width.
+// The control covers the house, and the air over it.
 fn top_of_site(frame: Frame) -> F64 {
   (left, right) = (Spot(frame.left_foot()).y, Spot(frame.right_foot()).y)
-  min(left, right) + min(0.0, 1.8 * (Spot(frame.left_eave()).y - left))
+  widths = F64(100 + air_over_site) / 100.0
+  min(left, right) + min(0.0, widths * (Spot(frame.left_eave()).y - left))
 }

@@ -45,9 +45,9 @@ test "choosing a seed brings each plot into the picture, clear of the zoom's but
 }
 
 // A site is an open house with its sign, and the air over it that takes a click.
-fn is_clear_of_buttons(tab: BrowserTab) -> Bool {
-  buttons = tab.bounding_box(css(".tools"))
-  not tab.bounding_boxes(css(".site")).any(box => box.overlaps(buttons))
+fn is_clear_of_tools(tab: BrowserTab) -> Bool {
+  tools = tab.bounding_box(css(".tools"))
+  not tab.bounding_boxes(css(".site")).any(box => box.overlaps(tools))
 }
 
 test "the top of a tall town is clear of the buttons, with the wind on or off" {
@@ -59,7 +59,7 @@ test "the top of a tall town is clear of the buttons, with the wind on or off" {
     for _ in 0..2 {
       for _ in 0..5 {
         wait(1s)
-        expect is_clear_of_buttons(tab)
+        expect is_clear_of_tools(tab)
       }
 
       tab.tap("Wind")
@@ -85,7 +85,7 @@ test "on any screen and in any wind, no open house lies under the buttons" {
   for (width, height) in screens(30) + List.filled(20, (568, 320)) {
     tab.resize(width, height)
     wait(250ms)
-    expect is_clear_of_buttons(tab)
+    expect is_clear_of_tools(tab)
   }
 }
 
@@ -99,7 +99,7 @@ test "a new house is clear of the buttons even before the camera has caught up" 
     if roof % 2 == 1 { tab.press("f") }
     tab.press_in(site(2 * roof - 1), "enter")
     for _ in 0..3 {
-      expect is_clear_of_buttons(tab)
+      expect is_clear_of_tools(tab)
       wait(100ms)
     }
   }

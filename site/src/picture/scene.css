@@ -1,5 +1,6 @@
 /* The padding keeps the tree below the title, while the sky runs on behind it. There's more if the
-   open houses would otherwise reach the buttons. */
+   open houses would otherwise reach the masthead's tools. --lift raises the ground over the zoom's
+   buttons, and comes from camera.stet. */
 .scene {
   --below-tools: calc(100cqh - var(--tools-bottom) - 0.2rem - var(--lift));
   --tallest-view: calc(var(--below-tools) * var(--view-per-sites));

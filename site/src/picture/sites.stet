@@ -5,7 +5,10 @@ import ../rules/frames { Frame }
 import ../rules/plots { Plot }
 import ../session { Target }
 import ../words
-import ./units { Spot, placement, upright }
+import ./units { Spot, air_over_site, placement, upright }
+
+// The air over a house is an arch, whose round top is 50 high.
+const reach = "M-50-50v-{air_over_site - 50}a50 50 0 0 1 100 0v{air_over_site - 50}z"
 
 pub view Site(house: Int, frame: Frame) {
   live is_blocked = session.obstacle_at(:house(house)) is not none
@@ -21,7 +24,7 @@ pub view Site(house: Int, frame: Frame) {
   >
     // The air over a blocked house may be another house's, so it doesn't catch the pointer.
     if not @is_blocked or session.aim == :house(house) {
-      <path class="reach" d="M-50-50v-30a50 50 0 0 1 100 0v30z"/>
+      <path class="reach" d={reach}/>
     }
     <rect class="ring" x="-50" y="-50" width="100" height="100"/>
     <path class="rafters" d="M-44-54l44-42 44 42z"/>

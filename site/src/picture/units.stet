@@ -4,6 +4,10 @@ import ../rules/outlines { Point }
 
 pub const grid_per_unit = 1000.0
 
+// An open house's control takes in this much of the air over it, in a house's own drawing, which is
+// 100 wide. sites.stet draws that, and camera.stet leaves room for it.
+pub const air_over_site = 80
+
 pub data Spot { x: F64 = 0.0, y: F64 = 0.0 }
 pub Spot is vector
 
