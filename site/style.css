@@ -26,6 +26,15 @@
 
 .night { --darkness: 36%; --lit-glass: #ffdd7a; --dark-glass: #3b3f66; }
 
+/* There are three kinds of screen, and each sheet asks for the last two in these same words.
+
+   A window   is any other. The tray is under the picture, and the register is on the right.
+   Upright    (max-width: 900px) and (orientation: portrait)
+              The picture, the hand, the advice and the register stand one below another.
+   Low        (max-height: 520px)
+              It's arranged as a window is, with everything smaller.
+
+   A tiny screen that's both upright and low is arranged as an upright one. */
 .game {
   display: grid;
   grid-template: minmax(0, 1fr) auto / minmax(0, 1fr) auto;
@@ -73,13 +82,14 @@ h2 { font-family: var(--font-heading); }
 
 /* The tray takes the whole width once the hand would crowd out the words beside it. */
 @media (max-width: 1300px) {
-  .game:has(.hand.full) { --tray-row: "tray tray"; }
+  .game:has(.hand.free) { --tray-row: "tray tray"; }
 }
 
 @media (max-width: 1080px) {
   .game { --tray-row: "tray tray"; }
 }
 
+/* Upright. */
 @media (max-width: 900px) and (orientation: portrait) {
   /* On a short screen the picture gives way, so that the forecast stays in sight below it. */
   .game {
@@ -91,6 +101,7 @@ h2 { font-family: var(--font-heading); }
   .tray { flex-direction: column; align-items: stretch; padding: 0.7rem 0.6rem 0; }
 }
 
+/* Low. */
 @media (max-height: 520px) {
   .tray { gap: 0.75rem; padding: 0.4rem 0.6rem 0.2rem; }
 }

@@ -1,9 +1,21 @@
-/* The cards shrink to make room for the advice, but never until their words don't fit. */
+/* How the hand is laid out depends on the town's mode and the screen. style.css says what a window,
+   an upright screen and a low one are. hand.tests tries this table on both sides of each edge.
+
+   Mode    Screen                                          Layout
+   dealt   any                                             one row
+   free    a window over 1020px wide                       one row
+           a window up to 1020px wide                      two flat rows
+           low, from 800px wide                            one row
+           low, under 800px wide                           two flat rows
+           upright, over 590px wide                        one row
+           upright, up to 590px wide and over 660px high   two tall rows
+           upright, up to 590px wide and up to 660px high  two flat rows
+
+   Two things are the same in either mode. The cards are compact except in a window from 800px wide,
+   and the seeds go under the cards on a screen up to 370px wide. */
 .hand {
-  --card: minmax(min-content, 8.6rem);
   flex-shrink: 100;
   display: grid;
-  grid: auto / repeat(3, var(--card)) auto auto;
   gap: 0.6rem;
   align-items: center;
   justify-content: center;
@@ -48,17 +60,7 @@ b { font-family: var(--font-heading); font-size: 1rem; white-space: nowrap; }
 
 @keyframes deal { from { opacity: 0; translate: 0 1rem; } }
 
-/* Flip stands over Grow, or the seeds would crowd out the words beside the hand. */
-.full {
-  --card: minmax(min-content, 5.4rem);
-  grid: auto auto / repeat(var(--across, 6), var(--card)) auto auto;
-  gap: 0.35rem;
-}
-.full .roof-card { grid-row: var(--rows, span 2); }
-.full .tool { grid-area: 1 / -3; align-self: stretch; padding-block: 0.1rem; }
-.full .tool + .tool { grid-row: 2; }
-.full .seeds { grid-area: 1 / -2 / 3; width: 4.4rem; }
-
+/* Compact cards. */
 @media (width < 800px), (max-width: 900px) and (orientation: portrait), (max-height: 520px) {
   .hand { gap: 0.35rem; }
   .roof-card { padding: 0.2rem 0.1rem; }
@@ -69,30 +71,54 @@ b { font-family: var(--font-heading); font-size: 1rem; white-space: nowrap; }
   b { font-size: 0.85rem; line-height: 1.2; }
 }
 
-@media (max-height: 520px) {
-  .hand { --card: minmax(min-content, 5.4rem); }
+/* Dealt, in one row: the cards, Flip and the seeds. In every layout the cards shrink to make room
+   for the advice, but never until their words don't fit. On a low screen they start narrower. */
+.dealt {
+  grid-template-columns: repeat(3, minmax(min-content, 8.6rem)) auto auto;
+  @media (max-height: 520px) {
+    grid-template-columns: repeat(3, minmax(min-content, 5.4rem)) auto auto;
+  }
 }
 
-@media (max-width: 590px) {
-  .full { --across: 3; --rows: auto; --card: 1fr; }
+/* Free, in one row. Flip stands over Grow, or the seeds would crowd out the advice. So the grid has
+   two rows even here, and each card spans both. */
+.free { grid-template: auto auto / repeat(6, minmax(min-content, 5.4rem)) auto auto; gap: 0.35rem; }
+.free .roof-card { grid-row: span 2; }
+.free .tool { grid-area: 1 / -3; align-self: stretch; padding-block: 0.1rem; }
+.free .tool + .tool { grid-row: 2; }
+.free .seeds { grid-area: 1 / -2 / 3; width: 4.4rem; }
+
+/* Free, in two tall rows, which fill the screen's width. */
+@media (width <= 590px) and (height > 660px) {
+  .free { grid-template-columns: repeat(3, 1fr) auto auto; }
+  .free .roof-card { grid-row: auto; }
 }
 
-/* Six cards abreast would crowd out the words beside them here, and there's no height for two rows
-   of tall ones. So each has its picture beside its name. */
-@media (width < 800px) and (orientation: landscape),
-  (max-width: 1020px) and (height > 520px) and (orientation: landscape),
-  (900px < width <= 1020px) and (orientation: portrait),
-  (max-width: 590px) and (max-height: 660px) {
-  .full { --across: 3; --rows: auto; gap: 0.3rem; }
-  .full .roof-card { grid-template-columns: minmax(1.1rem, 1.6rem) auto; padding: 0.1rem 0.15rem; }
-  .full .roof-card svg { height: 1.1rem; }
-  .full .roof-card b { font-size: 0.85rem; line-height: 1.2; }
-  .full .slopes { grid-column: span 2; }
-  .full .tool { padding-inline: 0.2rem; font-size: 0.8rem; }
+/* Free, in two flat rows, where there's no width for one row and no height for two tall ones. Each
+   card has its picture beside its name. The query has a line for each of the table's three. */
+@media (width <= 1020px) and (height > 520px) and ((width > 900px) or (orientation: landscape)),
+  (width < 800px) and (height <= 520px) and (orientation: landscape),
+  (width <= 590px) and (height <= 660px) {
+  .free {
+    grid-template-columns: repeat(3, minmax(min-content, 5.4rem)) auto auto;
+    gap: 0.3rem;
+    @media (width <= 590px) { grid-template-columns: repeat(3, 1fr) auto auto; }
+  }
+
+  .free .roof-card {
+    grid-row: auto;
+    grid-template-columns: minmax(1.1rem, 1.6rem) auto;
+    padding: 0.1rem 0.15rem;
+  }
+
+  .free .roof-card svg { height: 1.1rem; }
+  .free .roof-card b { font-size: 0.85rem; line-height: 1.2; }
+  .free .slopes { grid-column: span 2; }
+  .free .tool { padding-inline: 0.2rem; font-size: 0.8rem; }
 }
 
-/* The narrowest phones have no room for the seeds in the cards' row. */
-@media (max-width: 370px) {
+/* The seeds under the cards, since the narrowest phones have no room for them alongside. */
+@media (width <= 370px) {
   .hand { grid-template-columns: repeat(3, 1fr) auto; }
   .hand .tool { grid-column: 4; }
   .hand .seeds { grid-area: auto / 1 / auto / -1; display: flex; gap: 0.4rem; width: auto; }

@@ -7,7 +7,7 @@ import ../session
 import ../words
 
 pub view Hand() {
-  <div class="hand" class.full={session.town.mode == :free} role="group" aria-label="Your roofs">
+  <div class="hand {session.town.mode.name}" role="group" aria-label="Your roofs">
     for place, shape in session.town.hand key place {
       <Card place={place} shape={shape} key={shape}/>
     }

@@ -1,8 +1,8 @@
 import random
 import test_tabs { BrowserTab, css, open_tab, wait }
 import ../playing {
-  choose, hand, houses_built, lies_inside, open_saved, open_town, save_key, screens, site,
-  window_of,
+  choose, hand, houses_built, lies_inside, open_free_town, open_saved, open_town, save_key, screens,
+  site, window_of,
 }
 import ../rules/deal { Deal }
 import ../rules/diary { Diary }
@@ -133,5 +133,36 @@ test "on any screen, each card's words are inside it and clear of each other" {
   for (width, height) in screens(100) {
     tab.resize(width, height)
     expect_readable_cards(tab, width, height)
+  }
+}
+
+// A flat card has its picture beside its name, and a tall one has it above.
+fn layout_of(tab: BrowserTab) -> Text {
+  cards = tab.bounding_boxes(css(".roof-card"))
+  if cards.all(card => card.y < cards[0].y + cards[0].height) { return "one row" }
+  picture = tab.bounding_box(css(".roof-card:first-child svg"))
+  name = tab.bounding_box(css(".roof-card:first-child b"))
+  if picture.x + picture.width <= name.x + 0.5 { "two flat rows" } else { "two tall rows" }
+}
+
+test "each screen gets the layout that the table in hand.css gives it" {
+  set_time_limit(120s)
+  is_free = each(false, true)
+  tab = if is_free { open_free_town() } else { open_town() }
+  tab.set_frame_rate(4)
+  wait(500ms)
+  screens_by_layout: List<(Str, List<(Int, Int)>)> = [
+    ("one row", [(1021, 521), (1020, 520), (800, 520), (900, 900), (591, 591)]),
+    ("two flat rows", [(1020, 521), (901, 901), (900, 899), (799, 520), (590, 660), (370, 660)]),
+    ("two tall rows", [(590, 661), (371, 661), (370, 661)]),
+  ]
+
+  for (layout, sizes) in screens_by_layout {
+    for (width, height) in sizes {
+      tab.resize(width, height)
+      expect layout_of(tab) == if is_free { layout } else { "one row" }
+      card = tab.bounding_box(css(".roof-card:nth-child(3)"))
+      expect (tab.bounding_box(css(".seeds")).x < card.x) == (width <= 370)
+    }
   }
 }
