@@ -1,6 +1,6 @@
 // The page as a whole. Each part's own tests are beside it.
-import test_tabs { css, role, wait }
-import ./playing { open_free_town, open_town, sample_moves }
+import test_tabs { css, open_tab, role, wait }
+import ./playing { open_free_town, open_town, room, sample_moves, site, totals }
 
 with test_tabs
 
@@ -17,6 +17,26 @@ test "every tooltip on the page can be reached by Tab, or by going from house to
   }
 
   expect tips.size == tab.count(css("[data-tip]"))
+}
+
+test "README.md's first move goes as it says" {
+  tab = open_tab("/")
+  tab.click("New town")
+  expect tab.is_checked("With three dealt roofs, for a score")
+  tab.type(css("dialog [inputmode]"), "7")
+  tab.click("Plant it")
+  expect room(tab, 0).ends_with("for Bruno the bear") and totals(tab)[0] == "8"
+
+  tab.click(css(".roof-card", showing: "Barn"))
+  tab.hover(site(0))
+  expect tab.texts(css(".advice h2, .advice p:not(.extras)")) == [
+    "10,000 tiles = 6,710 + 3,290",
+    "6,710 tiles at 35°, for Ursula the bear",
+    "3,290 tiles at 55°, for Ada",
+  ]
+
+  tab.click(site(0))
+  expect tab.is_visible("Ursula the bear and Ada moved in.") and totals(tab) == ["21", "15"]
 }
 
 test "a phone shows the picture, the hand and the whole line at once" {
