@@ -1,13 +1,13 @@
 // Whether the town and the plots are in the picture, and clear of the buttons that lie over it.
 import random
 import test_tabs { BrowserTab, css, wait }
-import ./drawing { numbers_in, squares }
 import ../playing {
   choose, open_free_town, open_saved, open_town, plot, sample_moves, screens, site, straight_tower,
   totals, tower,
 }
 import ../rules/diary { Diary }
 import ../rules/plots { Plot }
+import ./drawing { numbers_in, squares }
 
 with test_tabs
 
